@@ -1,0 +1,26 @@
+# Notes
+
+## Open questions about the spec
+- **How exact is "exact"?** A third has no exact decimal. A number has up to 14 digits before its
+  point and 12 after it. Sums and differences are exact. A product, a quotient or a square root that
+  needs more than 12 places is rounded once, with halves going away from zero. A result with more
+  than 14 whole digits is an overflow. The planner never regroups arithmetic, so the digits are the
+  same with and without it.
+- **May a query that fails as written succeed when optimized?** The spec only rules out the reverse.
+  Here it may: in `WHERE d / t > 5 AND t > 0`, the planner can run `t > 0` first. Its answer then has
+  just the rows that pass every condition. `--as-written` shows the failure.
+- **What does "as written" mean, when SQL promises no order?** Tables are joined from left to right.
+  Each `ON` runs at its join, then `WHERE`, and then the selected values. `AND` stops at the first
+  part that isn't true, `OR` at the first that is, and `CASE` and `COALESCE` only work out the branch
+  that they take. So a guard that meets a NULL excludes that row too.
+
+## Rules that must always hold
+1. If my query succeeds as written, it succeeds when optimized, with the same rows in the same order
+   and the same digits.
+2. A formula that might fail is never worked out on a row that my guard would exclude.
+3. When the plan calls a step safe, no stored row that passes the guards it names can make it fail.
+4. A column's stored bounds cover every one of its rows, since they're widened in the same commit.
+5. A command's changes are saved completely or not at all, whatever crashes and whoever else is
+   running, and once it has succeeded they stay saved.
+6. I never get a wrong number in place of an error: nothing wraps, no digit that I typed is dropped,
+   and a damaged file is reported.
