@@ -1,0 +1,163 @@
+// Expressions and conditions, and what they mean on a row.
+//
+// A condition either passes or doesn't, and a comparison with NULL doesn't. There's no NOT, since
+// it's pushed down to the comparisons as a query is read, which keeps the same rows as SQL does.
+import ./number { Number, Places }
+import ./value { Order, Value }
+
+pub type Expr =
+  | constant(Value)
+  | column(Size)
+  | unary(Unary, Expr)
+  | binary(Binary, Expr, Expr)
+  | choice(Condition, Expr, Expr)  // CASE WHEN … THEN … ELSE … END
+  | fallback(Expr, Expr)           // COALESCE
+
+pub type Condition =
+  | compare(Comparison, Expr, Expr)
+  | has_form(Form, Expr)
+  | both(Condition, Condition)
+  | either(Condition, Condition)
+
+pub type Unary = negate | abs | square_root | round(Places) | to_number
+pub type Binary = arithmetic(Arithmetic) | null_if
+pub type Arithmetic = add | subtract | multiply | divide
+
+// The orders that a comparison accepts. So `<=` accepts less and equal.
+pub data Comparison { less: Bool = false, equal: Bool = false, greater: Bool = false }
+
+pub type Form = null | not_null | number | not_number
+
+pub table Fault    | message: Str {
+  division_by_zero | "division by zero"
+  overflow         | "overflow"
+  not_a_number     | "failed conversion"
+  negative_root    | "square root of a negative number"
+}
+
+pub fn Comparison.accepts(self, order: Order) -> Bool {
+  match order {
+    :less => @less
+    :equal => @equal
+    :greater => @greater
+  }
+}
+
+pub fn Comparison.opposite(self) -> Comparison {
+  Comparison { less: not @less, equal: not @equal, greater: not @greater }
+}
+
+// The same comparison, for operands that have changed sides.
+pub fn Comparison.mirrored(self) -> Comparison {
+  Comparison { less: @greater, equal: @equal, greater: @less }
+}
+
+pub fn Comparison.passes(self, a: Value, b: Value) -> Bool {
+  a.order(b) is some(order) and @accepts(order)
+}
+
+pub fn Form.passes(self, value: Value) -> Bool {
+  match self {
+    :null => value is :null
+    :not_null => value is not :null
+    :number => value.reading() is not none
+    :not_number => value.reading() is none
+  }
+}
+
+pub fn Unary.on_number(self, a: Number) -> Number {
+  match self {
+    :negate => -a
+    :abs => a.abs()
+    :square_root => if a < 0 { fail Fault.negative_root } else { number.square_root(a) }
+    :round(places) => number.round(a, places) else fail Fault.overflow
+    :to_number => a
+  }
+}
+
+pub fn Arithmetic.on_numbers(self, a: Number, b: Number) -> Number {
+  answer = match self {
+    :add => number.add(a, b)
+    :subtract => number.subtract(a, b)
+    :multiply => number.multiply(a, b)
+    :divide => if b == 0 { fail Fault.division_by_zero } else { number.divide(a, b) }
+  }
+
+  answer else fail Fault.overflow
+}
+
+pub fn Unary.apply(self, operand: Value) -> Value {
+  if operand is :null { return :null }
+  :number(@on_number(operand.reading() else fail Fault.not_a_number))
+}
+
+pub fn Binary.apply(self, left: Value, right: Value) -> Value {
+  match self {
+    :null_if => if left == right { :null } else { left }
+    :arithmetic(operator) => {
+      if left is :null or right is :null { return :null }
+      a = left.reading() else fail Fault.not_a_number
+      b = right.reading() else fail Fault.not_a_number
+      :number(operator.on_numbers(a, b))
+    }
+  }
+}
+
+// What an expression gives on a row, or none if it fails.
+pub spec fn value_of(expr: Expr, row: [Value]) -> Value? {
+  match expr {
+    :constant(value) => value
+    :column(at) => if at < row.size { row[at] } else { :null }
+    :unary(operator, a) => {
+      operand = try value_of(a, row)
+      operator.apply(operand) catch _ { return none }
+    }
+    :binary(operator, a, b) => {
+      left = try value_of(a, row)
+      right = try value_of(b, row)
+      operator.apply(left, right) catch _ { return none }
+    }
+    :choice(when, a, b) => if try truth_of(when, row) { value_of(a, row) } else { value_of(b, row) }
+    :fallback(a, b) => {
+      first = try value_of(a, row)
+      if first is :null { value_of(b, row) } else { first }
+    }
+  }
+}
+
+// Whether a row passes a condition, or none if working that out fails.
+pub spec fn truth_of(condition: Condition, row: [Value]) -> Bool? {
+  match condition {
+    :compare(comparison, a, b) => comparison.passes(try value_of(a, row), try value_of(b, row))
+    :has_form(form, a) => form.passes(try value_of(a, row))
+    :both(a, b) => if try truth_of(a, row) { truth_of(b, row) } else { false }
+    :either(a, b) => if try truth_of(a, row) { true } else { truth_of(b, row) }
+  }
+}
+
+pub fn Expr.evaluate(self, row: [Value]) -> Value {
+  claim if succeeds { value_of(self, row) == result } else { value_of(self, row) is none }
+
+  match self {
+    :constant(value) => value
+    :column(at) => row[at]
+    :unary(operator, a) => operator.apply(a.evaluate(row))
+    :binary(operator, a, b) => operator.apply(a.evaluate(row), b.evaluate(row))
+    :choice(when, a, b) => if when.passes(row) { a.evaluate(row) } else { b.evaluate(row) }
+    :fallback(a, b) => {
+      first = a.evaluate(row)
+      if first is :null { b.evaluate(row) } else { first }
+    }
+  }
+}
+
+pub fn Condition.passes(self, row: [Value]) -> Bool {
+  claim if succeeds { truth_of(self, row) == result } else { truth_of(self, row) is none }
+
+  match self {
+    :compare(comparison, a, b) => comparison.passes(a.evaluate(row), b.evaluate(row))
+    :has_form(form, a) => form.passes(a.evaluate(row))
+    :both(a, b) => a.passes(row) and b.passes(row)
+    :either(a, b) => a.passes(row) or b.passes(row)
+  }
+}
