@@ -1,0 +1,159 @@
+// A database's files. Its folder has a catalog, which holds each table's columns, its bounds and
+// the names of the segments that have its rows.
+//
+// A commit writes new segments, and then replaces the catalog. Nothing refers to the new rows until
+// that one rename, and the same rename brings their bounds, so a crash can't part the two.
+import bytes { Bytes }
+import crc
+import file_changes
+import file_trees
+import io
+import ./bounds { is_within }
+import ./tables { Entry, Segment, Table }
+import ./value { Row }
+
+const magic = "skid catalog\n"
+const segment_suffix = ".rows"
+const full_segment_rows = 65_536
+
+data Catalog { entries: List<Entry> = [], next_file: Size = 1 }
+Catalog is Bytes { is_saved = true }
+
+data SavedRows { rows: List<Row> }
+SavedRows is Bytes { is_saved = true }
+
+pub table Problem | message: Str {
+  no_database     | "there's no database here. To make one, use init"
+  folder_in_use   | "the folder isn't empty"
+  damaged_catalog | "the catalog is damaged"
+  damaged_rows    | "a file of rows is damaged or missing"
+}
+
+pub type Access = read | write
+
+// An open database, which holds a lock until it's dropped. Changes to `tables` last only if they're
+// committed.
+pub type Store {
+  folder: Path,
+  lock: io.Lock,
+  access: Access,
+  next_file: Size,
+  pub tables: List<Table>,
+}
+
+pub fn init(folder: Path) {
+  io.make_folders(folder)
+  _lock = io.lock("{folder}/")
+  if not io.list_names(folder).all(name => file_trees.is_unfinished(name)) {
+    fail Problem.folder_in_use
+  }
+
+  save_catalog(folder, Catalog {})
+}
+
+pub fn open(folder: Path, access: Access) -> Store {
+  if not io.exists("{folder}/catalog") { fail Problem.no_database }
+  lock = io.lock("{folder}/", shared: access is :read)
+  catalog = decode_catalog(io.read("{folder}/catalog")) else fail Problem.damaged_catalog
+  Store {
+    folder,
+    lock,
+    access,
+    next_file: catalog.next_file,
+    tables: catalog.entries.map(entry => tables.from_entry(entry)),
+  }
+}
+
+// The table's rows, in the order that they were added.
+pub fn Store.rows(self, table: Table) -> List<Row> {
+  // The planner trusts the bounds, so no row that's outside them gets this far.
+  claim if succeeds {
+    every row in result { is_within(row, table.entry.bounds) }
+  }
+
+  var rows = List<Row>()
+  for segment in table.entry.segments { rows.append(@read_segment(segment, table.entry)) }
+  rows.extend(table.unsaved)
+  rows
+}
+
+fn Store.read_segment(self, segment: Segment, entry: Entry) -> List<Row> {
+  claim if succeeds {
+    every row in result { is_within(row, entry.bounds) }
+  }
+
+  contents = io.read(@path_of(segment.file)) catch io.Error { reason: :missing, .. } {
+    fail Problem.damaged_rows
+  }
+
+  if crc.crc32c(0, contents) != segment.checksum { fail Problem.damaged_rows }
+  saved = bytes.try_decode<SavedRows>(contents) else fail Problem.damaged_rows
+  if not saved.rows.all(row => bounds.covers(entry.bounds, row)) { fail Problem.damaged_catalog }
+  saved.rows
+}
+
+// Saves every change at once.
+pub fn Store.commit(take self) {
+  require @access is :write
+
+  var catalog = Catalog { next_file: @next_file }
+  for table in @tables {
+    entry = @save_rows(table, edit catalog.next_file)
+    catalog.entries.push(entry)
+  }
+
+  save_catalog(@folder, catalog)
+
+  // The commit stands whatever happens here, and the next one will try again.
+  @remove_unused_files(catalog) catch e { Log.line("skid: couldn't remove an old file: {e}") }
+}
+
+// Writes the table's new rows to files, and returns the entry that names them.
+fn Store.save_rows(self, table: Table, edit next_file: Size) -> Entry {
+  claim if succeeds { result.bounds == table.entry.bounds }
+
+  var entry = copy table.entry, rows = copy table.unsaved
+
+  // Each segment is left at least twice as long as the next, or else full. So small inserts make
+  // few files, and a row is only rewritten a logarithmic number of times.
+  while entry.segments.last() is some(last)
+      and last.row_count < min(2 * rows.size, full_segment_rows) {
+    rows = @read_segment(last, entry) + rows
+    _ = entry.segments.pop()
+  }
+
+  for chunk in rows.chunks(full_segment_rows) {
+    contents = bytes.encode(SavedRows { rows: chunk })
+    io.save(@path_of(next_file), contents)
+    checksum = crc.crc32c(0, contents)
+    entry.segments.push(Segment { file: next_file, row_count: chunk.size, checksum })
+    next_file += 1
+  }
+
+  entry
+}
+
+// Removes the segments that were replaced, and whatever a crash left behind.
+fn Store.remove_unused_files(self, catalog: Catalog) {
+  used = Set.of(catalog.entries.flat_map(entry => entry.segments.map(segment => Int(segment.file))))
+  for name in io.list_names(@folder) {
+    file = name.strip_suffix(segment_suffix)?.parse_digits(10) else continue
+    if not used.has(file) { io.remove("{@folder}/{name}", durable: false) }
+  }
+
+  _ = file_changes.remove_temps(@folder)
+}
+
+fn Store.path_of(self, file: Size) -> Path { "{@folder}/{file}{segment_suffix}" }
+
+fn save_catalog(folder: Path, catalog: Catalog) {
+  body = bytes.encode(catalog)
+  io.save("{folder}/catalog", concat([magic, crc.crc32c(0, body).le_bytes(), body]))
+}
+
+fn decode_catalog(contents: [u8]) -> Catalog? {
+  rest = try contents.strip_prefix(magic)
+  checksum = try rest.le32(0)
+  if crc.crc32c(0, rest[4..]) != checksum { return none }
+  bytes.try_decode<Catalog>(rest[4..])
+}

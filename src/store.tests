@@ -1,0 +1,80 @@
+import system { FakeDisk }
+import ./number
+import ./tables { Column }
+
+with Fs, Disk, FileInfo, FileControl = FakeDisk.new()
+
+fn row_of(n: Int) -> Row { [:number(i128(n) * number.one)] }
+
+fn make_table() {
+  init("db")
+  var store = open("db", :write)
+  store.tables.push(tables.create("t", [Column { name: "n", kind: :number }]))
+  store.commit()
+}
+
+fn add(numbers: [Int]) {
+  var store = open("db", :write)
+  for n in numbers { store.tables[0].add(row_of(n)) }
+  store.commit()
+}
+
+fn saved_rows() -> List<Row> {
+  store = open("db", :read)
+  store.rows(store.tables[0])
+}
+
+fn saved_bounds() -> Text { open("db", :read).tables[0].entry.bounds[0].describe() }
+
+test "rows come back in order, however they were batched" (batches: List<List<u8>>) {
+  make_table()
+  for batch in batches { add(batch.map(n => Int(n))) }
+  expect saved_rows() == batches.flat_map(batch => batch.map(n => row_of(n)))
+}
+
+test "bounds are saved with the rows, and neither is without a commit" {
+  make_table()
+  add([3, 5])
+  var store = open("db", :write)
+  store.tables[0].add(row_of(9))
+  _ = take store
+  expect saved_bounds() == "3 to 5 in steps of 1" and saved_rows().size == 2
+  add([0])
+  expect saved_bounds() == "0 to 5 in steps of 1"
+}
+
+test "small inserts leave few files" {
+  make_table()
+  for n in 0..31 { add([n]) }
+  expect io.list_names("db").size == 1 + 5
+}
+
+test "a change to any byte is reported" {
+  make_table()
+  add([3, 5])
+  (path, problem) =
+    each(("db/catalog", Problem.damaged_catalog), ("db/1.rows", Problem.damaged_rows))
+  for at in 0..Fs.files[path].size {
+    Fs.files[path][at] ^= 1
+    expect saved_rows() fails Problem(found) and found == problem
+    Fs.files[path][at] ^= 1
+  }
+
+  io.remove("db/1.rows")
+  expect saved_rows() fails :damaged_rows
+}
+
+test "a row outside the catalog's bounds is refused, even if the checksums are right" {
+  make_table()
+  add([3, 0])
+  var catalog = decode_catalog(io.read("db/catalog")) else panic("it was just saved")
+  catalog.entries[0].bounds[0] = bounds.just(row_of(3)[0])
+  save_catalog("db", catalog)
+  expect saved_rows() fails :damaged_catalog
+}
+
+test "a folder is only used if init made it a database" {
+  expect open("db", :write) fails :no_database
+  make_table()
+  expect init("db") fails :folder_in_use
+}

@@ -1,0 +1,54 @@
+// A table as one command sees it: what's been saved, and the rows that the command has added.
+import ./bounds { Bounds, is_within }
+import ./value { Kind, Row }
+
+pub data Column { name: Text, kind: Kind }
+
+// A file of rows, which never changes once a catalog names it.
+pub data Segment { file: Size, row_count: Size, checksum: u32 }
+
+// What the catalog holds about a table.
+pub data Entry {
+  name: Text,
+  columns: List<Column>,
+  bounds: List<Bounds>,
+  segments: List<Segment> = [],
+} where bounds.size == columns.size
+
+pub type Table { pub readonly entry: Entry, pub readonly unsaved: List<Row> = [] }
+  // The entry that's committed with these rows has bounds that cover them.
+  claim every row in @unsaved { is_within(row, @entry.bounds) }
+
+pub fn create(name: Str, columns: [Column]) -> Table {
+  Table { entry: Entry { name, columns, bounds: List.filled(columns.size, bounds.nothing) } }
+}
+
+pub fn from_entry(take entry: Entry) -> Table { Table { entry } }
+
+pub fn Table.add(edit self, take row: Row) {
+  require row.size == @entry.columns.size
+  claim @unsaved == old @unsaved + [old row] and @entry.segments == old @entry.segments
+
+  // The bounds never shrink, so they still cover the rows that were saved before.
+  claim every earlier: Row {
+    if is_within(earlier, old @entry.bounds) { is_within(earlier, @entry.bounds) }
+  }
+
+  bounds.widen(edit @entry.bounds, row)
+  @unsaved.push(row)
+}
+
+// Removes every row. That's the only way that bounds get narrower.
+pub fn Table.clear(edit self) {
+  claim @unsaved.is_empty() and @entry.segments.is_empty()
+
+  self = create(@entry.name, @entry.columns)
+}
+
+pub fn Table.row_count(self) -> Int {
+  @entry.segments.sum(segment => segment.row_count) + @unsaved.size
+}
+
+pub fn Table.find_column(self, name: Str) -> Size? {
+  @entry.columns.find_where(column => column.name == name)
+}
