@@ -1,0 +1,30 @@
+fn tokens_of(script: Str) -> List<Token> { split(script).items.map(item => item.1) }
+
+test "each kind of token is read, and comments are skipped" {
+  expect tokens_of("SELECT Run.\"Time (s)\" -- why\n<=.5 'it''s'") == [
+    :keyword("select"),
+    :name("run"),
+    :symbol("."),
+    :name("time (s)"),
+    :symbol("<="),
+    :number(number.one / 2),
+    :text("it's"),
+    :end,
+  ]
+}
+
+test "a mistake says where it is" {
+  expect split("a 'b") fails Mistake { at: 2, .. }
+  expect split("a é") fails Mistake { at: 2, .. }
+  expect split("1e3") fails Mistake { at: 0, .. }
+  expect split(" 0.1234567890123") fails Mistake { at: 1, .. }
+}
+
+test "a name in quotes is never a keyword or a symbol" {
+  var input = split("\"from\" \"+\"")
+  expect not input.eat("from") and input.name().text == "from" and not input.eat("+")
+}
+
+test "a name reads back as it's spelled" (name: Text) {
+  expect tokens_of(spell(name)) == [:name(name.lower_ascii()), :end]
+}
