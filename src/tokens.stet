@@ -116,6 +116,15 @@ pub fn Tokens.name(edit self) -> Name {
   name
 }
 
+pub fn Tokens.whole_number(edit self) -> Size {
+  if @peek() is :number(a) and a % number.one == 0 {
+    @advance()
+    return Size(a / number.one)
+  }
+
+  fail @expected("a whole number")
+}
+
 pub fn Tokens.expected(self, what: Str) -> Mistake {
   found = match @peek() {
     :keyword(text) | :symbol(text) => text.upper_ascii()
