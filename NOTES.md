@@ -12,7 +12,8 @@
 - **What does "as written" mean, when SQL promises no order?** Tables are joined from left to right.
   Each `ON` runs at its join, then `WHERE`, and then the selected values. `AND` stops at the first
   part that isn't true, `OR` at the first that is, and `CASE` and `COALESCE` only work out the branch
-  that they take. So a guard that meets a NULL excludes that row too.
+  that they take. So a guard that meets a NULL excludes that row too. `NOT (a AND b)` is read as
+  `NOT a OR NOT b`, so there a NULL in `a` doesn't keep `b` from running: SQL's answer depends on it.
 
 ## Rules that must always hold
 1. If my query succeeds as written, it succeeds when optimized, with the same rows in the same order

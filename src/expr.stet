@@ -56,6 +56,15 @@ pub fn Comparison.passes(self, a: Value, b: Value) -> Bool {
   a.order(b) is some(order) and @accepts(order)
 }
 
+pub fn Form.opposite(self) -> Form {
+  match self {
+    :null => :not_null
+    :not_null => :null
+    :number => :not_number
+    :not_number => :number
+  }
+}
+
 pub fn Form.passes(self, value: Value) -> Bool {
   match self {
     :null => value is :null

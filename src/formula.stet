@@ -26,10 +26,10 @@ pub type Shape =
 pub const or_level = 1
 pub const and_level = 2
 const not_level = 3
-pub const compare_level = 4
+const compare_level = 4
 pub const sum_level = 5
 pub const product_level = 6
-pub const sign_level = 7
+const sign_level = 7
 
 pub fn parse(edit input: Tokens) -> Formula {
   at = input.at()

@@ -10,6 +10,14 @@ pub type Row = List<Value>
 // The type of a column. Either kind may hold NULL.
 pub type Kind = number | text
 
+pub fn Value.kind(self) -> Kind? {
+  match self {
+    :null => none
+    :number(_) => :number
+    :text(_) => :text
+  }
+}
+
 // The number that a value is, or that its text spells.
 pub fn Value.reading(self) -> Number? {
   match self {
