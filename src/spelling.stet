@@ -35,7 +35,8 @@ fn branches(expr: Expr, labels: [Text]) -> Text {
 
 pub fn of_condition(condition: Condition, labels: [Text], level: Int = or_level) -> Text {
   match condition {
-    :compare(comparison, a, b) => "{of_expr(a, labels)} {symbol_of(comparison)} {of_expr(b, labels)}"
+    :compare(comparison, a, b) =>
+      "{of_expr(a, labels)} {symbol_of(comparison)} {of_expr(b, labels)}"
     :has_form(form, a) => "{of_expr(a, labels)} IS {words_of(form)}"
     :both(a, b) => {
       (left, right) = (of_condition(a, labels, and_level), of_condition(b, labels, and_level + 1))
@@ -48,19 +49,21 @@ pub fn of_condition(condition: Condition, labels: [Text], level: Int = or_level)
   }
 }
 
-fn grouped(take text: Text, own: Int, level: Int) -> Text { if own < level { "({text})" } else { text } }
+fn grouped(take text: Text, own: Int, level: Int) -> Text {
+  if own < level { "({text})" } else { text }
+}
 
 table notation(operator: Arithmetic) -> (Str, Int) {
-  :add => ("+", sum_level)
+  :add      => ("+", sum_level)
   :subtract => ("-", sum_level)
   :multiply => ("*", product_level)
-  :divide => ("/", product_level)
+  :divide   => ("/", product_level)
 }
 
 table words_of(form: Form) -> Str {
-  :null => "NULL"
-  :not_null => "NOT NULL"
-  :number => "NUMBER"
+  :null       => "NULL"
+  :not_null   => "NOT NULL"
+  :number     => "NUMBER"
   :not_number => "NOT NUMBER"
 }
 

@@ -1,0 +1,81 @@
+// Carries out statements on an open database. Nothing here commits.
+import unicode
+import ./formula { Formula }
+import ./scope
+import ./statement { Statement }
+import ./store { Store }
+import ./tables { Column, Table }
+import ./tokens { Mistake, Name, spell }
+import ./value { Kind, Row }
+
+// Returns what the statement prints.
+pub fn run(edit db: Store, statement: Statement) -> Text {
+  match statement {
+    :create(table, columns) => create(edit db, table, columns)
+    :drop(table) => {
+      _ = db.tables.remove(find(db, table))
+      "dropped {spell(table.text)}\n"
+    }
+    :describe(some(table)) => describe(db.tables[find(db, table)])
+    :describe(none) => db.tables.map(table => describe(table)).join("\n")
+    :insert(table, rows) => {
+      index = find(db, table)
+      insert(edit db.tables[index], rows)
+    }
+  }
+}
+
+fn find(db: Store, name: Name) -> Size {
+  db.tables.find_where(table => table.entry.name == name.text)
+    else fail Mistake { at: name.at, message: "there's no table {spell(name.text)}" }
+}
+
+fn create(edit db: Store, name: Name, declared: [(Name, Kind)]) -> Text {
+  if db.tables.any(table => table.entry.name == name.text) {
+    fail Mistake { at: name.at, message: "there's already a table {spell(name.text)}" }
+  }
+
+  var columns = List<Column>()
+  for (column, kind) in declared {
+    if columns.any(earlier => earlier.name == column.text) {
+      fail Mistake { at: column.at, message: "there's already a column {spell(column.text)}" }
+    }
+
+    columns.push(Column { name: column.text, kind })
+  }
+
+  db.tables.push(tables.create(name.text, columns))
+  "created {spell(name.text)}\n"
+}
+
+fn describe(table: Table) -> Text {
+  var lines: List<List<Text>> = [["{spell(table.entry.name)}:", "{counted(table.row_count())}"]]
+  for i, column in table.entry.columns {
+    kind = column.kind.name.upper_ascii()
+    lines.push(["  {spell(column.name)}", kind, table.entry.bounds[i].describe()])
+  }
+
+  unicode.format_table(lines[..1], []) + unicode.format_table(lines[1..], [])
+}
+
+fn insert(edit table: Table, rows: [List<Formula>]) -> Text {
+  for cells in rows { table.add(row_of(cells, table.entry.columns)) }
+  "inserted {counted(rows.size)}\n"
+}
+
+fn row_of(cells: [Formula], columns: [Column]) -> Row {
+  if cells.size != columns.size {
+    message = "expected {columns.size.with_noun("value", "values")}, but found {cells.size}"
+    fail Mistake { at: cells[0].at, message }
+  }
+
+  var row = Row()
+  for i, cell in cells {
+    expr = scope.empty().value_of_kind(cell, columns[i].kind)
+    row.push(expr.evaluate([]) catch fault { fail Mistake { at: cell.at, message: fault.message } })
+  }
+
+  row
+}
+
+fn counted(rows: Int) -> Text { rows.with_noun("row", "rows") }
