@@ -50,6 +50,37 @@ test "DESCRIBE shows the stored bounds, which an insert widens" with scenarios {
   })
 }
 
+test "a guarded formula is worked out on the rows that its guard lets through" with scenarios {
+  with_database(() => {
+    expect sql("""
+      select id, car, dist / dt as speed, mass * (dist / dt)
+      from runs r join cars on name = r.car where dt > 0
+      """)
+      == printed("""
+        id  car    speed  mass * (dist / dt)
+         1  sedan     20               28000
+         3  truck     14              126000
+        (2 rows)
+        """)
+    expect sql("select * from cars a, cars b where a.mass > b.mass") == printed("""
+      a.name  a.mass  b.name  b.mass
+      truck     9000  sedan     1400
+      (1 row)
+      """)
+    expect sql("select 0.1 + 0.2 as sum where 1 < 2") == printed("sum\n0.3\n(1 row)")
+  })
+}
+
+test "a failure names the formula and the row" with scenarios {
+  with_database(() => {
+    row = "on the row with id = 2, car = 'sedan', dist = 12, dt = 0, radar = 'n/a'"
+    expect sql("select dist / dt from runs")
+      == refusal("line 1, column 1: division by zero in dist / dt, {row}")
+    expect sql("select id from runs where cast(radar as number) > 0")
+      == refusal("line 1, column 1: failed conversion in CAST(radar AS NUMBER) > 0, {row}")
+  })
+}
+
 test "a script with a mistake changes nothing" with scenarios {
   (script, message) = each(
     ("insert into cars values ('a', 1 / 0)", "column 31: division by zero"),
@@ -58,6 +89,10 @@ test "a script with a mistake changes nothing" with scenarios {
     ("create table cars (a text)", "column 14: there's already a table cars"),
     ("create table t (a text, A text)", "column 25: there's already a column a"),
     ("create table t (a date)", "column 19: expected NUMBER or TEXT, but found date"),
+    ("select *", "column 1: SELECT * needs a FROM"),
+    ("select 1 from cars, cars", "column 21: cars is used twice. Give one an alias"),
+    ("select 1 from cars left join runs on 1 = 1", "column 20: expected ;, but found LEFT"),
+    ("select 1 from cars join runs on r.id = 1, runs r", "column 33: there's no column r.id"),
     ("drop table t", "column 12: there's no table t"),
     ("drop table cars runs", "column 17: expected ;, but found runs"),
   )
@@ -91,12 +126,12 @@ test "a reader that goes away ends the tool with 141" with scenarios {
   })
 }
 
-const reads: List<Text> = ["sql db describe"]
+const reads: List<Text> = ["sql db describe", "sql db 'select * from runs, cars'"]
 
 table Script | text: Str {
   insert     | "insert into cars values ('bus', 12000), ('bike', 0); insert into runs values (6, 'bus', 1, 0.001, '?')"
   replace    | "drop table cars; create table cars (name text, mass number); insert into cars values ('cart', 5)"
-  read       | "describe"
+  read       | "describe; select * from cars"
 }
 
 test "two commands at once act as if one ran after the other" with scenarios {

@@ -1,7 +1,10 @@
 // Carries out statements on an open database. Nothing here commits.
 import unicode
 import ./formula { Formula }
+import ./plan
+import ./report { counted }
 import ./scope
+import ./selection
 import ./statement { Statement }
 import ./store { Store }
 import ./tables { Column, Table }
@@ -13,21 +16,20 @@ pub fn run(edit db: Store, statement: Statement) -> Text {
   match statement {
     :create(table, columns) => create(edit db, table, columns)
     :drop(table) => {
-      _ = db.tables.remove(find(db, table))
+      _ = db.tables.remove(db.find(table))
       "dropped {spell(table.text)}\n"
     }
-    :describe(some(table)) => describe(db.tables[find(db, table)])
+    :describe(some(table)) => describe(db.tables[db.find(table)])
     :describe(none) => db.tables.map(table => describe(table)).join("\n")
     :insert(table, rows) => {
-      index = find(db, table)
+      index = db.find(table)
       insert(edit db.tables[index], rows)
     }
+    :select(select) => {
+      checked = selection.check(db, select)
+      report.aligned(checked.headings, checked.answer(db, plan.as_written(checked.query)))
+    }
   }
-}
-
-fn find(db: Store, name: Name) -> Size {
-  db.tables.find_where(table => table.entry.name == name.text)
-    else fail Mistake { at: name.at, message: "there's no table {spell(name.text)}" }
 }
 
 fn create(edit db: Store, name: Name, declared: [(Name, Kind)]) -> Text {
@@ -77,5 +79,3 @@ fn row_of(cells: [Formula], columns: [Column]) -> Row {
 
   row
 }
-
-fn counted(rows: Int) -> Text { rows.with_noun("row", "rows") }

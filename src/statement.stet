@@ -8,11 +8,19 @@ pub type Statement =
   | drop(table: Name)
   | describe(table: Name?)
   | insert(table: Name, rows: List<List<Formula>>)
+  | select(Select)
+
+pub data Select { at: Size, items: List<Item>, joins: List<Join>, filter: Formula? }
+
+pub type Item = all | formula(Formula, heading: Text?)
+
+// A table in the FROM clause. Its alias is its own name unless it's given another.
+pub data Join { table: Name, alias: Name, on: Formula? = none }
 
 pub fn Statement.writes(self) -> Bool {
   match self {
     :create(_, _) | :drop(_) | :insert(_, _) => true
-    :describe(_) => false
+    :describe(_) | :select(_) => false
   }
 }
 
@@ -45,6 +53,8 @@ fn parse_statement(edit input: Tokens) -> Statement {
     table = input.name()
     input.need("values")
     :insert(table, parse_list(edit input, (edit rest) => parse_row(edit rest)))
+  } else if input.peek() is :keyword("select") {
+    :select(parse_select(edit input))
   } else {
     fail input.expected("a statement")
   }
@@ -53,10 +63,10 @@ fn parse_statement(edit input: Tokens) -> Statement {
 // One or more items, with commas between them.
 fn parse_list<T: Owned>(
   edit input: Tokens,
-  parse_item: fn(edit Tokens) -> T fails tokens.Mistake,
+  parse_one: fn(edit Tokens) -> T fails tokens.Mistake,
 ) -> List<T> {
-  var items: List<T> = [parse_item(edit input)]
-  while input.eat(",") { items.push(parse_item(edit input)) }
+  var items: List<T> = [parse_one(edit input)]
+  while input.eat(",") { items.push(parse_one(edit input)) }
   items
 }
 
@@ -71,4 +81,49 @@ fn parse_row(edit input: Tokens) -> List<Formula> {
   cells = parse_list(edit input, (edit rest) => formula.parse(edit rest))
   input.need(")")
   cells
+}
+
+fn parse_select(edit input: Tokens) -> Select {
+  at = input.at()
+  input.need("select")
+  items = parse_list(edit input, (edit rest) => parse_item(edit rest))
+  joins: List<Join> = if input.eat("from") { parse_joins(edit input) } else { [] }
+  Select { at, items, joins, filter: parse_where(edit input) }
+}
+
+fn parse_item(edit input: Tokens) -> Item {
+  if input.eat("*") { return :all }
+  selected = formula.parse(edit input)
+  :formula(selected, if input.eat("as") { input.name().text } else { none })
+}
+
+fn parse_joins(edit input: Tokens) -> List<Join> {
+  var joins: List<Join> = [parse_table(edit input)]
+  loop {
+    if input.eat(",") {
+      joins.push(parse_table(edit input))
+    } else if input.eat("cross") {
+      input.need("join")
+      joins.push(parse_table(edit input))
+    } else if input.eat("inner") or input.peek() is :keyword("join") {
+      input.need("join")
+      join = parse_table(edit input)
+      input.need("on")
+      joins.push(Join { ..join, on: formula.parse(edit input) })
+    } else {
+      return joins
+    }
+  }
+}
+
+fn parse_table(edit input: Tokens) -> Join {
+  table = input.name()
+  Join {
+    table,
+    alias: if input.eat("as") or input.peek() is :name(_) { input.name() } else { table },
+  }
+}
+
+fn parse_where(edit input: Tokens) -> Formula? {
+  if input.eat("where") { formula.parse(edit input) } else { none }
 }

@@ -10,6 +10,7 @@ import file_trees
 import io
 import ./bounds { is_within }
 import ./tables { Entry, Segment, Table }
+import ./tokens { Mistake, Name, spell }
 import ./value { Row }
 
 const magic = "skid catalog\n"
@@ -62,6 +63,11 @@ pub fn open(folder: Path, access: Access) -> Store {
     next_file: catalog.next_file,
     tables: catalog.entries.map(entry => tables.from_entry(entry)),
   }
+}
+
+pub fn Store.find(self, name: Name) -> Size {
+  @tables.find_where(table => table.entry.name == name.text)
+    else fail Mistake { at: name.at, message: "there's no table {spell(name.text)}" }
 }
 
 // The table's rows, in the order that they were added.

@@ -1,0 +1,83 @@
+// SELECT: turns the statement into a query, and the query's rows into an answer.
+import ./execute { Stopped }
+import ./plan { Plan }
+import ./query { Query }
+import ./scope { Scope }
+import ./spelling
+import ./statement { Item, Select }
+import ./store { Store }
+import ./tokens { Mistake, spell }
+import ./value { Row }
+
+pub data Selection {
+  at: Size,
+  query: Query = Query {},
+  tables: List<Size> = [],  // Where the store has each source.
+  labels: List<Text> = [],  // The name of each column of a joined row.
+  headings: List<Text> = [],
+}
+
+pub fn check(db: Store, select: Select) -> Selection {
+  var selection = Selection { at: select.at }, scope = scope.empty()
+  for join in select.joins {
+    index = db.find(join.table)
+    entry = db.tables[index].entry
+    scope.add_table(join.alias, entry.columns)
+    alias = if join.alias.text == entry.name { "" } else { " AS {spell(join.alias.text)}" }
+    selection.query.add_source("{spell(entry.name)}{alias}", entry.bounds)
+    selection.tables.push(index)
+    if join.on is some(on) { selection.query.add_filter(scope.condition(on)) }
+  }
+
+  if select.filter is some(filter) { selection.query.add_filter(scope.condition(filter)) }
+  selection.labels = scope.labels()
+  for item in select.items { selection.add_item(scope, item) }
+  selection
+}
+
+fn Selection.add_item(edit self, scope: Scope, item: Item) {
+  match item {
+    :all => {
+      if @labels.is_empty() { fail Mistake { at: @at, message: "SELECT * needs a FROM" } }
+      for at in 0..@labels.size { @query.outputs.push(:column(at)) }
+      @headings.extend(@labels)
+    }
+    :formula(formula, heading) => {
+      expr = scope.value(formula).expr
+      @headings.push(heading else spelling.of_expr(expr, @labels))
+      @query.outputs.push(expr)
+    }
+  }
+}
+
+pub fn Selection.answer(self, db: Store, plan: Plan) -> List<Row> {
+  tables = @tables.map(index => db.rows(db.tables[index]))
+  execute.run(plan, tables) catch stopped {
+    fail Mistake { at: @at, message: @describe_failure(plan, stopped) }
+  }
+}
+
+// Says what failed in the query's own terms, and on which row.
+fn Selection.describe_failure(self, plan: Plan, stopped: Stopped) -> Text {
+  var slot_labels = List<Text>(), cells = List<Text>()
+  for step in plan.steps {
+    if slot_labels.size == stopped.slots.size { break }
+    match step {
+      :join(source) => for label in @labels[source.start..source.end] {
+        cells.push("{label} = {stopped.slots[slot_labels.size].literal()}")
+        slot_labels.push(label)
+      }
+      :compute(expr) => slot_labels.push(spelling.of_operand(expr, slot_labels))
+      :keep(_) => {}
+    }
+  }
+
+  formula = match stopped.step {
+    :join(_) => panic("a join can't fail")
+    :keep(condition) => spelling.of_condition(condition, slot_labels)
+    :compute(expr) => spelling.of_expr(expr, slot_labels)
+  }
+
+  place = if cells.is_empty() { "" } else { ", on the row with {cells.join(", ")}" }
+  "{stopped.fault.message} in {formula}{place}"
+}
