@@ -3,7 +3,7 @@ import cli
 import io
 import scan
 import system
-import ./session
+import ./session { Output, Settings }
 import ./statement
 import ./store
 import ./tokens { Mistake }
@@ -17,6 +17,7 @@ type Command =
 
 data Sql {
   script: Text?,  // the statements, which are otherwise read from standard input
+  csv: Bool,      // print rows as CSV, and all else on standard error
 }
 
 Options is cli.Cli { command as "COMMAND" }
@@ -28,24 +29,25 @@ data Refusal { message: Text }
 const refused = 1
 const files_failed = 3
 
-fn run_script(folder: Path, script: Str) -> Text {
+fn run_script(folder: Path, script: Str, settings: Settings) -> Output {
   statements = statement.parse_script(script)
   writes = statements.any(statement => statement.writes())
   var db = store.open(folder, if writes { :write } else { :read })
-  output = statements.map(statement => session.run(edit db, statement)).join("")
+  var output = Output {}
+  for statement in statements { session.run(edit db, statement, settings, edit output) }
   if writes { db.commit() }
   output
 }
 
-fn run(command: Command) -> Text {
+fn run(command: Command) -> Output {
   match command {
     :init(folder) => {
       store.init(folder.path())
-      ""
+      Output {}
     }
     :sql(folder, options) => {
       script = options.script else text_of(io.read_stdin())
-      run_script(folder.path(), script) catch Mistake(mistake) {
+      run_script(folder.path(), script, Settings { csv: options.csv }) catch Mistake(mistake) {
         place = scan.position(script, mistake.at)
         fail Refusal { message: "line {place.line}, column {place.column}: {mistake.message}" }
       }
@@ -71,7 +73,8 @@ fn main() -> u8 {
     }
   }
 
-  io.with_stdout(add => add(output)) catch e {
+  if not output.stderr.is_empty() { io.print_error(output.stderr.trim_end()) }
+  io.with_stdout(add => add(output.stdout)) catch e {
     return report(files_failed, "the command succeeded, but its output was lost: {e}")
   }
 

@@ -71,6 +71,28 @@ test "a guarded formula is worked out on the rows that its guard lets through" w
   })
 }
 
+fn csv_of(query: Str) -> Text { sql(query, "--csv").stdout }
+
+test "ORDER BY takes headings, positions and formulas, keeps ties in order and puts NULL last"
+    with scenarios {
+  with_database(() => {
+    expect csv_of("select id from runs order by dt") == "id\n5\n2\n1\n3\n4\n"
+    expect csv_of("select id from runs order by dt desc") == "id\n3\n1\n2\n5\n4\n"
+    expect csv_of("select id from runs order by car desc") == "id\n5\n3\n4\n1\n2\n"
+    expect csv_of("select -id as id from runs order by id asc limit 2") == "id\n-5\n-4\n"
+    expect csv_of("select car, id from runs order by 1, 0 - id limit 2")
+      == "car,id\nsedan,2\nsedan,1\n"
+    expect csv_of("select id from runs limit 0") == "id\n"
+  })
+}
+
+test "CSV tells NULL from an empty text, and has only rows on standard output" with scenarios {
+  with_database(() => {
+    expect sql("drop table runs", "--csv") == CommandResult { stderr: "dropped runs\n" }
+    expect csv_of(`select null as a, '' as b, 'x,"y' as c`) == "a,b,c\n,\"\",\"x,\"\"y\"\n"
+  })
+}
+
 test "a failure names the formula and the row" with scenarios {
   with_database(() => {
     row = "on the row with id = 2, car = 'sedan', dist = 12, dt = 0, radar = 'n/a'"
@@ -93,6 +115,7 @@ test "a script with a mistake changes nothing" with scenarios {
     ("select 1 from cars, cars", "column 21: cars is used twice. Give one an alias"),
     ("select 1 from cars left join runs on 1 = 1", "column 20: expected ;, but found LEFT"),
     ("select 1 from cars join runs on r.id = 1, runs r", "column 33: there's no column r.id"),
+    ("select 1 order by 2", "column 19: no selected value has this position"),
     ("drop table t", "column 12: there's no table t"),
     ("drop table cars runs", "column 17: expected ;, but found runs"),
   )

@@ -1,4 +1,5 @@
 // Lays out a query's rows.
+import csv
 import unicode { Align }
 import ./number
 import ./value { Row, Value }
@@ -13,6 +14,18 @@ pub fn aligned(headings: [Text], rows: [Row]) -> Text {
   })
 
   "{unicode.format_table(lines, alignments)}({counted(rows.size)})\n"
+}
+
+// NULL is an empty cell, and an empty text is "".
+pub fn as_csv(headings: [Text], rows: [Row]) -> Text {
+  var text = ""
+  csv.add_row_with_nulls(edit text, headings, headings.map(_ => false), ',')
+  for row in rows {
+    nulls = row.map(value => value is :null)
+    csv.add_row_with_nulls(edit text, row.map(value => cell(value)), nulls, ',')
+  }
+
+  text
 }
 
 fn cell(value: Value) -> Text {

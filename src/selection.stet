@@ -1,5 +1,7 @@
 // SELECT: turns the statement into a query, and the query's rows into an answer.
 import ./execute { Stopped }
+import ./formula { Formula }
+import ./number
 import ./plan { Plan }
 import ./query { Query }
 import ./scope { Scope }
@@ -12,13 +14,17 @@ import ./value { Row }
 pub data Selection {
   at: Size,
   query: Query = Query {},
-  tables: List<Size> = [],  // Where the store has each source.
-  labels: List<Text> = [],  // The name of each column of a joined row.
-  headings: List<Text> = [],
+  tables: List<Size> = [],    // Where the store has each source.
+  labels: List<Text> = [],    // The name of each column of a joined row.
+  headings: List<Text> = [],  // Any outputs after these are only for sorting.
+  order: List<SortKey> = [],
+  limit: Size?,
 }
 
+pub data SortKey { output: Size, is_descending: Bool }
+
 pub fn check(db: Store, select: Select) -> Selection {
-  var selection = Selection { at: select.at }, scope = scope.empty()
+  var selection = Selection { at: select.at, limit: select.limit }, scope = scope.empty()
   for join in select.joins {
     index = db.find(join.table)
     entry = db.tables[index].entry
@@ -32,7 +38,27 @@ pub fn check(db: Store, select: Select) -> Selection {
   if select.filter is some(filter) { selection.query.add_filter(scope.condition(filter)) }
   selection.labels = scope.labels()
   for item in select.items { selection.add_item(scope, item) }
+  for ordering in select.order {
+    output = selection.output_to_sort_by(scope, ordering.by)
+    selection.order.push(SortKey { output, is_descending: ordering.is_descending })
+  }
+
   selection
+}
+
+// A heading or a position stands for that output. Any other formula becomes one more.
+fn Selection.output_to_sort_by(edit self, scope: Scope, key: Formula) -> Size {
+  if key.shape is :column(none, name) and @headings.find(name) is some(output) { return output }
+  if key.shape is :constant(:number(position)) {
+    if position % number.one != 0 or not 1 <= position / number.one <= @headings.size {
+      fail Mistake { at: key.at, message: "no selected value has this position" }
+    }
+
+    return Size(position / number.one - 1)
+  }
+
+  @query.outputs.push(scope.value(key).expr)
+  @query.outputs.size - 1
 }
 
 fn Selection.add_item(edit self, scope: Scope, item: Item) {
@@ -52,9 +78,28 @@ fn Selection.add_item(edit self, scope: Scope, item: Item) {
 
 pub fn Selection.answer(self, db: Store, plan: Plan) -> List<Row> {
   tables = @tables.map(index => db.rows(db.tables[index]))
-  execute.run(plan, tables) catch stopped {
+  var rows = execute.run(plan, tables) catch stopped {
     fail Mistake { at: @at, message: @describe_failure(plan, stopped) }
   }
+
+  if not @order.is_empty() { rows.sort_with((a, b) => @sorts_before(a, b)) }
+  if @limit is some(limit) { rows.truncate(limit) }
+  for edit row in rows { row.truncate(@headings.size) }
+  rows
+}
+
+// NULL comes last, in either direction.
+fn Selection.sorts_before(self, a: Row, b: Row) -> Bool {
+  for key in @order {
+    match a[key.output].order(b[key.output]) {
+      some(:less) => return not key.is_descending
+      some(:greater) => return key.is_descending
+      some(:equal) => {}
+      none => if a[key.output] != b[key.output] { return b[key.output] is :null }
+    }
+  }
+
+  false
 }
 
 // Says what failed in the query's own terms, and on which row.

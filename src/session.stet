@@ -5,15 +5,23 @@ import ./plan
 import ./report { counted }
 import ./scope
 import ./selection
-import ./statement { Statement }
+import ./statement { Select, Statement }
 import ./store { Store }
 import ./tables { Column, Table }
 import ./tokens { Mistake, Name, spell }
 import ./value { Kind, Row }
 
-// Returns what the statement prints.
-pub fn run(edit db: Store, statement: Statement) -> Text {
-  match statement {
+pub data Settings { csv: Bool }
+
+// With CSV, whatever isn't rows goes to standard error, so that the rows can be piped.
+pub data Output { stdout: Text = "", stderr: Text = "" }
+
+fn Output.add_note(edit self, note: Str, settings: Settings) {
+  if settings.csv { @stderr.add(note) } else { @stdout.add(note) }
+}
+
+pub fn run(edit db: Store, statement: Statement, settings: Settings, edit output: Output) {
+  note = match statement {
     :create(table, columns) => create(edit db, table, columns)
     :drop(table) => {
       _ = db.tables.remove(db.find(table))
@@ -25,11 +33,22 @@ pub fn run(edit db: Store, statement: Statement) -> Text {
       index = db.find(table)
       insert(edit db.tables[index], rows)
     }
-    :select(select) => {
-      checked = selection.check(db, select)
-      report.aligned(checked.headings, checked.answer(db, plan.as_written(checked.query)))
-    }
+    :select(select) => return run_select(db, select, settings, edit output)
   }
+
+  output.add_note(note, settings)
+}
+
+fn run_select(db: Store, select: Select, settings: Settings, edit output: Output) {
+  checked = selection.check(db, select)
+  rows = checked.answer(db, plan.as_written(checked.query))
+  output.stdout.add(
+    if settings.csv {
+      report.as_csv(checked.headings, rows)
+    } else {
+      report.aligned(checked.headings, rows)
+    }
+  )
 }
 
 fn create(edit db: Store, name: Name, declared: [(Name, Kind)]) -> Text {

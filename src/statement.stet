@@ -10,7 +10,16 @@ pub type Statement =
   | insert(table: Name, rows: List<List<Formula>>)
   | select(Select)
 
-pub data Select { at: Size, items: List<Item>, joins: List<Join>, filter: Formula? }
+pub data Select {
+  at: Size,
+  items: List<Item>,
+  joins: List<Join>,
+  filter: Formula?,
+  order: List<Ordering>,
+  limit: Size?,
+}
+
+pub data Ordering { by: Formula, is_descending: Bool }
 
 pub type Item = all | formula(Formula, heading: Text?)
 
@@ -88,7 +97,21 @@ fn parse_select(edit input: Tokens) -> Select {
   input.need("select")
   items = parse_list(edit input, (edit rest) => parse_item(edit rest))
   joins: List<Join> = if input.eat("from") { parse_joins(edit input) } else { [] }
-  Select { at, items, joins, filter: parse_where(edit input) }
+  filter = parse_where(edit input)
+  var order = List<Ordering>()
+  if input.eat("order") {
+    input.need("by")
+    order = parse_list(edit input, (edit rest) => parse_ordering(edit rest))
+  }
+
+  limit: Size? = if input.eat("limit") { input.whole_number() } else { none }
+  Select { at, items, joins, filter, order, limit }
+}
+
+fn parse_ordering(edit input: Tokens) -> Ordering {
+  key = formula.parse(edit input)
+  is_descending = not input.eat("asc") and input.eat("desc")
+  Ordering { by: key, is_descending }
 }
 
 fn parse_item(edit input: Tokens) -> Item {
