@@ -2,8 +2,9 @@
 //
 // They work on a list of slots, which starts empty. A column in a step's formula means a slot, so
 // it may be a table's column or a value that an earlier step computed.
-import ./expr { Condition, Expr }
-import ./query { Query, Source }
+import ./expr { Condition, Expr, truth_of, value_of }
+import ./query { Query, Source, fails_as_written, is_selected, passes_first }
+import ./value { Value }
 
 pub type Step =
   | join(Source)  // Runs the later steps for each of a table's rows, with its cells as new slots.
@@ -11,6 +12,65 @@ pub type Step =
   | compute(Expr)  // Adds a slot.
 
 pub data Plan { steps: List<Step>, outputs: List<Expr> }
+
+pub spec fn joins_in(steps: [Step]) -> [Source] {
+  last = steps.last() else return []
+  earlier = joins_in(steps[..steps.size - 1])
+  if last is :join(source) { earlier + [source] } else { earlier }
+}
+
+pub spec type Progress = running(slots: List<Value>) | dropped | failed
+
+// How far some steps get with one joined row.
+pub spec fn progress(steps: [Step], row: [Value]) -> Progress {
+  last = steps.last() else return :running([])
+  before = progress(steps[..steps.size - 1], row)
+  if before is :running(slots) { progress_by(last, slots, row) } else { before }
+}
+
+pub spec fn progress_by(step: Step, slots: [Value], row: [Value]) -> Progress {
+  match step {
+    :join(source) => {
+      if source.end <= row.size {
+        :running(slots + row[source.start..source.end])
+      } else {
+        :dropped
+      }
+    }
+    :keep(condition) => match truth_of(condition, slots) {
+      some(true) => :running(slots)
+      some(false) => :dropped
+      none => :failed
+    }
+    :compute(expr) => if value_of(expr, slots) is some(value) {
+      :running(slots + [value])
+    } else {
+      :failed
+    }
+  }
+}
+
+// On this row, the plan fails only if the query as written does. Otherwise it selects the row just
+// if the query does, and each output has the same value, or fails in both.
+pub spec fn agrees(plan: Plan, query: Query, row: [Value]) -> Bool {
+  match progress(plan.steps, row) {
+    :failed => fails_as_written(query, row)
+    :dropped => not is_selected(query, row)
+    :running(slots) => is_selected(query, row)
+      and plan.outputs.size == query.outputs.size
+      and every i, output in query.outputs {
+        value_of(plan.outputs[i], slots) == value_of(output, row)
+      }
+  }
+}
+
+// Once a guard has excluded a row, nothing that's written after the guard can make a plan fail on
+// it.
+pub proof fn guards_hold(plan: Plan, query: Query, row: [Value], guard: Size) {
+  require agrees(plan, query, row), guard < query.filters.size
+  require passes_first(query, guard, row), truth_of(query.filters[guard].condition, row) == false
+  claim progress(plan.steps, row) is :dropped
+}
 
 // The plan that does everything in the order that it was written.
 pub fn as_written(query: Query) -> Plan {

@@ -4,7 +4,8 @@
 // short of the last table, since an ON runs before the later tables are joined, and those may be
 // empty.
 import ./bounds { Bounds }
-import ./expr { Condition, Expr }
+import ./expr { Condition, Expr, truth_of, value_of }
+import ./value { Value }
 
 // A table in the FROM clause, which has the columns from `start` to `end` of a joined row.
 pub data Source { label: Text, start: Size, end: Size } where start <= end
@@ -18,6 +19,34 @@ pub data Query {
   columns: List<Bounds> = [],
   filters: List<Filter> = [],
   outputs: List<Expr> = [],
+}
+
+pub spec fn is_stored(query: Query, row: [Value]) -> Bool {
+  row.size <= query.columns.size and every i in 0..row.size { query.columns[i].has(row[i]) }
+}
+
+pub spec fn passes_first(query: Query, count: Int, row: [Value]) -> Bool {
+  every i, filter in query.filters {
+    if i < count { truth_of(filter.condition, row) == true }
+  }
+}
+
+// Whether the answer has a line for this row.
+pub spec fn is_selected(query: Query, row: [Value]) -> Bool {
+  row.size == query.columns.size and passes_first(query, query.filters.size, row)
+}
+
+// Whether running the query as it's written fails on this row. A formula only runs if its tables
+// have been joined, and every filter that's written before it has passed.
+pub spec fn fails_as_written(query: Query, row: [Value]) -> Bool {
+  filter_fails = any i, filter in query.filters {
+    filter.width <= row.size
+      and passes_first(query, i, row)
+      and truth_of(filter.condition, row) is none
+  }
+
+  filter_fails
+    or (is_selected(query, row) and any output in query.outputs { value_of(output, row) is none })
 }
 
 // Adds a condition on the tables that have been joined so far.

@@ -1,0 +1,144 @@
+// A plan that's being put together. It accepts no step that could bring a new error, so the
+// optimizer's choices need no proof of their own.
+import ./expr { Expr, truth_of, value_of }
+import ./facts { Facts, hold }
+import ./plan { Plan, Step, agrees, joins_in, progress }
+import ./query { Query, fails_as_written, is_selected, is_stored }
+import ./slots { are_filled }
+import ./value { Row, Value }
+
+pub type Draft {
+  pub readonly query: Query,
+  pub readonly steps: List<Step> = [],
+  pub readonly held: List<Expr> = [],  // What each slot holds, in terms of the query's columns.
+  pub readonly facts: Facts,           // What's true of any row that gets through the steps.
+  pub readonly is_kept: List<Bool>,    // Which of the query's filters have a step.
+  pub readonly joined: Size = 0,       // How many of the query's tables have been joined.
+  pub readonly width: Size = 0,        // How many of the query's columns have been joined.
+}
+  claim @is_kept.size == @query.filters.size
+  claim @joined <= @query.sources.size and joins_in(@steps) == @query.sources[..@joined]
+  claim every row: Row {
+    if is_stored(@query, row) {
+      is_on_track(@query, @steps, @held, @facts, @is_kept, @width, row)
+    }
+  }
+
+spec fn is_on_track(
+  query: Query,
+  steps: [Step],
+  held: [Expr],
+  facts: Facts,
+  is_kept: [Bool],
+  width: Int,
+  row: [Value],
+) -> Bool {
+  match progress(steps, row) {
+    :failed => fails_as_written(query, row)
+    :dropped => not is_selected(query, row)
+    :running(slots) => width <= row.size
+      and are_filled(held, slots, row)
+      and hold(facts, row)
+      and every i, filter in query.filters {
+        if is_kept.get(i) == true { truth_of(filter.condition, row) == true }
+      }
+  }
+}
+
+pub fn start(query: Query) -> Draft {
+  claim result.query == query
+
+  Draft { query, facts: facts.none_yet(), is_kept: List.filled(query.filters.size, false) }
+}
+
+pub fn Draft.join_next(edit self) {
+  require @joined < @query.sources.size
+  claim @query == old @query
+
+  source = copy @query.sources[@joined]
+  @held.append(List.filled_by(source.end - source.start, i => Expr.column(source.start + i)))
+  @facts = @facts.along_with(stored_facts(@query, source.start, source.end))
+  @joined += 1
+  @width = source.end
+  @steps.push(:join(source))
+}
+
+pub fn stored_facts(query: Query, start: Size, end: Size) -> Facts {
+  require end <= query.columns.size
+  claim every row: Row {
+    if is_stored(query, row) and end <= row.size { hold(result, row) }
+  }
+
+  var known = facts.none_yet()
+  for at in start..end {
+    invariant every row: Row {
+      if is_stored(query, row) and end <= row.size { hold(known, row) }
+    }
+
+    known.add(:column(at), query.columns[at])
+  }
+
+  known
+}
+
+// A filter may run here if it can't fail, or else if every row that gets here would also reach it
+// where it's written.
+pub fn Draft.may_keep(self, index: Size) -> Bool {
+  filter = @query.filters[index]
+  is_behind_its_guards = filter.width <= @width and every i in 0..index { @is_kept[i] }
+  slots.of_condition(filter.condition, @held) is not none
+    and (is_behind_its_guards or not @facts.test(filter.condition).may_fail)
+}
+
+// Adds one of the query's filters. Its callers ask `may_keep` first.
+pub fn Draft.keep(edit self, index: Size) {
+  require index < @query.filters.size and @may_keep(index)
+  claim @query == old @query
+
+  condition = @query.filters[index].condition
+  rewritten = slots.of_condition(condition, @held) else panic("may_keep found its columns")
+  @facts = @facts.along_with(@facts.test(condition).if_passed)
+  @is_kept[index] = true
+  @steps.push(:keep(rewritten))
+}
+
+// An expression may be worked out ahead of its uses only if it can't fail here.
+pub fn Draft.may_compute(self, expr: Expr) -> Bool {
+  slots.of_expr(expr, @held) is not none and not @facts.outlook(expr).may_fail
+}
+
+// Gives an expression a slot, which later steps will share. Its callers ask `may_compute` first.
+pub fn Draft.compute(edit self, expr: Expr) {
+  require @may_compute(expr)
+  claim @query == old @query
+
+  rewritten = slots.of_expr(expr, @held) else panic("may_compute found its columns")
+  @held.push(expr)
+  @steps.push(:compute(rewritten))
+}
+
+// Returns none if a table or a filter has been left out.
+pub fn Draft.finish(self) -> Plan? {
+  claim if result is some(plan) { joins_in(plan.steps) == @query.sources }
+  claim every row: Row {
+    if result is some(plan) and is_stored(@query, row) { agrees(plan, @query, row) }
+  }
+
+  if @joined != @query.sources.size or @width != @query.columns.size { return none }
+  if @is_kept.has(false) { return none }
+  var outputs = List<Expr>()
+  for at, output in @query.outputs {
+    invariant outputs.size == at
+    invariant every slots: Row, row: Row {
+      if are_filled(@held, slots, row) {
+        every i in 0..at {
+          value_of(outputs[i], slots) == value_of(@query.outputs[i], row)
+        }
+      }
+    }
+
+    outputs.push(try slots.of_expr(output, @held))
+  }
+
+  Plan { steps: @steps, outputs }
+}

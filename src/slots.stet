@@ -1,0 +1,45 @@
+// Rewrites a formula on a query's columns as one on a plan's slots. That's where sharing happens:
+// any part that a slot already holds is read from there.
+import ./expr { Condition, Expr, truth_of, value_of }
+import ./value { Row, Value }
+
+// Whether each slot has the value that the expression it's meant to hold has on this row.
+pub spec fn are_filled(held: [Expr], slots: [Value], row: [Value]) -> Bool {
+  held.size == slots.size and every i in 0..held.size { value_of(held[i], row) == slots[i] }
+}
+
+// Returns none if it needs a column that no slot has yet.
+pub fn of_expr(expr: Expr, held: [Expr]) -> Expr? {
+  claim every slots: Row, row: Row {
+    if result is some(rewritten) and are_filled(held, slots, row) {
+      value_of(rewritten, slots) == value_of(expr, row)
+    }
+  }
+
+  if held.find(expr) is some(slot) { return :column(slot) }
+  match expr {
+    :constant(_) => expr
+    :column(_) => none
+    :unary(operator, a) => :unary(operator, try of_expr(a, held))
+    :binary(operator, a, b) => :binary(operator, try of_expr(a, held), try of_expr(b, held))
+    :choice(when, a, b) => {
+      :choice(try of_condition(when, held), try of_expr(a, held), try of_expr(b, held))
+    }
+    :fallback(a, b) => :fallback(try of_expr(a, held), try of_expr(b, held))
+  }
+}
+
+pub fn of_condition(condition: Condition, held: [Expr]) -> Condition? {
+  claim every slots: Row, row: Row {
+    if result is some(rewritten) and are_filled(held, slots, row) {
+      truth_of(rewritten, slots) == truth_of(condition, row)
+    }
+  }
+
+  match condition {
+    :compare(comparison, a, b) => :compare(comparison, try of_expr(a, held), try of_expr(b, held))
+    :has_form(form, a) => :has_form(form, try of_expr(a, held))
+    :both(a, b) => :both(try of_condition(a, held), try of_condition(b, held))
+    :either(a, b) => :either(try of_condition(a, held), try of_condition(b, held))
+  }
+}
