@@ -112,6 +112,26 @@ pub fn Binary.apply(self, left: Value, right: Value) -> Value {
   }
 }
 
+// The expressions that are directly inside this one. All the WHENs of a CASE count as one level.
+pub fn Expr.parts(self) -> List<Expr> {
+  match self {
+    :constant(_) | :column(_) => []
+    :unary(_, a) => [a]
+    :binary(_, a, b) | :fallback(a, b) => [a, b]
+    :choice(when, a, b) => when.operands()
+      + [a]
+      + if b is :choice(_, _, _) { b.parts() } else { [b] }
+  }
+}
+
+pub fn Condition.operands(self) -> List<Expr> {
+  match self {
+    :compare(_, a, b) => [a, b]
+    :has_form(_, a) => [a]
+    :both(a, b) | :either(a, b) => a.operands() + b.operands()
+  }
+}
+
 // What an expression gives on a row, or none if it fails.
 pub spec fn value_of(expr: Expr, row: [Value]) -> Value? {
   match expr {

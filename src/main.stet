@@ -16,8 +16,9 @@ type Command =
   | sql(folder: cli.File, Sql)  // run statements, and save all of their changes or none
 
 data Sql {
-  script: Text?,  // the statements, which are otherwise read from standard input
-  csv: Bool,      // print rows as CSV, and all else on standard error
+  script: Text?,     // the statements, which are otherwise read from standard input
+  csv: Bool,         // print rows as CSV, and all else on standard error
+  as_written: Bool,  // run queries without optimizing them
 }
 
 Options is cli.Cli { command as "COMMAND" }
@@ -47,7 +48,10 @@ fn run(command: Command) -> Output {
     }
     :sql(folder, options) => {
       script = options.script else text_of(io.read_stdin())
-      run_script(folder.path(), script, Settings { csv: options.csv }) catch Mistake(mistake) {
+      run_script(folder.path(), script, Settings {
+        csv: options.csv,
+        as_written: options.as_written,
+      }) catch Mistake(mistake) {
         place = scan.position(script, mistake.at)
         fail Refusal { message: "line {place.line}, column {place.column}: {mistake.message}" }
       }

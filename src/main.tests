@@ -93,6 +93,14 @@ test "CSV tells NULL from an empty text, and has only rows on standard output" w
   })
 }
 
+test "a guard that's written too late may still run first" with scenarios {
+  with_database(() => {
+    query = "select id from runs where dist / dt > 15 and dt > 0"
+    expect csv_of(query) == "id\n1\n"
+    expect sql(query, "--as-written").stderr.contains("division by zero in dist / dt > 15")
+  })
+}
+
 test "a failure names the formula and the row" with scenarios {
   with_database(() => {
     row = "on the row with id = 2, car = 'sedan', dist = 12, dt = 0, radar = 'n/a'"

@@ -1,6 +1,7 @@
 // Carries out statements on an open database. Nothing here commits.
 import unicode
 import ./formula { Formula }
+import ./optimize
 import ./plan
 import ./report { counted }
 import ./scope
@@ -11,7 +12,7 @@ import ./tables { Column, Table }
 import ./tokens { Mistake, Name, spell }
 import ./value { Kind, Row }
 
-pub data Settings { csv: Bool }
+pub data Settings { csv: Bool, as_written: Bool }
 
 // With CSV, whatever isn't rows goes to standard error, so that the rows can be piped.
 pub data Output { stdout: Text = "", stderr: Text = "" }
@@ -41,7 +42,13 @@ pub fn run(edit db: Store, statement: Statement, settings: Settings, edit output
 
 fn run_select(db: Store, select: Select, settings: Settings, edit output: Output) {
   checked = selection.check(db, select)
-  rows = checked.answer(db, plan.as_written(checked.query))
+  chosen = if settings.as_written {
+    plan.as_written(checked.query)
+  } else {
+    optimize.plan_for(checked.query)
+  }
+
+  rows = checked.answer(db, chosen)
   output.stdout.add(
     if settings.csv {
       report.as_csv(checked.headings, rows)

@@ -1,0 +1,171 @@
+import random { Rng }
+import ./bounds
+import ./execute
+import ./formula { Formula }
+import ./number
+import ./plan { Step }
+import ./scope { Scope }
+import ./spelling
+import ./tables { Column }
+import ./tokens { Name }
+import ./value { Value }
+
+fn read(text: Str) -> Formula {
+  var input = tokens.split(text)
+  formula.parse(edit input)
+}
+
+// A table has the numbers x and y and the text raw, and is joined on a condition.
+data Joined { rows: List<Row>, on: Text }
+
+const aliases: List<Text> = ["a", "b", "c"]
+
+fn query_on(joins: [Joined], outputs: [Text]) -> (Query, Scope) {
+  var query = Query {}, scope = scope.empty()
+  columns = [
+    Column { name: "x", kind: :number },
+    Column { name: "y", kind: :number },
+    Column { name: "raw", kind: :text },
+  ]
+  for i, join in joins {
+    var stored = List.filled(3, bounds.nothing)
+    for row in join.rows { bounds.widen(edit stored, row) }
+    scope.add_table(Name { at: 0, text: aliases[i] }, columns)
+    query.add_source(aliases[i], stored)
+    if not join.on.is_empty() { query.add_filter(scope.condition(read(join.on))) }
+  }
+
+  query.outputs = outputs.map(output => scope.value(read(output)).expr)
+  (query, scope)
+}
+
+fn cell(text: Str) -> Value {
+  if number.parse(text) is some(a) { :number(a) } else { :null }
+}
+
+// The steps for a join of two tables, in which x may be zero, y may not, and raw may be a word.
+fn steps_for(condition: Str, output: Str = "1") -> Text {
+  rows: List<Row> = [[cell("0"), cell("1"), :text("n/a")], [cell("9"), cell("5"), :text("2")]]
+  (query, scope) = query_on([Joined { rows, on: "" }, Joined { rows, on: condition }], [output])
+  chosen = plan_for(query)
+  var labels = List<Text>(), lines = List<Text>()
+  for at, step in chosen.steps {
+    match step {
+      :join(source) => {
+        labels.extend(scope.labels()[source.start..source.end])
+        lines.push(source.label)
+      }
+      :keep(kept) => lines.push(spelling.of_condition(kept, labels))
+      :compute(expr) => {
+        lines.push("#{at} = {spelling.of_expr(expr, labels)}")
+        labels.push("#{at}")
+      }
+    }
+  }
+
+  "{lines.join("; ")}; {spelling.of_expr(chosen.outputs[0], labels)}"
+}
+
+test "a filter that can't fail moves ahead of joins and of dearer filters" {
+  expect steps_for("sqrt(b.y) > 2 and b.x > 0 and 1 / a.y < 1")
+    == "a; 1 / a.y < 1; b; b.x > 0; SQRT(b.y) > 2; 1"
+}
+
+test "a filter that needs a guard moves along with it" {
+  expect steps_for("a.x > 0 and 1 / a.x < 1") == "a; a.x > 0; 1 / a.x < 1; b; 1"
+}
+
+test "a guard that comes by way of a join keeps its formula behind that join" {
+  expect steps_for("a.x = b.y and 1 / a.x < 1") == "a; b; a.x = b.y; 1 / a.x < 1; 1"
+}
+
+test "a filter that may fail stays behind all that's written before it" {
+  expect steps_for("sqrt(b.y) > 2 and cast(a.raw as number) > 1")
+    == "a; b; SQRT(b.y) > 2; CAST(a.raw AS NUMBER) > 1; 1"
+}
+
+fn pick(edit rng: Rng, choices: [Str]) -> Text { choices[rng.below(choices.size)] }
+
+// There are few names and numbers, so that guards often apply and parts often repeat.
+fn random_value(edit rng: Rng, tables: Int, depth: Int) -> Text {
+  alias = aliases[rng.below(tables)]
+  if depth == 0 or rng.below(3) == 0 { return "{alias}.{pick(edit rng, ["x", "y"])}" }
+  a = random_value(edit rng, tables, depth - 1)
+  b = random_value(edit rng, tables, depth - 1)
+  match rng.below(12) {
+    0 => pick(edit rng, ["0", "1", "0.001", "null", "9000000000000"])
+    1 => "cast({alias}.raw as number)"
+    2 => "{pick(edit rng, ["sqrt", "abs", "round", "-"])}({a})"
+    3 => "{pick(edit rng, ["nullif", "coalesce"])}({a}, {b})"
+    4 => "case when {random_condition(edit rng, tables, depth - 1)} then {a} else {b} end"
+    5..=8 => "({a} / {b})"
+    else => "({a} {pick(edit rng, ["+", "-", "*"])} {b})"
+  }
+}
+
+fn random_condition(edit rng: Rng, tables: Int, depth: Int) -> Text {
+  a = random_value(edit rng, tables, depth)
+  comparison = pick(edit rng, ["<", "<=", "=", "<>", ">", ">="])
+  match rng.below(if depth == 0 { 7 } else { 9 }) {
+    0 => "{aliases[rng.below(tables)]}.raw is number"
+    1 | 2 => "{a} = {random_value(edit rng, tables, depth)}"
+    3 => "{a} {comparison} {random_value(edit rng, tables, depth)}"
+    4..=6 => "{a} {comparison} 0"
+    else => {
+      (left, right) = (
+        random_condition(edit rng, tables, depth - 1),
+        random_condition(edit rng, tables, depth - 1),
+      )
+      "{pick(edit rng, ["", "not "])}({left} {pick(edit rng, ["and", "or"])} {right})"
+    }
+  }
+}
+
+fn random_join(edit rng: Rng, tables: Int) -> Joined {
+  numbers = ["0", "0", "1", "1", "2", "-1", "0.5", "null", "0.000000000001", "80000000000000"]
+  var rows = List<Row>(), conditions = List<Text>()
+  for _ in 0..rng.below(6) {
+    raw = pick(edit rng, ["0", "1", " 2.5", "n/a"])
+    rows.push([cell(pick(edit rng, numbers)), cell(pick(edit rng, numbers)), :text(raw)])
+  }
+
+  for _ in 0..rng.below(4) {
+    conditions.push(random_condition(edit rng, tables, rng.below(3)))
+  }
+
+  Joined { rows, on: conditions.join(" and ") }
+}
+
+// Every row against every row, with each filter where it's written. It's none if anything fails.
+fn plain_answer(query: Query, joins: [Joined]) -> List<Row>? {
+  var rows: List<Row> = [[]]
+  {
+    for join in joins {
+      rows = rows.flat_map(outer => join.rows.map(inner => outer + inner))
+      for filter in query.filters {
+        rows = rows.filter(row => filter.width != row.size or filter.condition.passes(row))
+      }
+    }
+
+    some(rows.map(row => query.outputs.map(output => output.evaluate(row))))
+  } catch _ {
+    none
+  }
+}
+
+test "a query that succeeds as written gives the same rows when optimized" (seed: u32) {
+  var rng = random.new(seed), joins = List<Joined>()
+  for tables in 1..=1 + rng.below(3) { joins.push(random_join(edit rng, tables)) }
+  outputs: List<Text> = [
+    random_value(edit rng, joins.size, 2),
+    random_value(edit rng, joins.size, 1),
+  ]
+  (query, _) = query_on(joins, outputs)
+  tables = joins.map(join => join.rows)
+  if plain_answer(query, joins) is some(answer) {
+    expect execute.run(plan.as_written(query), tables) == answer
+    expect execute.run(plan_for(query), tables) == answer
+  } else {
+    expect execute.run(plan.as_written(query), tables) fails _
+  }
+}
