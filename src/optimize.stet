@@ -16,10 +16,12 @@ pub fn plan_for(query: Query) -> Plan {
   for _ in query.sources {
     invariant draft.query == query
 
+    hoist_all(edit draft)
     draft.join_next()
     keep_all_allowed(edit draft)
   }
 
+  share_all(edit draft, query.outputs)
   draft.finish() else panic("after the last join, the first filter that's left is always allowed")
 }
 
@@ -33,8 +35,67 @@ fn keep_all_allowed(edit draft: Draft) {
   while waiting.find_where(index => draft.may_keep(index)) is some(position) {
     invariant draft.query == old draft.query
 
-    draft.keep(waiting.remove(position))
+    index = waiting.remove(position)
+    share_all(edit draft, draft.query.filters[index].condition.operands())
+    draft.keep(index)
   }
+}
+
+// Gives a slot to each part of these expressions that will be needed again. That's done just before
+// its first use, when the fewest rows are left and the most guards have passed.
+fn share_all(edit draft: Draft, exprs: [Expr]) {
+  claim draft.query == old draft.query
+
+  var uses = Map<Expr, Int>()
+  for expr in work_left(draft) { count_uses(draft, expr, edit uses) }
+  for expr in exprs { share(edit draft, expr, uses, is_in_repeated: false) }
+}
+
+// A repeated expression's parts are counted only once, since sharing it shares them too.
+fn count_uses(draft: Draft, expr: Expr, edit uses: Map<Expr, Int>) {
+  if is_free(draft, expr) { return }
+  uses.increment(expr)
+  if uses[expr] > 1 { return }
+  for part in expr.parts() { count_uses(draft, part, edit uses) }
+}
+
+fn share(edit draft: Draft, expr: Expr, uses: Map<Expr, Int>, is_in_repeated: Bool) {
+  claim draft.query == old draft.query
+
+  if is_free(draft, expr) { return }
+  is_repeated = is_in_repeated or uses[expr] > 1
+  is_shared = is_repeated and draft.may_compute(expr)
+  for part in expr.parts() { share(edit draft, part, uses, is_repeated and not is_shared) }
+  if is_shared { draft.compute(expr) }
+}
+
+// Works out ahead of a join whatever it can, so that it isn't done again for each row of that
+// table.
+fn hoist_all(edit draft: Draft) {
+  claim draft.query == old draft.query
+
+  for expr in work_left(draft) { hoist(edit draft, expr) }
+}
+
+fn hoist(edit draft: Draft, expr: Expr) {
+  claim draft.query == old draft.query
+
+  if is_free(draft, expr) { return }
+  if draft.may_compute(expr) {
+    share_all(edit draft, expr.parts())
+    draft.compute(expr)
+  } else {
+    for part in expr.parts() { hoist(edit draft, part) }
+  }
+}
+
+fn is_free(draft: Draft, expr: Expr) -> Bool {
+  expr is :constant(_) | :column(_) or draft.held.has(expr)
+}
+
+fn work_left(draft: Draft) -> List<Expr> {
+  waiting_filters(draft).flat_map(index => draft.query.filters[index].condition.operands())
+    + draft.query.outputs
 }
 
 fn waiting_filters(draft: Draft) -> List<Size> {

@@ -84,6 +84,26 @@ test "a filter that may fail stays behind all that's written before it" {
     == "a; b; SQRT(b.y) > 2; CAST(a.raw AS NUMBER) > 1; 1"
 }
 
+test "a repeated formula is shared, after its guard" {
+  expect steps_for("a.x > b.x and b.y / a.x > 1", "b.y / a.x * (b.y / a.x)")
+    == "a; b; a.x > b.x; #3 = b.y / a.x; #3 > 1; #3 * #3"
+}
+
+test "a formula that may fail isn't shared, though its safe parts are" {
+  expect steps_for("1 / (a.x + b.x) > 1", "1 / (a.x + b.x)")
+    == "a; b; #2 = a.x + b.x; 1 / #2 > 1; 1 / #2"
+}
+
+test "a formula leaves its branch only if it's safe without that guard" {
+  expect steps_for("", "case when a.x > 0 then 1 / a.x + 1 / a.y + b.x end")
+    == "a; #1 = 1 / a.y; b; CASE WHEN a.x > 0 THEN 1 / a.x + #1 + b.x END"
+}
+
+test "a formula goes ahead of each join that it doesn't depend on" {
+  expect steps_for("a.x > 0", "2 * 9.81 / a.x * b.x")
+    == "#0 = 2 * 9.81; a; a.x > 0; #3 = #0 / a.x; b; #3 * b.x"
+}
+
 fn pick(edit rng: Rng, choices: [Str]) -> Text { choices[rng.below(choices.size)] }
 
 // There are few names and numbers, so that guards often apply and parts often repeat.
