@@ -1,60 +1,120 @@
 // Runs a plan on its tables' rows.
-import ./expr { Fault }
-import ./plan { Plan, Step }
-import ./value { Row }
+import ./expr { Expr, Fault }
+import ./plan { Plan, Step, progress_by }
+import ./stages { Stage }
+import ./value { Row, Value }
 
 // A step or an output that failed, and the slots that it was given. An output counts as a compute.
 pub data Stopped { fault: Fault, step: Step, slots: Row }
 
-// `tables` has the rows for each join, in order.
+// A joined table's rows that passed its own steps, with the slots that those added, by their keys.
+type Index = Map<Row, List<Row>>
+
+type Run { joins: [Stage], outputs: [Expr], tables: [List<Row>] }
+
+// `tables` has the rows for each join, in order. The results are in the order of the first table's
+// rows, and then the second's, and so on.
 pub fn run(plan: Plan, tables: [List<Row>]) -> List<Row> {
+  staged = stages.of(plan)
   var slots = Row(), results = List<Row>()
-  run_from(plan, 0, tables, edit slots, edit results)
+  var indexes = List<Index?>.filled(tables.size, none)
+  if run_steps(staged.opening, edit slots) {
+    Run { joins: staged.joins, outputs: plan.outputs, tables }.join(
+      0,
+      edit indexes,
+      edit slots,
+      edit results,
+    )
+  }
+
   results
 }
 
-fn run_from(
-  plan: Plan,
-  first: Size,
-  tables: [List<Row>],
+// `indexes` starts with this join's.
+fn Run.join(self, at: Size, edit indexes: [Index?], edit slots: Row, edit results: List<Row>) {
+  stage = @joins.get(at) else return results.push(evaluate_all(@outputs, slots))
+  if stage.on_table.is_empty() and stage.keys.is_empty() {
+    return @join_rows(at, @tables[at], edit indexes[1..], edit slots, edit results)
+  }
+
+  // The index waits for a row to get this far. If none does, the query as written wouldn't run the
+  // table's own steps either, and they may be ones that fail.
+  if indexes[0] is none { indexes[0] = make_index(stage, @tables[at], edit slots) }
+  if indexes[0] is some(index)
+      and index.get(stage.keys.map(key => slots[key.outer])) is some(rows) {
+    @join_rows(at, rows, edit indexes[1..], edit slots, edit results)
+  }
+}
+
+fn Run.join_rows(
+  self,
+  at: Size,
+  rows: [Row],
+  edit later: [Index?],
   edit slots: Row,
   edit results: List<Row>,
 ) {
-  for at in first..plan.steps.size {
-    step = plan.steps[at]
-    if step is :join(_) {
-      outer_size = slots.size
-      for row in tables[0] {
-        slots.extend(row)
-        run_from(plan, at + 1, tables[1..], edit slots, edit results)
-        slots.truncate(outer_size)
-      }
+  stage = @joins[at]
+  for row in rows {
+    slots.extend(row)
+    if run_steps(stage.on_pairs, edit slots) { @join(at + 1, edit later, edit slots, edit results) }
+    slots.truncate(stage.outer.size)
+  }
+}
 
-      return
+fn make_index(stage: Stage, rows: [Row], edit slots: Row) -> Index {
+  var index = Index()
+  for row in rows {
+    slots.extend(row)
+    if run_steps(stage.on_table, edit slots) {
+      values = stage.keys.map(key => slots[key.inner])
+
+      // NULL is equal to nothing, not even NULL.
+      if not values.has(:null) {
+        index.get_or_insert(values, []).push(slots.split_off(stage.outer.size))
+      }
     }
 
-    if not run_step(step, edit slots) { return }
+    slots.truncate(stage.outer.size)
   }
 
-  results.push(plan.outputs.map(output => {
+  index
+}
+
+// Returns whether the row gets through all the steps.
+fn run_steps(steps: [Step], edit slots: Row) -> Bool {
+  for step in steps {
+    goes_on = run_step(step, edit slots) catch fault { fail Stopped { fault, step, slots } }
+    if not goes_on { return false }
+  }
+
+  true
+}
+
+fn run_step(step: Step, edit slots: Row) -> Bool {
+  // It does what the planner's claims take a step to do.
+  claim every row: Row {
+    match progress_by(step, old slots, row) {
+      :running(next) => succeeds and result and slots == next
+      :dropped => succeeds and not result
+      :failed => fails
+    }
+  }
+
+  match step {
+    :join(_) => panic("a stage has no join among its steps")
+    :keep(condition) => condition.passes(slots)
+    :compute(expr) => {
+      slots.push(expr.evaluate(slots))
+      true
+    }
+  }
+}
+
+fn evaluate_all(outputs: [Expr], slots: [Value]) -> Row {
+  outputs.map(output => {
     output.evaluate(slots) catch fault {
       fail Stopped { fault, step: :compute(output), slots: copy slots }
     }
-  }))
-}
-
-// Returns whether the row goes on to the next step.
-fn run_step(step: Step, edit slots: Row) -> Bool {
-  {
-    match step {
-      :join(_) => panic("the caller runs joins")
-      :keep(condition) => condition.passes(slots)
-      :compute(expr) => {
-        slots.push(expr.evaluate(slots))
-        true
-      }
-    }
-  } catch fault {
-    fail Stopped { fault, step, slots }
-  }
+  })
 }

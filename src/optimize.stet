@@ -1,8 +1,10 @@
 // Chooses the order of a plan's steps. Whether a step is allowed is for the draft to say.
 import ./draft { Draft }
-import ./expr { Expr }
+import ./expr { Condition, Expr }
 import ./plan { Plan, agrees, joins_in }
 import ./query { Query, is_stored }
+import ./slots
+import ./stages { Outer }
 import ./value { Row }
 
 pub fn plan_for(query: Query) -> Plan {
@@ -12,13 +14,25 @@ pub fn plan_for(query: Query) -> Plan {
   }
 
   var draft = draft.start(query)
-  keep_all_allowed(edit draft)
-  for _ in query.sources {
+  keep_allowed(edit draft, _ => true)
+  hoist_all(edit draft, none)
+  constant = draft.held.size
+  for index in 0..query.sources.size {
     invariant draft.query == query
 
-    hoist_all(edit draft)
+    if index > 0 { hoist_all(edit draft, none) }
+    outer = Outer { constant, size: draft.held.size }
     draft.join_next()
-    keep_all_allowed(edit draft)
+
+    // Whatever needs just the new table goes first, and then the keys, since src/stages.stet can
+    // then run those without trying every pair of rows.
+    if index > 0 {
+      keep_allowed(edit draft, condition => outer.is_unused_by(condition.operands()))
+      hoist_all(edit draft, outer)
+      keep_allowed(edit draft, condition => outer.key_in(condition) is not none)
+    }
+
+    keep_allowed(edit draft, _ => true)
   }
 
   share_all(edit draft, query.outputs)
@@ -27,12 +41,16 @@ pub fn plan_for(query: Query) -> Plan {
 
 // Each filter runs as early as it may, and the cheapest goes first. It may allow others by what it
 // shows, so the choice is made again each time.
-fn keep_all_allowed(edit draft: Draft) {
+fn keep_allowed(edit draft: Draft, is_wanted: fn(Condition) -> Bool) {
   claim draft.query == old draft.query
 
   var waiting = waiting_filters(draft)
   waiting.sort_by(index => cost_of_all(draft.query.filters[index].condition.operands()))
-  while waiting.find_where(index => draft.may_keep(index)) is some(position) {
+  while waiting.find_where(index => {
+    slots.of_condition(draft.query.filters[index].condition, draft.held) is some(condition)
+      and is_wanted(condition)
+      and draft.may_keep(index)
+  }) is some(position) {
     invariant draft.query == old draft.query
 
     index = waiting.remove(position)
@@ -69,23 +87,25 @@ fn share(edit draft: Draft, expr: Expr, uses: Map<Expr, Int>, is_in_repeated: Bo
   if is_shared { draft.compute(expr) }
 }
 
-// Works out ahead of a join whatever it can, so that it isn't done again for each row of that
-// table.
-fn hoist_all(edit draft: Draft) {
+// Works out now whatever it can, so that it isn't done again for each pair of rows in a join. With
+// `avoiding`, that's only what doesn't use those slots.
+fn hoist_all(edit draft: Draft, avoiding: Outer?) {
   claim draft.query == old draft.query
 
-  for expr in work_left(draft) { hoist(edit draft, expr) }
+  for expr in work_left(draft) { hoist(edit draft, expr, avoiding) }
 }
 
-fn hoist(edit draft: Draft, expr: Expr) {
+fn hoist(edit draft: Draft, expr: Expr, avoiding: Outer?) {
   claim draft.query == old draft.query
 
   if is_free(draft, expr) { return }
-  if draft.may_compute(expr) {
+  is_wanted = slots.of_expr(expr, draft.held) is some(rewritten)
+    and (if avoiding is some(outer) { outer.is_unused_by([rewritten]) } else { true })
+  if is_wanted and draft.may_compute(expr) {
     share_all(edit draft, expr.parts())
     draft.compute(expr)
   } else {
-    for part in expr.parts() { hoist(edit draft, part) }
+    for part in expr.parts() { hoist(edit draft, part, avoiding) }
   }
 }
 

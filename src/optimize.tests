@@ -6,6 +6,7 @@ import ./number
 import ./plan { Step }
 import ./scope { Scope }
 import ./spelling
+import ./stages
 import ./tables { Column }
 import ./tokens { Name }
 import ./value { Value }
@@ -102,6 +103,30 @@ test "a formula leaves its branch only if it's safe without that guard" {
 test "a formula goes ahead of each join that it doesn't depend on" {
   expect steps_for("a.x > 0", "2 * 9.81 / a.x * b.x")
     == "#0 = 2 * 9.81; a; a.x > 0; #3 = #0 / a.x; b; #3 * b.x"
+}
+
+test "a joined table's own work goes first, and then its keys" {
+  expect steps_for("a.x < b.x and a.y + 1 = b.y * 2 and b.x > 0 and a.x = b.x")
+    == "a; #1 = a.y + 1; b; b.x > 0; #4 = b.y * 2; a.x = b.x; #1 = #4; a.x < b.x; 1"
+}
+
+test "NULL keys match nothing, and equal keys keep their rows in order" {
+  rows: List<Row> = [
+    [cell("1"), cell("1"), :null],
+    [:null, cell("2"), :null],
+    [cell("1"), cell("3"), :null],
+  ]
+  (query, _) =
+    query_on([Joined { rows, on: "" }, Joined { rows, on: "b.x = a.x" }], ["a.y * 10 + b.y"])
+  expect stages.of(plan_for(query)).joins[1].keys.size == 1
+  expect execute.run(plan_for(query), [rows, rows]).map(row => row[0].literal())
+    == ["11", "13", "31", "33"]
+}
+
+test "a joined table's own filter doesn't run unless a row gets that far" {
+  rows: List<Row> = [[cell("0"), cell("1"), :null]]
+  (query, _) = query_on([Joined { rows, on: "a.y > 1" }, Joined { rows, on: "1 / b.x > 0" }], ["1"])
+  expect execute.run(plan_for(query), [rows, rows]).is_empty()
 }
 
 fn pick(edit rng: Rng, choices: [Str]) -> Text { choices[rng.below(choices.size)] }

@@ -11,6 +11,14 @@ pub type Step =
   | keep(Condition)  // Goes on only if this passes.
   | compute(Expr)  // Adds a slot.
 
+pub fn Step.operands(self) -> List<Expr> {
+  match self {
+    :join(_) => []
+    :keep(condition) => condition.operands()
+    :compute(expr) => [expr]
+  }
+}
+
 pub data Plan { steps: List<Step>, outputs: List<Expr> }
 
 pub spec fn joins_in(steps: [Step]) -> [Source] {
