@@ -57,7 +57,7 @@ pub fn Draft.join_next(edit self) {
 
   source = copy @query.sources[@joined]
   @held.append(List.filled_by(source.end - source.start, i => Expr.column(source.start + i)))
-  @facts = @facts.along_with(stored_facts(@query, source.start, source.end))
+  @facts.add_all(stored_facts(@query, source.start, source.end))
   @joined += 1
   @width = source.end
   @steps.push(:join(source))
@@ -97,7 +97,7 @@ pub fn Draft.keep(edit self, index: Size) {
 
   condition = @query.filters[index].condition
   rewritten = slots.of_condition(condition, @held) else panic("may_keep found its columns")
-  @facts = @facts.along_with(@facts.test(condition).if_passed)
+  @facts.add_all(@facts.test(condition).if_passed)
   @is_kept[index] = true
   @steps.push(:keep(rewritten))
 }

@@ -164,6 +164,20 @@ pub spec fn truth_of(condition: Condition, row: [Value]) -> Bool? {
   }
 }
 
+// Whether an expression's operands are worked out on a row, and its own operator then has this
+// fault.
+pub spec fn raises(expr: Expr, fault: Fault, row: [Value]) -> Bool {
+  match expr {
+    :unary(operator, a) =>
+      value_of(a, row) is some(operand) and operator.apply(operand) fails found and found == fault
+    :binary(operator, a, b) => value_of(a, row) is some(left)
+      and value_of(b, row) is some(right)
+      and operator.apply(left, right) fails found
+      and found == fault
+    else => false
+  }
+}
+
 pub fn Expr.evaluate(self, row: [Value]) -> Value {
   claim if succeeds { value_of(self, row) == result } else { value_of(self, row) is none }
 

@@ -1,7 +1,7 @@
 // What's known about a row at some point in a query, and what follows from that for a formula.
 import ./bounds { Bounds }
 import ./effect { Effect, Risks }
-import ./expr { Comparison, Condition, Expr, Form, truth_of, value_of }
+import ./expr { Comparison, Condition, Expr, Fault, Form, raises, truth_of, value_of }
 import ./number { Number }
 import ./range { Range }
 import ./value { Row, Value, order_of_numbers }
@@ -46,15 +46,22 @@ pub fn Facts.along_with(self, more: Facts) -> Facts {
   }
 
   var all = copy self
-  for expr, limits in more.known {
-    invariant every row: Row {
-      if hold(self, row) and hold(more, row) { hold(all, row) }
-    }
+  all.add_all(more)
+  all
+}
 
-    all.add(expr, limits)
+pub fn Facts.add_all(edit self, more: Facts) {
+  claim every row: Row {
+    if hold(old self, row) and hold(more, row) { hold(self, row) }
   }
 
-  all
+  for expr, limits in more.known {
+    invariant every row: Row {
+      if hold(old self, row) and hold(more, row) { hold(self, row) }
+    }
+
+    @add(expr, limits)
+  }
 }
 
 // The facts about a row of which at least one is true.
@@ -98,6 +105,10 @@ pub fn Facts.outlook(self, expr: Expr) -> Outlook {
   // was said that it may.
   claim every row: Row {
     if hold(self, row) { foresees(result, expr, row) }
+  }
+
+  claim every row: Row, fault: Fault {
+    if hold(self, row) and raises(expr, fault, row) { result.risks.has(fault) }
   }
 
   outlook = match expr {
