@@ -34,6 +34,8 @@ pub fn Bounds.has(self, value: Value) -> Bool {
 
 pub fn Bounds.has_text(self) -> Bool { @has_words or not @numerals.is_empty() }
 
+pub fn Bounds.is_empty(self) -> Bool { not @has_null and @numbers.is_empty() and not @has_text() }
+
 // The numbers that these values are, or spell.
 pub fn Bounds.readings(self) -> Range { @numbers.union(@numerals) }
 

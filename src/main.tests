@@ -50,24 +50,91 @@ test "DESCRIBE shows the stored bounds, which an insert widens" with scenarios {
   })
 }
 
-test "a guarded formula is worked out on the rows that its guard lets through" with scenarios {
+test "a guarded formula is shared, and the plan names its guard" with scenarios {
   with_database(() => {
     expect sql("""
       select id, car, dist / dt as speed, mass * (dist / dt)
-      from runs r join cars on name = r.car where dt > 0
+      from runs r join cars on name = r.car where dt > 0 and mass > 0
+      order by speed desc limit 5
       """)
       == printed("""
         id  car    speed  mass * (dist / dt)
          1  sedan     20               28000
          3  truck     14              126000
         (2 rows)
+        plan:
+          1. read runs AS r
+          2. keep dt > 0
+          3. compute #1 = dist / dt
+               dist / dt can't divide by zero, as dt is 0.01 to 3.25 in steps of 0.01. Guard: dt > 0
+               dist / dt can't overflow, as it's within -4550 to 4550
+          4. read cars
+          5. keep mass > 0
+          6. join by looking up car = name
+          7. output id, car, #1, mass * #1
+               mass * #1 can't overflow, as it's within -40950000 to 40950000
+          8. sort by #1 DESC
+          9. limit to 5 rows
         """)
-    expect sql("select * from cars a, cars b where a.mass > b.mass") == printed("""
-      a.name  a.mass  b.name  b.mass
-      truck     9000  sedan     1400
-      (1 row)
-      """)
-    expect sql("select 0.1 + 0.2 as sum where 1 < 2") == printed("sum\n0.3\n(1 row)")
+    expect csv_of("select * from cars a, cars b where a.mass > b.mass")
+      == "a.name,a.mass,b.name,b.mass\ntruck,9000,sedan,1400\n"
+    expect sql("select 0.1 as n where 1 < 2", "--csv")
+      == CommandResult { stdout: "n\n0.1\n", stderr: "plan:\n  1. keep 1 < 2\n  2. output 0.1\n" }
+  })
+}
+
+fn plan_has(query: Str, line: Str) -> Bool {
+  sql("explain {query}").stdout.lines().any(shown => shown.trim() == line)
+}
+
+test "the plan finds a guard in a branch, an OR or a join, and says when there's none"
+    with scenarios {
+  (query, line) = each(
+    (
+      "select case when dt <= 0 then 0 else 1 / dt end from runs where id > 1",
+      "1 / dt can't divide by zero, as dt is 0.01 to 3.25 in steps of 0.01, or NULL. Guard: (dt <= 0) IS NOT TRUE",
+    ),
+    (
+      "select id from runs where dt < 1 or sqrt(dt) > 1",
+      "SQRT(dt) can't meet a negative number, as dt is 1 to 3.25 in steps of 0.01, or NULL. Guard: (dt < 1) IS NOT TRUE",
+    ),
+    (
+      "select 1 / b.dt from runs a join runs b on a.id = b.dt",
+      "1 / b.dt can't divide by zero, as b.dt is 1 to 3 in steps of 1. Guard: a.id = b.dt",
+    ),
+    (
+      "select 1 / (b.dt - a.dt) from runs a, runs b where b.dt > a.dt",
+      "1 / (b.dt - a.dt) can't divide by zero, as b.dt - a.dt is 0.01 to 3.75 in steps of 0.01. Guard: b.dt > a.dt",
+    ),
+    (
+      "select cast(radar as number) from runs where radar is number",
+      "CAST(radar AS NUMBER) can't fail to convert, as radar is text that reads as 14 to 20.1 in steps of 0.1. Guard: radar IS NUMBER",
+    ),
+    (
+      "select cast(radar as number) from runs where radar <> 'n/a'",
+      "CAST(radar AS NUMBER) MAY fail to convert. It stays behind radar <> 'n/a'",
+    ),
+    ("select dist / dt from runs", "dist / dt MAY divide by zero. Nothing guards it"),
+    (
+      "select 1 / dt from runs where id > 9 and dt > 9",
+      "1 / dt can't divide by zero, as no row gives it a number. Guard: dt > 9",
+    ),
+  )
+
+  with_database(() => { expect plan_has(query, line) })
+}
+
+test "a new row that widens the bounds sends a formula back behind its guard" with scenarios {
+  with_database(() => {
+    query = "select name from cars where 9000 / mass > 2 and sqrt(mass) > 1"
+    expect plan_has(
+      query,
+      "9000 / mass can't divide by zero, as mass is 1400 to 9000 in steps of 1",
+    )
+    guarded = "select name from cars where sqrt(mass) > 1 and 9000 / mass > 2"
+    expect plan_has(guarded, "2. keep 9000 / mass > 2")
+    expect csv_of("insert into cars values ('ghost', 0); {guarded}") == "name\nsedan\n"
+    expect plan_has(guarded, "3. keep 9000 / mass > 2") and csv_of(guarded) == "name\nsedan\n"
   })
 }
 

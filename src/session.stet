@@ -1,12 +1,13 @@
 // Carries out statements on an open database. Nothing here commits.
 import unicode
+import ./explain
 import ./formula { Formula }
 import ./optimize
-import ./plan
+import ./plan { Plan }
 import ./report { counted }
 import ./scope
-import ./selection
-import ./statement { Select, Statement }
+import ./selection { Selection }
+import ./statement { Statement }
 import ./store { Store }
 import ./tables { Column, Table }
 import ./tokens { Mistake, Name, spell }
@@ -19,6 +20,12 @@ pub data Output { stdout: Text = "", stderr: Text = "" }
 
 fn Output.add_note(edit self, note: Str, settings: Settings) {
   if settings.csv { @stderr.add(note) } else { @stdout.add(note) }
+}
+
+fn Output.add_rows(edit self, headings: [Text], rows: [Row], settings: Settings) {
+  @stdout.add(
+    if settings.csv { report.as_csv(headings, rows) } else { report.aligned(headings, rows) }
+  )
 }
 
 pub fn run(edit db: Store, statement: Statement, settings: Settings, edit output: Output) {
@@ -34,28 +41,27 @@ pub fn run(edit db: Store, statement: Statement, settings: Settings, edit output
       index = db.find(table)
       insert(edit db.tables[index], rows)
     }
-    :select(select) => return run_select(db, select, settings, edit output)
+    :select(select) => {
+      checked = selection.check(db, select)
+      chosen = plan_for(checked, settings)
+      output.add_rows(checked.headings, checked.answer(db, chosen), settings)
+      explain.text_of(chosen, checked)
+    }
+    :explain(select) => {
+      checked = selection.check(db, select)
+      explain.text_of(plan_for(checked, settings), checked)
+    }
   }
 
   output.add_note(note, settings)
 }
 
-fn run_select(db: Store, select: Select, settings: Settings, edit output: Output) {
-  checked = selection.check(db, select)
-  chosen = if settings.as_written {
+fn plan_for(checked: Selection, settings: Settings) -> Plan {
+  if settings.as_written {
     plan.as_written(checked.query)
   } else {
     optimize.plan_for(checked.query)
   }
-
-  rows = checked.answer(db, chosen)
-  output.stdout.add(
-    if settings.csv {
-      report.as_csv(checked.headings, rows)
-    } else {
-      report.aligned(checked.headings, rows)
-    }
-  )
 }
 
 fn create(edit db: Store, name: Name, declared: [(Name, Kind)]) -> Text {

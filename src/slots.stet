@@ -43,3 +43,35 @@ pub fn of_condition(condition: Condition, held: [Expr]) -> Condition? {
     :either(a, b) => :either(try of_condition(a, held), try of_condition(b, held))
   }
 }
+
+// Turns a formula on slots back into one on the query's columns.
+pub fn expanded_expr(expr: Expr, held: [Expr]) -> Expr {
+  claim every slots: Row, row: Row {
+    if are_filled(held, slots, row) { value_of(result, row) == value_of(expr, slots) }
+  }
+
+  match expr {
+    :constant(_) => expr
+    :column(slot) => held[slot]
+    :unary(operator, a) => :unary(operator, expanded_expr(a, held))
+    :binary(operator, a, b) => :binary(operator, expanded_expr(a, held), expanded_expr(b, held))
+    :choice(when, a, b) => {
+      :choice(expanded_condition(when, held), expanded_expr(a, held), expanded_expr(b, held))
+    }
+    :fallback(a, b) => :fallback(expanded_expr(a, held), expanded_expr(b, held))
+  }
+}
+
+pub fn expanded_condition(condition: Condition, held: [Expr]) -> Condition {
+  claim every slots: Row, row: Row {
+    if are_filled(held, slots, row) { truth_of(result, row) == truth_of(condition, slots) }
+  }
+
+  match condition {
+    :compare(comparison, a, b) =>
+      :compare(comparison, expanded_expr(a, held), expanded_expr(b, held))
+    :has_form(form, a) => :has_form(form, expanded_expr(a, held))
+    :both(a, b) => :both(expanded_condition(a, held), expanded_condition(b, held))
+    :either(a, b) => :either(expanded_condition(a, held), expanded_condition(b, held))
+  }
+}

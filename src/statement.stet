@@ -9,6 +9,7 @@ pub type Statement =
   | describe(table: Name?)
   | insert(table: Name, rows: List<List<Formula>>)
   | select(Select)
+  | explain(Select)
 
 pub data Select {
   at: Size,
@@ -29,7 +30,7 @@ pub data Join { table: Name, alias: Name, on: Formula? = none }
 pub fn Statement.writes(self) -> Bool {
   match self {
     :create(_, _) | :drop(_) | :insert(_, _) => true
-    :describe(_) | :select(_) => false
+    :describe(_) | :select(_) | :explain(_) => false
   }
 }
 
@@ -62,6 +63,8 @@ fn parse_statement(edit input: Tokens) -> Statement {
     table = input.name()
     input.need("values")
     :insert(table, parse_list(edit input, (edit rest) => parse_row(edit rest)))
+  } else if input.eat("explain") {
+    :explain(parse_select(edit input))
   } else if input.peek() is :keyword("select") {
     :select(parse_select(edit input))
   } else {
