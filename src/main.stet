@@ -3,10 +3,12 @@ import cli
 import io
 import scan
 import system
+import ./loading
+import ./report { counted }
 import ./session { Output, Settings }
 import ./statement
 import ./store
-import ./tokens { Mistake }
+import ./tokens { Mistake, Name }
 
 // Stores measurement tables, and optimizes queries on them without causing new errors.
 data Options { command: Command }
@@ -14,6 +16,8 @@ data Options { command: Command }
 type Command =
   | init(folder: cli.File)      // make an empty database
   | sql(folder: cli.File, Sql)  // run statements, and save all of their changes or none
+  // add all of a CSV file's rows to a table, or none
+  | load(folder: cli.File, table: Text, file: cli.File)
 
 data Sql {
   script: Text?,     // the statements, which are otherwise read from standard input
@@ -40,11 +44,30 @@ fn run_script(folder: Path, script: Str, settings: Settings) -> Output {
   output
 }
 
+fn load(folder: Path, name: Str, text: Str) -> Output {
+  var db = store.open(folder, :write)
+  index = db.find(Name { at: 0, text: name.lower_ascii() })
+  count = loading.add_csv(edit db.tables[index], text)
+  db.commit()
+  Output { stdout: "inserted {counted(count)}\n" }
+}
+
 fn run(command: Command) -> Output {
   match command {
     :init(folder) => {
       store.init(folder.path())
       Output {}
+    }
+    :load(folder, table, file) => load(
+      folder.path(),
+      table,
+      text_of(io.read(file.path())),
+    ) catch e {
+      match e {
+        Mistake(mistake) => fail Refusal { message: mistake.message }
+        loading.BadFile(bad) => fail Refusal { message: bad.message }
+        else => fail e
+      }
     }
     :sql(folder, options) => {
       script = options.script else text_of(io.read_stdin())
@@ -63,7 +86,7 @@ fn text_of(take input: List<u8>) -> Text {
   input.into_text() else fail Refusal { message: "the input isn't UTF-8" }
 }
 
-fn report(exit_code: u8, message: Str) -> u8 {
+fn complain(exit_code: u8, message: Str) -> u8 {
   io.report(exit_code, "skid: {system.unquoted_line(message)}")
 }
 
@@ -71,15 +94,15 @@ fn main() -> u8 {
   options = cli.read<Options>("skid") catch e { return cli.report(e) }
   output = run(options.command) catch e {
     return match e {
-      Refusal(refusal) => report(refused, refusal.message)
-      store.Problem(problem) => report(files_failed, problem.message)
-      io.Error(error) => report(files_failed, "{error}")
+      Refusal(refusal) => complain(refused, refusal.message)
+      store.Problem(problem) => complain(files_failed, problem.message)
+      io.Error(error) => complain(files_failed, "{error}")
     }
   }
 
   if not output.stderr.is_empty() { io.print_error(output.stderr.trim_end()) }
   io.with_stdout(add => add(output.stdout)) catch e {
-    return report(files_failed, "the command succeeded, but its output was lost: {e}")
+    return complain(files_failed, "the command succeeded, but its output was lost: {e}")
   }
 
   0

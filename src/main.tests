@@ -1,6 +1,6 @@
 // These tests run the real main on a simulated machine.
 import server/scenarios {
-  CommandResult, check_all_or_nothing, check_concurrent, run_command, start_command,
+  CommandResult, check_all_or_nothing, check_concurrent, run_command, start_command, write_file,
 }
 
 const setup = """
@@ -202,6 +202,42 @@ test "a script with a mistake changes nothing" with scenarios {
   })
 }
 
+fn load_cars(text: Str) -> CommandResult {
+  write_file("cars.csv", text)
+  run_command("load db Cars cars.csv")
+}
+
+test "a CSV file is loaded by its header, and empty cells are NULL" with scenarios {
+  with_database(() => {
+    expect load_cars("\u{feff} Mass ,name\r\n 0.5 ,\"a,b\"\r\n,\"\"\r\n\r\n  ,\r\n")
+      == printed("inserted 3 rows")
+    expect csv_of("select * from cars")
+      == "name,mass\ntruck,9000\nsedan,1400\n\"a,b\",0.5\n\"\",\n,\n"
+    expect sql("describe cars").stdout.contains("0.5 to 9000 in steps of 0.1, or NULL")
+  })
+}
+
+test "a CSV file with a mistake adds nothing" with scenarios {
+  (text, message) = each(
+    ("name,mass\nbus,1\nvan,n/a\n", "line 3: mass is a NUMBER column, and can't hold 'n/a'"),
+    (
+      "name,mass\nbus,0.0000000000001\n",
+      "line 2: mass is a NUMBER column, and can't hold '0.0000000000001'",
+    ),
+    ("name,mass\nbus,1\nvan\n", "a row has a different number of cells than the header, on line 3"),
+    ("name\nbus\n", "the header has no mass"),
+    ("name,mass,year\n", "the table has no column year"),
+    ("name,mass,Name\n", "the header has name twice"),
+    ("", "the header has no name"),
+  )
+
+  with_database(() => {
+    before = sql("describe")
+    expect load_cars(text) == refusal(message)
+    expect sql("describe") == before
+  })
+}
+
 test "the other exit codes" with scenarios {
   with_database(() => {
     expect run_command("sql elsewhere describe") == CommandResult {
@@ -211,6 +247,7 @@ test "the other exit codes" with scenarios {
 
     expect run_command("init db")
       == CommandResult { exit_code: 3, stderr: "skid: the folder isn't empty\n" }
+    expect run_command("load db cars missing.csv").exit_code == 3
     expect run_command("sql").exit_code == 2
     expect run_command("sql db", input: [0xff]) == refusal("the input isn't UTF-8")
   })
@@ -242,6 +279,13 @@ test "two commands at once act as if one ran after the other" with scenarios {
 test "whatever fails, the rows and their bounds are both old or both new" with scenarios {
   script = each(Script.all.filter(script => script is not :read))
   with_database(() => check_all_or_nothing("sql db", script.text, reads))
+}
+
+test "whatever fails, a CSV file is loaded whole or not at all" with scenarios {
+  with_database(() => {
+    write_file("cars.csv", "name,mass\nbus,12000\nbike,0\n")
+    check_all_or_nothing("load db cars cars.csv", reads: reads)
+  })
 }
 
 test "whatever fails, init can be run again" with scenarios {
