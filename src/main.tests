@@ -178,6 +178,24 @@ test "a failure names the formula and the row" with scenarios {
   })
 }
 
+test "UPDATE reads each row as it was, and widens the bounds" with scenarios {
+  with_database(() => {
+    expect sql("update runs set dist = dt, dt = dist where id < 3") == printed("updated 2 rows")
+    expect csv_of("select dist, dt from runs limit 3") == "dist,dt\n1.5,30\n0,12\n45.5,3.25\n"
+    expect plan_has("select 1 / dist from runs", "1 / dist MAY divide by zero. Nothing guards it")
+  })
+}
+
+test "DELETE keeps the rows that don't pass, and narrows the bounds" with scenarios {
+  with_database(() => {
+    expect sql("delete from runs where dt <= 0") == printed("deleted 2 rows")
+    expect csv_of("select id from runs") == "id\n1\n3\n4\n"
+    expect sql("describe runs").stdout.contains("1.5 to 3.25 in steps of 0.01, or NULL")
+    expect csv_of("insert into cars values ('bus', 1); delete from cars; select * from cars")
+      == "name,mass\n"
+  })
+}
+
 test "a script with a mistake changes nothing" with scenarios {
   (script, message) = each(
     ("insert into cars values ('a', 1 / 0)", "column 31: division by zero"),
@@ -191,6 +209,12 @@ test "a script with a mistake changes nothing" with scenarios {
     ("select 1 from cars left join runs on 1 = 1", "column 20: expected ;, but found LEFT"),
     ("select 1 from cars join runs on r.id = 1, runs r", "column 33: there's no column r.id"),
     ("select 1 order by 2", "column 19: no selected value has this position"),
+    ("update cars set year = 1", "column 17: there's no column year"),
+    ("update cars set mass = 1, mass = 2", "column 27: mass is set twice"),
+    (
+      "update cars set mass = 1 / (mass - 1400)",
+      "column 8: division by zero, on the row with name = 'sedan', mass = 1400",
+    ),
     ("drop table t", "column 12: there's no table t"),
     ("drop table cars runs", "column 17: expected ;, but found runs"),
   )
@@ -266,6 +290,7 @@ const reads: List<Text> = ["sql db describe", "sql db 'select * from runs, cars'
 table Script | text: Str {
   insert     | "insert into cars values ('bus', 12000), ('bike', 0); insert into runs values (6, 'bus', 1, 0.001, '?')"
   replace    | "drop table cars; create table cars (name text, mass number); insert into cars values ('cart', 5)"
+  update     | "update cars set mass = mass - 1400 where mass < 9000; delete from runs where dt = 0"
   read       | "describe; select * from cars"
 }
 

@@ -6,6 +6,13 @@ import ./value { Row, Value }
 
 pub fn counted(rows: Int) -> Text { rows.with_noun("row", "rows") }
 
+// The end of a message about a failure, which lets the user find the row.
+pub fn on_row(labels: [Text], cells: [Value]) -> Text {
+  if cells.is_empty() { return "" }
+  named = List.filled_by(cells.size, at => "{labels[at]} = {cells[at].literal()}")
+  ", on the row with {named.join(", ")}"
+}
+
 pub fn aligned(headings: [Text], rows: [Row]) -> Text {
   var lines: List<List<Text>> = [copy headings]
   for row in rows { lines.push(row.map(value => cell(value))) }

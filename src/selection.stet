@@ -4,6 +4,7 @@ import ./formula { Formula }
 import ./number
 import ./plan { Plan }
 import ./query { Query }
+import ./report
 import ./scope { Scope }
 import ./spelling
 import ./statement { Item, Select }
@@ -104,12 +105,12 @@ fn Selection.sorts_before(self, a: Row, b: Row) -> Bool {
 
 // Says what failed in the query's own terms, and on which row.
 fn Selection.describe_failure(self, plan: Plan, stopped: Stopped) -> Text {
-  var slot_labels = List<Text>(), cells = List<Text>()
+  var slot_labels = List<Text>(), cells = Row()
   for step in plan.steps {
     if slot_labels.size == stopped.slots.size { break }
     match step {
       :join(source) => for label in @labels[source.start..source.end] {
-        cells.push("{label} = {stopped.slots[slot_labels.size].literal()}")
+        cells.push(stopped.slots[slot_labels.size])
         slot_labels.push(label)
       }
       :compute(expr) => slot_labels.push(spelling.of_operand(expr, slot_labels))
@@ -123,6 +124,5 @@ fn Selection.describe_failure(self, plan: Plan, stopped: Stopped) -> Text {
     :compute(expr) => spelling.of_expr(expr, slot_labels)
   }
 
-  place = if cells.is_empty() { "" } else { ", on the row with {cells.join(", ")}" }
-  "{stopped.fault.message} in {formula}{place}"
+  "{stopped.fault.message} in {formula}{report.on_row(@labels, cells)}"
 }

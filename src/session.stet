@@ -1,5 +1,6 @@
 // Carries out statements on an open database. Nothing here commits.
 import unicode
+import ./editing
 import ./explain
 import ./formula { Formula }
 import ./optimize
@@ -41,6 +42,8 @@ pub fn run(edit db: Store, statement: Statement, settings: Settings, edit output
       index = db.find(table)
       insert(edit db.tables[index], rows)
     }
+    :update(table, assignments, filter) => editing.update(edit db, table, assignments, filter)
+    :delete(table, filter) => editing.delete(edit db, table, filter)
     :select(select) => {
       checked = selection.check(db, select)
       chosen = plan_for(checked, settings)

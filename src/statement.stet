@@ -8,6 +8,8 @@ pub type Statement =
   | drop(table: Name)
   | describe(table: Name?)
   | insert(table: Name, rows: List<List<Formula>>)
+  | update(table: Name, assignments: List<(Name, Formula)>, filter: Formula?)
+  | delete(table: Name, filter: Formula?)
   | select(Select)
   | explain(Select)
 
@@ -29,7 +31,7 @@ pub data Join { table: Name, alias: Name, on: Formula? = none }
 
 pub fn Statement.writes(self) -> Bool {
   match self {
-    :create(_, _) | :drop(_) | :insert(_, _) => true
+    :create(_, _) | :drop(_) | :insert(_, _) | :update(_, _, _) | :delete(_, _) => true
     :describe(_) | :select(_) | :explain(_) => false
   }
 }
@@ -63,6 +65,15 @@ fn parse_statement(edit input: Tokens) -> Statement {
     table = input.name()
     input.need("values")
     :insert(table, parse_list(edit input, (edit rest) => parse_row(edit rest)))
+  } else if input.eat("update") {
+    table = input.name()
+    input.need("set")
+    assignments = parse_list(edit input, (edit rest) => parse_assignment(edit rest))
+    :update(table, assignments, parse_where(edit input))
+  } else if input.eat("delete") {
+    input.need("from")
+    table = input.name()
+    :delete(table, parse_where(edit input))
   } else if input.eat("explain") {
     :explain(parse_select(edit input))
   } else if input.peek() is :keyword("select") {
@@ -93,6 +104,12 @@ fn parse_row(edit input: Tokens) -> List<Formula> {
   cells = parse_list(edit input, (edit rest) => formula.parse(edit rest))
   input.need(")")
   cells
+}
+
+fn parse_assignment(edit input: Tokens) -> (Name, Formula) {
+  column = input.name()
+  input.need("=")
+  (column, formula.parse(edit input))
 }
 
 fn parse_select(edit input: Tokens) -> Select {

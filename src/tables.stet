@@ -38,13 +38,6 @@ pub fn Table.add(edit self, take row: Row) {
   @unsaved.push(row)
 }
 
-// Removes every row. That's the only way that bounds get narrower.
-pub fn Table.clear(edit self) {
-  claim @unsaved.is_empty() and @entry.segments.is_empty()
-
-  self = create(@entry.name, @entry.columns)
-}
-
 pub fn Table.row_count(self) -> Int {
   @entry.segments.sum(segment => segment.row_count) + @unsaved.size
 }
