@@ -1,0 +1,193 @@
+#!/usr/bin/env python3
+"""Compares the built program with a slow model of a query as written, on random queries.
+
+The model shares no code with the program. It uses fractions, SQL's three truth values and nested
+loops. To try more queries, pass a number of databases.
+"""
+import collections
+import math
+import operator
+import os
+import random
+import re
+import subprocess
+import sys
+from fractions import Fraction
+
+UNIT = Fraction(1, 10**12)
+NUMBERS = ["0", "0", "1", "1", "2", "3", "-1", "0.5", "-2.25", "7.125"]
+EXTREMES = ["0.000000000001", "-0.0000005", "9999999", "99999999999999.999999999999"]
+TEXTS = ["0", "1", "10", "9", " 2.5", "-3", "n/a"]
+COMPARISONS = {"<": operator.lt, "<=": operator.le, "=": operator.eq,
+               "<>": operator.ne, ">": operator.gt, ">=": operator.ge}
+ARITHMETIC = {"+": operator.add, "-": operator.sub, "*": operator.mul, "/": operator.truediv}
+
+
+def rounded(x, unit=UNIT):
+    size = math.floor(abs(x) / unit + Fraction(1, 2)) * unit
+    if size >= 10**14:
+        raise OverflowError
+    return -size if x < 0 else size
+
+
+def root(x):
+    return rounded(Fraction(math.isqrt(int(x * 10**60)), 10**30))
+
+
+def strict(function, *operands):
+    def run(row):
+        values = [operand(row) for operand in operands]
+        return None if None in values else function(*values)
+    return run
+
+
+class Generator:
+    """Each method returns some SQL and a function from a row to its value."""
+
+    def __init__(self, rng):
+        self.rng = rng
+        self.aliases = []
+        self.made = []
+
+    def column(self, names):
+        name = f"{self.rng.choice(self.aliases)}.{self.rng.choice(names)}"
+        return name, lambda row: row[name]
+
+    def value(self, depth):
+        # Reusing a formula makes guards apply, and gives the planner something to share.
+        if self.made and self.rng.random() < 0.3:
+            return self.rng.choice(self.made)
+        self.made.append(self.new_value(depth))
+        return self.made[-1]
+
+    def new_value(self, depth):
+        kind = self.rng.randrange(14) if depth > 0 else 0
+        if kind < 3:
+            return self.column(["x", "y"])
+        if kind == 3:
+            text = self.rng.choice(NUMBERS + EXTREMES)
+            return f"({text})", lambda row: Fraction(text)
+        if kind == 4:
+            name, raw = self.column(["raw"])
+            return f"CAST({name} AS NUMBER)", strict(Fraction, raw)
+        a, first = self.value(depth - 1)
+        if kind == 5:
+            sql, function = self.rng.choice([
+                (f"SQRT({a})", root), (f"ABS({a})", abs), (f"-({a})", operator.neg),
+                (f"ROUND({a}, 1)", lambda x: rounded(x, Fraction(1, 10)))])
+            return sql, strict(function, first)
+        b, second = self.value(depth - 1)
+        if kind == 6:
+            return f"NULLIF({a}, {b})", lambda row: None if (x := first(row)) == second(row) else x
+        if kind == 7:
+            return f"COALESCE({a}, {b})", lambda row: second(row) if (x := first(row)) is None else x
+        if kind == 8:
+            when, test = self.condition(depth - 1)
+            return (f"CASE WHEN {when} THEN {a} ELSE {b} END",
+                    lambda row: first(row) if test(row, True) else second(row))
+        symbol = self.rng.choice("+-*//")
+        return f"({a} {symbol} {b})", strict(lambda x, y: rounded(ARITHMETIC[symbol](x, y)), first, second)
+
+    def condition(self, depth):
+        """Its function says whether the condition has the wanted truth. An unknown has neither."""
+        kind = self.rng.randrange(12 if depth > 0 else 9)
+        if kind == 0:
+            name, raw = self.column(["raw"])
+            return f"{name} IS NUMBER", lambda row, wanted: (raw(row) not in (None, "n/a")) == wanted
+        if kind == 1:
+            a, value = self.value(depth)
+            return f"{a} IS NULL", lambda row, wanted: (value(row) is None) == wanted
+        if kind < 9:
+            (a, first), (b, second) = self.value(depth), ("0", lambda row: 0)
+            if kind == 2:
+                (a, first), (b, second) = self.column(["raw"]), self.column(["raw"])
+            elif kind < 6:
+                b, second = self.value(depth)
+            symbol = "=" if kind == 3 else self.rng.choice(list(COMPARISONS))
+            truth = strict(COMPARISONS[symbol], first, second)
+            return f"{a} {symbol} {b}", lambda row, wanted: truth(row) == wanted
+        a, first = self.condition(depth - 1)
+        if kind == 9:
+            return f"NOT ({a})", lambda row, wanted: first(row, not wanted)
+        b, second = self.condition(depth - 1)
+        word = self.rng.choice(["AND", "OR"])
+        return f"({a} {word} {b})", lambda row, wanted: (
+            (all if (word == "AND") == wanted else any)(part(row, wanted) for part in (first, second)))
+
+    def conditions(self):
+        parts = [self.condition(self.rng.randrange(3)) for _ in range(self.rng.randrange(3))]
+        sql = " AND ".join(sql for sql, _ in parts) or "1 = 1"
+        return sql, lambda row: all(test(row, True) for _, test in parts)
+
+
+def random_query(rng, tables):
+    """Returns a query, and its rows, or None if it fails as written."""
+    generator, sql, stages = Generator(rng), "", []
+    for alias in "abc"[:rng.randint(1, 3)]:
+        generator.aliases.append(alias)
+        table = rng.choice(list(tables))
+        on, test = generator.conditions() if sql else (None, lambda row: True)
+        sql += f" JOIN {table} {alias} ON {on}" if on else f"{table} {alias}"
+        stages.append(([{f"{alias}.{k}": v for k, v in row.items()} for row in tables[table]], test))
+    where, is_selected = generator.conditions()
+    outputs = [generator.value(rng.randrange(4)) for _ in range(2)]
+    sql = f"SELECT {outputs[0][0]} AS p, {outputs[1][0]} AS q FROM {sql} WHERE {where}"
+    try:
+        rows = [{}]
+        for table, test in stages:
+            rows = [row for outer in rows for inner in table if test(row := outer | inner)]
+        return sql, [[output(row) for _, output in outputs] for row in rows if is_selected(row)]
+    except (ArithmeticError, ValueError):
+        return sql, None
+
+
+def skid(*arguments):
+    return subprocess.run([os.environ["PROGRAM"], *arguments], capture_output=True, text=True)
+
+
+def make_database(rng, folder):
+    assert skid("init", folder).returncode == 0
+    tables = {}
+    for name in ["s", "t"]:
+        numbers = NUMBERS + rng.choice([[], [None], EXTREMES])
+        rows = [(rng.choice(numbers), rng.choice(numbers), rng.choice(TEXTS + [None]))
+                for _ in range(rng.choice([0, 2, 3, 4, 5, 6, 7, 8]))]
+        statements = [f"CREATE TABLE {name} (x NUMBER, y NUMBER, raw TEXT)"] + [
+            f"INSERT INTO {name} VALUES ({x or 'NULL'}, {y or 'NULL'}, {repr(raw) if raw else 'NULL'})"
+            for x, y, raw in rows]
+        for statement in statements:
+            assert skid("sql", folder, statement).returncode == 0, statement
+        tables[name] = [{"x": x and Fraction(x), "y": y and Fraction(y), "raw": raw} for x, y, raw in rows]
+    return tables
+
+
+def check(folder, sql, expected, seen):
+    plan = skid("sql", folder, f"EXPLAIN {sql}").stdout
+    written, optimized = (skid("sql", folder, sql, "--csv", *flags) for flags in (["--as-written"], []))
+    context = f"\n{folder}: {sql}\n{plan}{expected}\n{written}\n{optimized}"
+    assert plan.startswith("plan:"), context
+    assert not re.search(r"compute .*\n( {7}.*\n)* {7}.* MAY ", plan), context
+    assert optimized.returncode == 0 or (optimized.returncode == 1 and " MAY " in plan), context
+    if expected is None:
+        assert written.returncode == 1 and "on the row with" in written.stderr, context
+    else:
+        assert written.returncode == optimized.returncode == 0 and written.stdout == optimized.stdout, context
+        lines = optimized.stdout.splitlines()[1:]
+        assert [[Fraction(cell) if cell else None for cell in line.split(",")] for line in lines] == expected, context
+    seen["failed"] += expected is None
+    for word in ["compute", "looking up", "Guard:", " MAY "]:
+        seen[word] += bool(expected) and word in plan
+
+
+def main():
+    seen = collections.Counter()
+    for seed in range(int(sys.argv[1]) if len(sys.argv) > 1 else 30):
+        rng = random.Random(seed)
+        tables = make_database(rng, f"db{seed}")
+        for _ in range(50):
+            check(f"db{seed}", *random_query(rng, tables), seen)
+    print(dict(seen))
+    assert min(seen.values()) >= 10, "some kind of plan was hardly tried"
+
+
+main()
