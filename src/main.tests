@@ -241,6 +241,16 @@ test "a CSV file is loaded by its header, and empty cells are NULL" with scenari
   })
 }
 
+test "what's printed as CSV can be loaded again, whatever the columns are called" with scenarios {
+  with_database(() => {
+    expect sql(`create table t ("time (s)" number, "left" text)`).exit_code == 0
+    text = "time (s),left\n1.5,\"a\nb\"\n"
+    write_file("t.csv", text)
+    expect run_command("load db t t.csv").exit_code == 0
+    expect csv_of("select * from t") == text
+  })
+}
+
 test "a CSV file with a mistake adds nothing" with scenarios {
   (text, message) = each(
     ("name,mass\nbus,1\nvan,n/a\n", "line 3: mass is a NUMBER column, and can't hold 'n/a'"),

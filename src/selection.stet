@@ -1,5 +1,6 @@
 // SELECT: turns the statement into a query, and the query's rows into an answer.
 import ./execute { Stopped }
+import ./expr { Expr }
 import ./formula { Formula }
 import ./number
 import ./plan { Plan }
@@ -66,15 +67,22 @@ fn Selection.add_item(edit self, scope: Scope, item: Item) {
   match item {
     :all => {
       if @labels.is_empty() { fail Mistake { at: @at, message: "SELECT * needs a FROM" } }
-      for at in 0..@labels.size { @query.outputs.push(:column(at)) }
-      @headings.extend(@labels)
+      for at in 0..@labels.size { @add_output(scope, :column(at), none) }
     }
-    :formula(formula, heading) => {
-      expr = scope.value(formula).expr
-      @headings.push(heading else spelling.of_expr(expr, @labels))
-      @query.outputs.push(expr)
-    }
+    :formula(formula, heading) => @add_output(scope, scope.value(formula).expr, heading)
   }
+}
+
+// A column's heading has no quotes, so that CSV output can be loaded again.
+fn Selection.add_output(edit self, scope: Scope, expr: Expr, heading: Text?) {
+  spelled = spelling.of_expr(expr, @labels)
+  if expr is :column(at) and spelled == spell(scope.fields[at].column.name) {
+    @headings.push(heading else scope.fields[at].column.name)
+  } else {
+    @headings.push(heading else spelled)
+  }
+
+  @query.outputs.push(expr)
 }
 
 pub fn Selection.answer(self, db: Store, plan: Plan) -> List<Row> {
