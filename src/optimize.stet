@@ -55,6 +55,8 @@ fn keep_allowed(edit draft: Draft, is_wanted: fn(Condition) -> Bool) {
 
     index = waiting.remove(position)
     share_all(edit draft, draft.query.filters[index].condition.operands())
+
+    // allow(slow-guard): the draft checks each step for itself, once for each plan.
     draft.keep(index)
   }
 }
@@ -84,6 +86,8 @@ fn share(edit draft: Draft, expr: Expr, uses: Map<Expr, Int>, is_in_repeated: Bo
   is_repeated = is_in_repeated or uses[expr] > 1
   is_shared = is_repeated and draft.may_compute(expr)
   for part in expr.parts() { share(edit draft, part, uses, is_repeated and not is_shared) }
+
+  // allow(slow-guard): the draft checks each step for itself, once for each plan.
   if is_shared { draft.compute(expr) }
 }
 
@@ -103,6 +107,8 @@ fn hoist(edit draft: Draft, expr: Expr, avoiding: Outer?) {
     and (if avoiding is some(outer) { outer.is_unused_by([rewritten]) } else { true })
   if is_wanted and draft.may_compute(expr) {
     share_all(edit draft, expr.parts())
+
+    // allow(slow-guard): the draft checks each step for itself, once for each plan.
     draft.compute(expr)
   } else {
     for part in expr.parts() { hoist(edit draft, part, avoiding) }

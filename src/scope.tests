@@ -26,6 +26,8 @@ test respelled {
   "(dt + 1) * dt / (2 * dt) <= round(sqrt(dt))" => "(dt + 1) * dt / (2 * dt) <= ROUND(SQRT(dt), 0)"
   "cast(\"Raw Speed\" as number) is null"       => "CAST(\"raw speed\" AS NUMBER) IS NULL"
   "not (dt > 0 or not dt is number)"            => "dt <= 0 AND dt IS NUMBER"
+  "not (dt is null or dt is not number)"        => "dt IS NOT NULL AND dt IS NUMBER"
+  "abs(nullif(dt, 0)) < coalesce(dt, 1)"        => "ABS(NULLIF(dt, 0)) < COALESCE(dt, 1)"
   "dt not between 1 and 2 and dt = 3"           => "(dt < 1 OR dt > 2) AND dt = 3"
   "case when dt = 1 then 'a' else case when dt = 2 then 'b' end end = 'it''s'" =>
     "CASE WHEN dt = 1 THEN 'a' WHEN dt = 2 THEN 'b' END = 'it''s'"
