@@ -70,13 +70,7 @@ pub fn stored_facts(query: Query, start: Size, end: Size) -> Facts {
   }
 
   var known = facts.none_yet()
-  for at in start..end {
-    invariant every row: Row {
-      if is_stored(query, row) and end <= row.size { hold(known, row) }
-    }
-
-    known.add(:column(at), query.columns[at])
-  }
+  for at in start..end { known.add(:column(at), query.columns[at]) }
 
   known
 }

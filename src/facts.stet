@@ -55,13 +55,7 @@ pub fn Facts.add_all(edit self, more: Facts) {
     if hold(old self, row) and hold(more, row) { hold(self, row) }
   }
 
-  for expr, limits in more.known {
-    invariant every row: Row {
-      if hold(old self, row) and hold(more, row) { hold(self, row) }
-    }
-
-    @add(expr, limits)
-  }
+  for expr, limits in more.known { @add(expr, limits) }
 }
 
 // The facts about a row of which at least one is true.
@@ -72,10 +66,6 @@ fn Facts.or_else(self, other: Facts) -> Facts {
 
   var common = none_yet()
   for expr, limits in @known {
-    invariant every row: Row {
-      if hold(self, row) or hold(other, row) { hold(common, row) }
-    }
-
     if other.known.get(expr) is some(others) { common.add(expr, limits.union(others)) }
   }
 

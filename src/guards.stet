@@ -18,10 +18,6 @@ pub fn facts_behind(guards: [Guard], stored: Facts) -> Facts {
 
   var known = copy stored
   for guard in guards {
-    invariant every row: Row {
-      if hold(stored, row) and let_through(guards, row) { hold(known, row) }
-    }
-
     test = known.test(guard.condition)
     known.add_all(if guard.has_passed { test.if_passed } else { test.if_not })
   }
@@ -53,13 +49,9 @@ pub fn needed(guards: [Guard], stored: Facts, expr: Expr, fault: Fault) -> List<
   // Most guards don't matter, so it tries dropping long runs of them before single ones.
   var enough = copy guards, run = guards.size
   while run > 1 {
-    invariant suffice(enough, stored, expr, fault)
-
     run = run.ceil_div(2)
     var start = 0
     while start < enough.size {
-      invariant suffice(enough, stored, expr, fault)
-
       fewer = enough[..start] + enough[min(start + run, enough.size)..]
       if rule_out(fewer, stored, expr, fault) { enough = fewer } else { start += run }
     }

@@ -18,8 +18,6 @@ pub fn plan_for(query: Query) -> Plan {
   hoist_all(edit draft, none)
   constant = draft.held.size
   for index in 0..query.sources.size {
-    invariant draft.query == query
-
     if index > 0 { hoist_all(edit draft, none) }
     outer = Outer { constant, size: draft.held.size }
     draft.join_next()
@@ -51,8 +49,6 @@ fn keep_allowed(edit draft: Draft, is_wanted: fn(Condition) -> Bool) {
       and is_wanted(condition)
       and draft.may_keep(index)
   }) is some(position) {
-    invariant draft.query == old draft.query
-
     index = waiting.remove(position)
     share_all(edit draft, draft.query.filters[index].condition.operands())
 

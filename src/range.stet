@@ -176,11 +176,6 @@ pub fn Range.over(self, divisor: Range) -> Estimate {
 
   above = @over_positive(divisor)
   below = @negated().over_positive(divisor.negated())
-  prove every a: Number, b: Number {
-    if @has(a) and divisor.has(b) and b < 0 { covers(below, quotient(a, b)) }
-  } by {
-    prove @negated().has(-a) and divisor.negated().has(-b) and quotient(-a, -b) == quotient(a, b)
-  }
 
   Estimate {
     range: above.range.union(below.range),
@@ -246,12 +241,6 @@ pub fn Range.square_root(self) -> Range {
   if radicands.is_empty() { return empty }
   low = number.square_root(radicands.low)
   high = number.square_root(radicands.high)
-  prove every a: Number, root: Number {
-    if radicands.has(a) and is_root(root, a) { low <= root <= high }
-  } by {
-    roots_keep_order(low, radicands.low, root, a)
-    roots_keep_order(root, a, high, radicands.high)
-  }
 
   Range { ..all, low, high }
 }

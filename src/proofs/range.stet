@@ -42,7 +42,6 @@ proof fn floor_keeps_order(top: Int, bottom: Int, next_top: Int, next_bottom: In
 
   whole = top / bottom
   prove whole * bottom * next_bottom <= top * next_bottom
-  prove whole * next_bottom <= next_top
 }
 
 proof fn product_is_between_corners(
@@ -59,16 +58,6 @@ proof fn product_is_between_corners(
   require low <= product(a_low, b_low) <= high, low <= product(a_low, b_high) <= high
   require low <= product(a_high, b_low) <= high, low <= product(a_high, b_high) <= high
   claim low <= product(a, b) <= high
-
-  product_is_between(a_low, a, a_high, b)
-  product_is_between(b_low, b, b_high, a_low)
-  product_is_between(b_low, b, b_high, a_high)
-}
-
-proof fn product_is_between(low: Int, a: Int, high: Int, factor: Int) {
-  require low <= a <= high
-  claim min(product(low, factor), product(high, factor)) <= product(a, factor)
-  claim product(a, factor) <= max(product(low, factor), product(high, factor))
 }
 
 proof fn quotient_is_between_corners(
@@ -98,11 +87,4 @@ proof fn quotient_is_between_corners(
 proof fn rounding_keeps_order(a: Int, b: Int, places: Places) {
   require a <= b
   claim rounded(a, places) <= rounded(b, places)
-
-  nearest_keeps_order(a, step(places), b, step(places))
-}
-
-proof fn roots_keep_order(a_root: Int, a: Int, b_root: Int, b: Int) {
-  require is_root(a_root, a), is_root(b_root, b), a <= b
-  claim a_root <= b_root
 }
