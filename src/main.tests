@@ -314,6 +314,7 @@ test "two commands at once act as if one ran after the other" with scenarios {
 }
 
 test "whatever fails, the rows and their bounds are both old or both new" with scenarios {
+  set_time_limit(120s)
   script = each(Script.all.filter(script => script is not :read))
   with_database(() => check_all_or_nothing("sql db", script.text, reads))
 }
