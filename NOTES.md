@@ -25,3 +25,26 @@
    running, and once it has succeeded they stay saved.
 6. I never get a wrong number in place of an error: nothing wraps, no digit that I typed is dropped,
    and a damaged file is reported.
+
+## Other rules
+- Tables are joined in the order that they're written. Without `ORDER BY`, and among ties, rows come
+  in the order that they were added, by the first table and then by each later one.
+- `ORDER BY` puts NULL last in either direction. A lone name means a heading if there is one, and a
+  lone number means a position. Text is compared by its bytes.
+- `LIMIT` applies last, so it doesn't guard a formula.
+- Arithmetic on NULL gives NULL, so `NULL / 0` isn't an error. `NULL IS NUMBER` is false.
+- Text reads as a number if it's digits with an optional sign and point, and any spaces around them.
+  `1e3`, `1,000` and a number with too many digits don't, so nothing is rounded on the way in.
+- Numbers and text don't mix without `CAST`, and a condition isn't a value.
+- Numbers print without zeros at the end of the fraction.
+- Names ignore ASCII case, even in double quotes, which allow any other characters. `--` starts a
+  comment.
+- A formula may be nested 500 deep, where each operator in a chain and each `WHEN` is a level, and
+  the subject of a `BETWEEN` counts double. A deeper one is refused.
+- In CSV, an empty cell is NULL, and `""` is an empty text. A blank cell in a NUMBER column is NULL.
+  Blank lines are skipped, so a table with one column can't load a NULL text.
+- `UPDATE` and `DELETE` aren't optimized. If they change any row, they rewrite the table, and its
+  bounds shrink to fit what's left.
+- A script prints nothing unless all of it succeeds. After exit code 3, its changes are either all
+  saved or all lost, so look before you run it again.
+- A command that writes waits for all others on that database. Those that only read run together.
