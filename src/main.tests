@@ -307,6 +307,7 @@ table Script | text: Str {
 }
 
 test "two commands at once act as if one ran after the other" with scenarios {
+  set_time_limit(120s)
   (first, second) = (each(Script.all), each(Script.all))
   with_database(() => {
     check_concurrent("sql db", "sql db", reads, first_input: first.text, second_input: second.text)
