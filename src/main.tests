@@ -168,6 +168,17 @@ test "a guard that's written too late may still run first" with scenarios {
   })
 }
 
+test "a join's key guards a formula on the joined table" with scenarios {
+  with_database(() => {
+    expect csv_of("""
+      create table a (k number); insert into a values (1);
+      create table b (k number, dt number); insert into b values (1, 2), (2, 0);
+      select a.k from a join b on a.k = b.k where 1 / b.dt > 0
+      """)
+      == "a.k\n1\n"
+  })
+}
+
 test "a failure names the formula and the row" with scenarios {
   with_database(() => {
     row = "on the row with id = 2, car = 'sedan', dist = 12, dt = 0, radar = 'n/a'"

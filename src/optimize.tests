@@ -198,13 +198,7 @@ fn plain_answer(query: Query, joins: [Joined]) -> List<Row>? {
   }
 }
 
-test "a query that succeeds as written gives the same rows when optimized" (seed: u32) {
-  var rng = random.new(seed), joins = List<Joined>()
-  for tables in 1..=1 + rng.below(3) { joins.push(random_join(edit rng, tables)) }
-  outputs: List<Text> = [
-    random_value(edit rng, joins.size, 2),
-    random_value(edit rng, joins.size, 1),
-  ]
+fn expect_plain_answer(joins: [Joined], outputs: [Text]) {
   (query, _) = query_on(joins, outputs)
   tables = joins.map(join => join.rows)
   if plain_answer(query, joins) is some(answer) {
@@ -212,5 +206,53 @@ test "a query that succeeds as written gives the same rows when optimized" (seed
     expect execute.run(plan_for(query), tables) == answer
   } else {
     expect execute.run(plan.as_written(query), tables) fails _
+  }
+}
+
+test "a query that succeeds as written gives the same rows when optimized" (seed: u32) {
+  var rng = random.new(seed), joins = List<Joined>()
+  for tables in 1..=1 + rng.below(3) { joins.push(random_join(edit rng, tables)) }
+  outputs: List<Text> = [
+    random_value(edit rng, joins.size, 2),
+    random_value(edit rng, joins.size, 1),
+  ]
+  expect_plain_answer(joins, outputs)
+}
+
+// There's one for each place that a step can run: before the join, on the joined table alone, as
+// a key, and on pairs. Each keeps the second of `trap_rows` out of a, out of b, or out of both.
+const trap_guards: List<Text> = [
+  "1 = 0", "a.x = 1", "sqrt(b.x) = 1", "a.y = b.x", "b.y = a.x", "a.y + 1 = b.x * 2",
+  "a.x + b.x < 3",
+]
+
+// Each fails on the second of `trap_rows`.
+const trap_formulas: List<Text> = [
+  "1 / 0 > 0",
+  "1 / a.y > 0",
+  "1 / b.y > 0",
+  "1 / (a.y * b.y) > 0",
+  "a.x = 1 / b.y",
+  "cast(b.raw as number) = a.x",
+  "sqrt(b.y - 1) >= 0",
+  "b.x * 60000000000000 > 0",
+]
+
+fn trap_rows() -> List<Row> {
+  [[cell("1"), cell("1"), :text("1")], [cell("2"), cell("0"), :text("n/a")]]
+}
+
+// Random queries seldom have a formula that only a guard keeps from failing.
+test "no kind of formula gets ahead of any kind of guard" {
+  (guard, formula) = (each(trap_guards), each(trap_formulas))
+  for conditions in [
+    ["", "{guard} and {formula}", ""],
+    ["", "a.x = b.x and {guard} and {formula}", ""],
+    ["", "{guard} and a.x = b.x and {formula}", ""],
+    ["", guard, formula],
+    ["", "", "{guard} and {formula}"],
+  ] {
+    joins = conditions.map(on => Joined { rows: trap_rows(), on })
+    expect_plain_answer(joins, ["a.x * 100 + b.x * 10 + c.x"])
   }
 }
