@@ -114,6 +114,10 @@ pub fn Binary.apply(self, left: Value, right: Value) -> Value {
 
 // The expressions that are directly inside this one. All the WHENs of a CASE count as one level.
 pub fn Expr.parts(self) -> List<Expr> {
+  claim every from: Int, to: Int {
+    if self is not :column(_) { all_avoid(result, from, to) == avoids(self, from, to) }
+  }
+
   match self {
     :constant(_) | :column(_) => []
     :unary(_, a) => [a]
@@ -125,11 +129,39 @@ pub fn Expr.parts(self) -> List<Expr> {
 }
 
 pub fn Condition.operands(self) -> List<Expr> {
+  claim every from: Int, to: Int {
+    all_avoid(result, from, to) == condition_avoids(self, from, to)
+  }
+
   match self {
     :compare(_, a, b) => [a, b]
     :has_form(_, a) => [a]
     :both(a, b) | :either(a, b) => a.operands() + b.operands()
   }
+}
+
+// Whether an expression uses none of the columns in `from..to`.
+pub spec fn avoids(expr: Expr, from: Int, to: Int) -> Bool {
+  match expr {
+    :constant(_) => true
+    :column(at) => not from <= at < to
+    :unary(_, a) => avoids(a, from, to)
+    :binary(_, a, b) | :fallback(a, b) => avoids(a, from, to) and avoids(b, from, to)
+    :choice(when, a, b) =>
+      condition_avoids(when, from, to) and avoids(a, from, to) and avoids(b, from, to)
+  }
+}
+
+pub spec fn condition_avoids(condition: Condition, from: Int, to: Int) -> Bool {
+  match condition {
+    :compare(_, a, b) => avoids(a, from, to) and avoids(b, from, to)
+    :has_form(_, a) => avoids(a, from, to)
+    :both(a, b) | :either(a, b) => condition_avoids(a, from, to) and condition_avoids(b, from, to)
+  }
+}
+
+pub spec fn all_avoid(exprs: [Expr], from: Int, to: Int) -> Bool {
+  every expr in exprs { avoids(expr, from, to) }
 }
 
 // What an expression gives on a row, or none if it fails.

@@ -2,7 +2,7 @@
 //
 // They work on a list of slots, which starts empty. A column in a step's formula means a slot, so
 // it may be a table's column or a value that an earlier step computed.
-import ./expr { Condition, Expr, truth_of, value_of }
+import ./expr { Condition, Expr, all_avoid, avoids, condition_avoids, truth_of, value_of }
 import ./query { Query, Source, fails_as_written, is_selected, passes_first }
 import ./value { Value }
 
@@ -11,7 +11,17 @@ pub type Step =
   | keep(Condition)  // Goes on only if this passes.
   | compute(Expr)  // Adds a slot.
 
+pub spec fn step_avoids(step: Step, from: Int, to: Int) -> Bool {
+  match step {
+    :join(_) => true
+    :keep(condition) => condition_avoids(condition, from, to)
+    :compute(expr) => avoids(expr, from, to)
+  }
+}
+
 pub fn Step.operands(self) -> List<Expr> {
+  claim every from: Int, to: Int { all_avoid(result, from, to) == step_avoids(self, from, to) }
+
   match self {
     :join(_) => []
     :keep(condition) => condition.operands()
@@ -25,6 +35,18 @@ pub spec fn joins_in(steps: [Step]) -> [Source] {
   last = steps.last() else return []
   earlier = joins_in(steps[..steps.size - 1])
   if last is :join(source) { earlier + [source] } else { earlier }
+}
+
+// How many slots some steps add.
+pub spec fn slots_in(steps: [Step]) -> Int {
+  claim result >= 0
+
+  last = steps.last() else return 0
+  slots_in(steps[..steps.size - 1]) + match last {
+    :join(source) => source.end - source.start
+    :keep(_) => 0
+    :compute(_) => 1
+  }
 }
 
 pub spec type Progress = running(slots: List<Value>) | dropped | failed

@@ -1,7 +1,7 @@
 // Splits a plan at its joins, and finds the steps that needn't run for every pair of rows. This
 // only saves repeating a step on the same values, so it brings no new errors.
-import ./expr { Comparison, Condition, Expr }
-import ./plan { Plan, Step }
+import ./expr { Comparison, Condition, Expr, all_avoid }
+import ./plan { Plan, Step, slots_in, step_avoids }
 import ./query { Source }
 
 // The slots that are filled when a table is joined. The first `constant` of them were computed
@@ -9,7 +9,7 @@ import ./query { Source }
 pub data Outer { constant: Size, size: Size }
 
 // Two slots that have to be equal, so that the joined table's rows can be looked up by one of them.
-pub data Key { outer: Size, inner: Size }
+pub data Key { outer: Size, inner: Size, condition: Condition }
 
 // A join and the steps up to the next, in order.
 pub data Stage {
@@ -22,7 +22,50 @@ pub data Stage {
 
 pub data Stages { opening: List<Step> = [], joins: List<Stage> = [] }
 
+pub spec fn key_steps(keys: [Key]) -> [Step] { keys.map(key => Step.keep(key.condition)) }
+
+pub spec fn steps_of(stage: Stage) -> [Step] {
+  stage.on_table + key_steps(stage.keys) + stage.on_pairs
+}
+
+// The steps of a plan that has been split, put together again.
+pub spec fn in_order(opening: [Step], joins: [Stage]) -> [Step] {
+  last = joins.last() else return opening
+  in_order(opening, joins[..joins.size - 1]) + [Step.join(last.source)] + steps_of(last)
+}
+
+pub spec fn has_no_join(steps: [Step]) -> Bool {
+  every step in steps { step is not :join(_) }
+}
+
+pub spec fn is_key(key: Key, outer: Outer) -> Bool {
+  key.condition is :compare(comparison, :column(a), :column(b))
+    and comparison == (Comparison { equal: true })
+    and key.outer == min(a, b)
+    and key.inner == max(a, b)
+    and key.outer < outer.size <= key.inner
+}
+
+// The table's own steps use nothing from another table, and each key has a slot on either side.
+pub spec fn is_separated(stage: Stage) -> Bool {
+  has_no_join(stage.on_table)
+    and has_no_join(stage.on_pairs)
+    and (every step in stage.on_table { step_avoids(step, stage.outer.constant, stage.outer.size) })
+    and every key in stage.keys { is_key(key, stage.outer) }
+}
+
+pub spec fn are_sound(opening: [Step], joins: [Stage]) -> Bool {
+  last = joins.last() else return has_no_join(opening)
+  earlier = joins[..joins.size - 1]
+  are_sound(opening, earlier)
+    and is_separated(last)
+    and last.outer.constant == slots_in(opening)
+    and last.outer.size == slots_in(in_order(opening, earlier))
+}
+
 pub fn Outer.is_unused_by(self, exprs: [Expr]) -> Bool {
+  claim result == all_avoid(exprs, @constant, @size)
+
   exprs.all(expr => {
     if expr is :column(slot) { not @constant <= slot < @size } else { @is_unused_by(expr.parts()) }
   })
@@ -30,7 +73,7 @@ pub fn Outer.is_unused_by(self, exprs: [Expr]) -> Bool {
 
 pub fn Outer.key_in(self, condition: Condition) -> Key? {
   :compare(comparison, :column(a), :column(b)) = condition else return none
-  key = Key { outer: min(a, b), inner: max(a, b) }
+  key = Key { outer: min(a, b), inner: max(a, b), condition }
   if comparison == (Comparison { equal: true }) and key.outer < @size <= key.inner {
     key
   } else {
@@ -39,8 +82,18 @@ pub fn Outer.key_in(self, condition: Condition) -> Key? {
 }
 
 pub fn of(plan: Plan) -> Stages {
+  // No step is lost or changes places, so none gets ahead of a guard.
+  claim in_order(result.opening, result.joins) == plan.steps
+  claim are_sound(result.opening, result.joins)
+
   var stages = Stages {}, slot_count: Size = 0
-  for step in plan.steps {
+  for at, step in plan.steps {
+    invariant in_order(stages.opening, stages.joins) == plan.steps[..at]
+    invariant are_sound(stages.opening, stages.joins) and slot_count == slots_in(plan.steps[..at])
+    invariant if stages.joins.first() is some(first) {
+      first.outer.size == slots_in(stages.opening)
+    }
+
     if step is :join(source) {
       constant = stages.joins.first()?.outer.size else slot_count
       stages.joins.push(Stage { source, outer: Outer { constant, size: slot_count } })
@@ -60,6 +113,10 @@ pub fn of(plan: Plan) -> Stages {
 }
 
 fn Stage.add(edit self, step: Step) {
+  claim steps_of(self) == steps_of(old self) + [step]
+  claim @source == old @source and @outer == old @outer
+  claim if is_separated(old self) and step is not :join(_) { is_separated(self) }
+
   if not @on_pairs.is_empty() {
     @on_pairs.push(step)
   } else if @keys.is_empty() and @outer.is_unused_by(step.operands()) {
