@@ -1,7 +1,7 @@
 // Runs a plan on its tables' rows.
-import ./expr { Expr, Fault }
+import ./expr { Expr, Fault, any_fails, values_of }
 import ./plan { Plan, Step, progress_by }
-import ./stages { Stage }
+import ./stages { Stage, after, entries, fails_on_table, inner_values }
 import ./value { Row, Value }
 
 // A step or an output that failed, and the slots that it was given. An output counts as a compute.
@@ -62,12 +62,25 @@ fn Run.join_rows(
   }
 }
 
+spec fn is_index(index: Index, stage: Stage, rows: [Row], slots: [Value]) -> Bool {
+  not fails_on_table(stage, rows, slots) and every values: Row {
+    (index.get(values) else []) == entries(stage, rows, slots, values)
+  }
+}
+
 fn make_index(stage: Stage, rows: [Row], edit slots: Row) -> Index {
+  require slots.size == stage.outer.size
+  claim fails == fails_on_table(stage, rows, old slots)
+  claim if succeeds { slots == old slots and is_index(result, stage, rows, slots) }
+
   var index = Index()
-  for row in rows {
+  for at, row in rows {
+    invariant slots == old slots and is_index(index, stage, rows[..at], slots)
+
     slots.extend(row)
     if run_steps(stage.on_table, edit slots) {
       values = stage.keys.map(key => slots[key.inner])
+      prove values == inner_values(stage.keys, slots)
 
       // NULL is equal to nothing, not even NULL.
       if not values.has(:null) {
@@ -83,7 +96,18 @@ fn make_index(stage: Stage, rows: [Row], edit slots: Row) -> Index {
 
 // Returns whether the row gets through all the steps.
 fn run_steps(steps: [Step], edit slots: Row) -> Bool {
-  for step in steps {
+  claim match after(steps, old slots) {
+    :running(next) => succeeds and result and slots == next
+    :dropped => succeeds and not result
+    :failed => fails
+  }
+
+  claim (old slots).is_prefix_of(slots)
+
+  for at, step in steps {
+    invariant after(steps[..at], old slots) == :running(slots)
+
+    proof stages.after_both(steps[..at + 1], steps[at + 1..], old slots)
     goes_on = run_step(step, edit slots) catch fault { fail Stopped { fault, step, slots } }
     if not goes_on { return false }
   }
@@ -93,12 +117,10 @@ fn run_steps(steps: [Step], edit slots: Row) -> Bool {
 
 fn run_step(step: Step, edit slots: Row) -> Bool {
   // It does what the planner's claims take a step to do.
-  claim every row: Row {
-    match progress_by(step, old slots, row) {
-      :running(next) => succeeds and result and slots == next
-      :dropped => succeeds and not result
-      :failed => fails
-    }
+  claim match progress_by(step, old slots, []) {
+    :running(next) => succeeds and result and slots == next
+    :dropped => succeeds and not result
+    :failed => fails
   }
 
   match step {
@@ -112,6 +134,9 @@ fn run_step(step: Step, edit slots: Row) -> Bool {
 }
 
 fn evaluate_all(outputs: [Expr], slots: [Value]) -> Row {
+  claim fails == any_fails(outputs, slots)
+  claim if succeeds { result == values_of(outputs, slots) }
+
   outputs.map(output => {
     output.evaluate(slots) catch fault {
       fail Stopped { fault, step: :compute(output), slots: copy slots }

@@ -196,6 +196,15 @@ pub spec fn truth_of(condition: Condition, row: [Value]) -> Bool? {
   }
 }
 
+pub spec fn any_fails(exprs: [Expr], row: [Value]) -> Bool {
+  any expr in exprs { value_of(expr, row) is none }
+}
+
+// What some expressions give on a row, if none of them fails.
+pub spec fn values_of(exprs: [Expr], row: [Value]) -> List<Value> {
+  exprs.map(expr => value_of(expr, row) else :null)
+}
+
 // Whether an expression's operands are worked out on a row, and its own operator then has this
 // fault.
 pub spec fn raises(expr: Expr, fault: Fault, row: [Value]) -> Bool {

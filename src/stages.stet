@@ -1,8 +1,13 @@
 // Splits a plan at its joins, and finds the steps that needn't run for every pair of rows. This
 // only saves repeating a step on the same values, so it brings no new errors.
-import ./expr { Comparison, Condition, Expr, all_avoid }
-import ./plan { Plan, Step, slots_in, step_avoids }
+part proofs/stages
+
+import ./expr {
+  Comparison, Condition, Expr, all_avoid, avoids, condition_avoids, truth_of, value_of,
+}
+import ./plan { Plan, Progress, Step, progress_by, slots_in, step_avoids }
 import ./query { Source }
+import ./value { Row, Value }
 
 // The slots that are filled when a table is joined. The first `constant` of them were computed
 // before any table, and so are the same for every row.
@@ -61,6 +66,55 @@ pub spec fn are_sound(opening: [Step], joins: [Stage]) -> Bool {
     and is_separated(last)
     and last.outer.constant == slots_in(opening)
     and last.outer.size == slots_in(in_order(opening, earlier))
+}
+
+// How far steps between two joins get, from the slots that are filled so far.
+pub spec fn after(steps: [Step], slots: [Value]) -> Progress {
+  claim if result is :running(next) {
+    next.size == slots.size + slots_in(steps) and next[..slots.size] == slots
+  }
+
+  last = steps.last() else return :running(slots)
+  before = after(steps[..steps.size - 1], slots)
+  if before is :running(next) { progress_by(last, next, []) } else { before }
+}
+
+pub spec fn fails_on_table(stage: Stage, rows: [Row], slots: [Value]) -> Bool {
+  any cells in rows { after(stage.on_table, slots + cells) is :failed }
+}
+
+spec fn slot(slots: [Value], at: Int) -> Value { slots.get(at) else :null }
+
+pub spec fn outer_values(keys: [Key], slots: [Value]) -> [Value] {
+  keys.map(key => slot(slots, key.outer))
+}
+
+pub spec fn inner_values(keys: [Key], slots: [Value]) -> [Value] {
+  keys.map(key => slot(slots, key.inner))
+}
+
+pub spec fn is_found_by(values: [Value], keys: [Key], slots: [Value]) -> Bool {
+  values == inner_values(keys, slots) and not values.has(:null)
+}
+
+// The rows that looking up these values should find, with the slots that their own steps add.
+pub spec fn entries(stage: Stage, rows: [Row], slots: [Value], values: [Value]) -> [List<Value>] {
+  last = rows.last() else return []
+  earlier = entries(stage, rows[..rows.size - 1], slots, values)
+  if after(stage.on_table, slots + last) is :running(next)
+      and is_found_by(values, stage.keys, next) {
+    earlier + [next[slots.size..]]
+  } else {
+    earlier
+  }
+}
+
+// Whether these could be the slots of two rows that reach one join.
+pub spec fn are_alike(outer: Outer, a: [Value], b: [Value]) -> Bool {
+  outer.constant <= outer.size
+    and a.size == outer.size
+    and b.size == outer.size
+    and a[..outer.constant] == b[..outer.constant]
 }
 
 pub fn Outer.is_unused_by(self, exprs: [Expr]) -> Bool {
