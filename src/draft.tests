@@ -17,13 +17,19 @@ fn up_to_nine(low: Int) -> Bounds {
   }
 }
 
-// FROM a, b WHERE a.t > 0 AND 1 / a.t > 0, when a.t is from `low` to 9.
-fn guarded_query(low: Int) -> Query {
-  var query = Query { outputs: [inverse()] }
+// SELECT 1 / a.t FROM a, b, when a.t is from `low` to 9.
+fn query_where(condition: Condition, low: Int) -> Query {
+  var query = query.empty()
   query.add_source("a", [up_to_nine(low)])
   query.add_source("b", [up_to_nine(0)])
-  query.add_filter(:both(is_positive(:column(0)), is_positive(inverse())))
+  query.add_filter(condition)
+  query.outputs.push(inverse())
   query
+}
+
+// WHERE a.t > 0 AND 1 / a.t > 0
+fn guarded_query(low: Int) -> Query {
+  query_where(:both(is_positive(:column(0)), is_positive(inverse())), low)
 }
 
 test "a division waits for its guard, and then may go ahead of a join" {
@@ -46,9 +52,7 @@ test "a division needs no guard if the stored bounds leave out zero" {
 }
 
 test "an unguarded division waits for the join, since the other table may be empty" {
-  var query = guarded_query(0)
-  _ = query.filters.remove(0)
-  var draft = start(query)
+  var draft = start(query_where(is_positive(inverse()), 0))
   draft.join_next()
   expect not draft.may_keep(0)
   draft.join_next()

@@ -1,7 +1,13 @@
 // Runs a plan on its tables' rows.
+part proofs/execute
+
 import ./expr { Expr, Fault, any_fails, values_of }
-import ./plan { Plan, Step, progress_by }
-import ./stages { Stage, after, entries, fails_on_table, inner_values }
+import ./plan { Plan, Progress, Step, answer, fails_somewhere, joins_in, progress_by, slots_in }
+import ./query { fit, width_of }
+import ./stages {
+  Stage, Stages, after, entries, fails_on_table, inner_values, is_separated, outer_values, reached,
+  sources_of, steps_of,
+}
 import ./value { Row, Value }
 
 // A step or an output that failed, and the slots that it was given. An output counts as a compute.
@@ -10,21 +16,40 @@ pub data Stopped { fault: Fault, step: Step, slots: Row }
 // A joined table's rows that passed its own steps, with the slots that those added, by their keys.
 type Index = Map<Row, List<Row>>
 
-type Run { joins: [Stage], outputs: [Expr], tables: [List<Row>] }
+type Run { joins: [Stage], outputs: [Expr], tables: [List<Row>], constants: ProofOnly<Row> }
+  claim @tables.size == @joins.size
+  claim every at, stage in @joins {
+    is_separated(stage)
+      and stage.outer.constant == @constants.size
+      and every cells in @tables[at] { cells.size == stage.source.end - stage.source.start }
+  }
+  claim every at in 1..@joins.size { @joins[at].outer.size == stages.slots_after(@joins[at - 1]) }
 
 // `tables` has the rows for each join, in order. The results are in the order of the first table's
 // rows, and then the second's, and so on.
 pub fn run(plan: Plan, tables: [List<Row>]) -> List<Row> {
+  proved require fit(tables, joins_in(plan.steps))
+
+  // The stages and the indexes only save time. They add no error, and hide none.
+  claim fails == fails_somewhere(plan, tables, [])
+  claim if succeeds { result == answer(plan, tables, []) }
+
   staged = stages.of(plan)
+  proof stages.each_is_sound(staged.opening, staged.joins)
+  proof stages.without_joins([], staged.opening, [])
+  proof nothing_follows(plan, staged, tables, 0, [])
   var slots = Row(), results = List<Row>()
   var indexes = List<Index?>.filled(tables.size, none)
   if run_steps(staged.opening, edit slots) {
-    Run { joins: staged.joins, outputs: plan.outputs, tables }.join(
-      0,
-      edit indexes,
-      edit slots,
-      edit results,
-    )
+    joining = Run {
+      joins: staged.joins,
+      outputs: plan.outputs,
+      tables,
+      constants: proof_only(slots),
+    }
+
+    proof follows_plan(joining, plan, staged, 0, [])
+    joining.join(0, edit indexes, edit slots, edit results)
   }
 
   results
@@ -32,14 +57,26 @@ pub fn run(plan: Plan, tables: [List<Row>]) -> List<Row> {
 
 // `indexes` starts with this join's.
 fn Run.join(self, at: Size, edit indexes: [Index?], edit slots: Row, edit results: List<Row>) {
+  proved require reach(self, at, slots) and are_current(self, at, indexes)
+  claim fails == fails_from(self, at, old slots)
+  claim if succeeds { results == old results + lines_from(self, at, old slots) }
+  claim if succeeds { slots == old slots and are_current(self, at, indexes) }
+
   stage = @joins.get(at) else return results.push(evaluate_all(@outputs, slots))
   if stage.on_table.is_empty() and stage.keys.is_empty() {
     return @join_rows(at, @tables[at], edit indexes[1..], edit slots, edit results)
   }
 
+  proof lookup_loses_nothing(self, at, @tables[at], slots)
+
   // The index waits for a row to get this far. If none does, the query as written wouldn't run the
   // table's own steps either, and they may be ones that fail.
-  if indexes[0] is none { indexes[0] = make_index(stage, @tables[at], edit slots) }
+  if indexes[0] is none {
+    index = make_index(stage, @tables[at], edit slots)
+    proof serves_all(self, at, index, slots)
+    indexes[0] = index
+  }
+
   if indexes[0] is some(index)
       and index.get(stage.keys.map(key => slots[key.outer])) is some(rows) {
     @join_rows(at, rows, edit indexes[1..], edit slots, edit results)
@@ -54,8 +91,21 @@ fn Run.join_rows(
   edit slots: Row,
   edit results: List<Row>,
 ) {
+  proved require at < @joins.size and reach(self, at, slots) and fill(self, at, rows)
+  proved require are_current(self, at + 1, later)
+  claim fails == fails_with(self, at, rows, old slots)
+  claim if succeeds {
+    results == old results + lines_with(self, at, rows, old slots)
+  }
+
+  claim if succeeds { slots == old slots and are_current(self, at + 1, later) }
+
   stage = @joins[at]
-  for row in rows {
+  for done, row in rows {
+    invariant slots == old slots and are_current(self, at + 1, later)
+    invariant results == old results + lines_with(self, at, rows[..done], slots)
+    invariant not fails_with(self, at, rows[..done], slots)
+
     slots.extend(row)
     if run_steps(stage.on_pairs, edit slots) { @join(at + 1, edit later, edit slots, edit results) }
     slots.truncate(stage.outer.size)

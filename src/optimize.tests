@@ -22,7 +22,7 @@ data Joined { rows: List<Row>, on: Text }
 const aliases: List<Text> = ["a", "b", "c"]
 
 fn query_on(joins: [Joined], outputs: [Text]) -> (Query, Scope) {
-  var query = Query {}, scope = scope.empty()
+  var query = query.empty(), scope = scope.empty()
   columns = [
     Column { name: "x", kind: :number },
     Column { name: "y", kind: :number },

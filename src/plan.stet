@@ -2,9 +2,12 @@
 //
 // They work on a list of slots, which starts empty. A column in a step's formula means a slot, so
 // it may be a table's column or a value that an earlier step computed.
-import ./expr { Condition, Expr, all_avoid, avoids, condition_avoids, truth_of, value_of }
+import ./expr {
+  Condition, Expr, all_avoid, any_fails, avoids, condition_avoids, truth_of, value_of, values_of,
+}
 import ./query { Query, Source, fails_as_written, is_selected, passes_first }
-import ./value { Value }
+import ./stages
+import ./value { Row, Value }
 
 pub type Step =
   | join(Source)  // Runs the later steps for each of a table's rows, with its cells as new slots.
@@ -80,6 +83,30 @@ pub spec fn progress_by(step: Step, slots: [Value], row: [Value]) -> Progress {
   }
 }
 
+pub spec fn fails_on(plan: Plan, row: [Value]) -> Bool {
+  match progress(plan.steps, row) {
+    :running(slots) => any_fails(plan.outputs, slots)
+    :dropped => false
+    :failed => true
+  }
+}
+
+// Whether the plan fails on `row`, or on any that comes of joining these tables to it in turn.
+pub spec fn fails_somewhere(plan: Plan, tables: [List<Row>], row: [Value]) -> Bool {
+  if fails_on(plan, row) { return true }
+  next = tables.first() else return false
+  any cells in next { fails_somewhere(plan, tables[1..], row + cells) }
+}
+
+// The lines that the plan gives if it's tried on every way of joining these tables to `row`.
+pub spec fn answer(plan: Plan, tables: [List<Row>], row: [Value]) -> [List<Value>] {
+  if tables.first() is some(next) {
+    return next.flat_map(cells => answer(plan, tables[1..], row + cells))
+  }
+
+  if progress(plan.steps, row) is :running(slots) { [values_of(plan.outputs, slots)] } else { [] }
+}
+
 // On this row, the plan fails only if the query as written does. Otherwise it selects the row just
 // if the query does, and each output has the same value, or fails in both.
 pub spec fn agrees(plan: Plan, query: Query, row: [Value]) -> Bool {
@@ -104,9 +131,15 @@ pub proof fn guards_hold(plan: Plan, query: Query, row: [Value], guard: Size) {
 
 // The plan that does everything in the order that it was written.
 pub fn as_written(query: Query) -> Plan {
+  claim joins_in(result.steps) == query.sources
+
   var steps = filters_at(query, 0)
-  for source in query.sources {
+  proof stages.without_joins([], steps, [])
+  for at, source in query.sources {
+    invariant joins_in(steps) == query.sources[..at]
+
     steps.push(:join(source))
+    proof stages.without_joins(steps, filters_at(query, source.end), [])
     steps.append(filters_at(query, source.end))
   }
 

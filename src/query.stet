@@ -5,20 +5,40 @@
 // empty.
 import ./bounds { Bounds }
 import ./expr { Condition, Expr, truth_of, value_of }
-import ./value { Value }
+import ./value { Row, Value }
 
 // A table in the FROM clause, which has the columns from `start` to `end` of a joined row.
-pub data Source { label: Text, start: Size, end: Size } where start <= end
+pub data Source { label: Text, start: Size, end: Size } where start < end
 
 // One of the parts that AND joins in an ON or a WHERE. `width` is the number of columns that have
 // been joined where it's written.
 pub data Filter { condition: Condition, width: Size }
 
-pub data Query {
-  sources: List<Source> = [],
-  columns: List<Bounds> = [],
-  filters: List<Filter> = [],
-  outputs: List<Expr> = [],
+pub type Query {
+  pub readonly sources: List<Source> = [],
+  pub readonly columns: List<Bounds> = [],
+  pub readonly filters: List<Filter> = [],
+  pub outputs: List<Expr> = [],
+}
+  claim are_end_to_end(@sources) and @columns.size == width_of(@sources, @sources.size)
+  claim every source in @sources { source.end <= @columns.size }
+
+pub fn empty() -> Query { Query {} }
+
+// How many columns the first few tables have.
+pub spec fn width_of(sources: [Source], count: Int) -> Int {
+  if sources.get(count - 1) is some(last) { last.end } else { 0 }
+}
+
+pub spec fn are_end_to_end(sources: [Source]) -> Bool {
+  every at, source in sources { width_of(sources, at) == source.start }
+}
+
+// Whether there's a table for each source, with rows of its width.
+pub spec fn fit(tables: [List<Row>], sources: [Source]) -> Bool {
+  are_end_to_end(sources) and tables.size == sources.size and every at, source in sources {
+    every cells in tables[at] { cells.size == source.end - source.start }
+  }
 }
 
 pub spec fn is_stored(query: Query, row: [Value]) -> Bool {
@@ -51,6 +71,8 @@ pub spec fn fails_as_written(query: Query, row: [Value]) -> Bool {
 
 // Adds a condition on the tables that have been joined so far.
 pub fn Query.add_filter(edit self, condition: Condition) {
+  claim @sources == old @sources and @columns == old @columns and @outputs == old @outputs
+
   if condition is :both(a, b) {
     @add_filter(a)
     @add_filter(b)

@@ -3,19 +3,20 @@ import ./execute { Stopped }
 import ./expr { Expr }
 import ./formula { Formula }
 import ./number
-import ./plan { Plan }
+import ./plan { Plan, joins_in }
 import ./query { Query }
 import ./report
 import ./scope { Scope }
 import ./spelling
 import ./statement { Item, Select }
 import ./store { Store }
+import ./tables { Table }
 import ./tokens { Mistake, spell }
 import ./value { Row }
 
 pub data Selection {
   at: Size,
-  query: Query = Query {},
+  query: Query = query.empty(),
   tables: List<Size> = [],    // Where the store has each source.
   labels: List<Text> = [],    // The name of each column of a joined row.
   headings: List<Text> = [],  // Any outputs after these are only for sorting.
@@ -25,7 +26,17 @@ pub data Selection {
 
 pub data SortKey { output: Size, is_descending: Bool }
 
+// Whether each source has the stored bounds of the table that its rows will come from.
+pub spec fn reads_from(query: Query, indexes: [Size], stored: [Table]) -> Bool {
+  indexes.size == query.sources.size and every at, source in query.sources {
+    stored.get(indexes[at]) is some(table)
+      and table.entry.bounds == query.columns[source.start..source.end]
+  }
+}
+
 pub fn check(db: Store, select: Select) -> Selection {
+  claim if succeeds { reads_from(result.query, result.tables, db.tables) }
+
   var selection = Selection { at: select.at, limit: select.limit }, scope = scope.empty()
   for join in select.joins {
     index = db.find(join.table)
@@ -86,6 +97,8 @@ fn Selection.add_output(edit self, scope: Scope, expr: Expr, heading: Text?) {
 }
 
 pub fn Selection.answer(self, db: Store, plan: Plan) -> List<Row> {
+  proved require reads_from(@query, @tables, db.tables) and joins_in(plan.steps) == @query.sources
+
   tables = @tables.map(index => db.rows(db.tables[index]))
   var rows = execute.run(plan, tables) catch stopped {
     fail Mistake { at: @at, message: @describe_failure(plan, stopped) }

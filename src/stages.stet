@@ -5,8 +5,8 @@ part proofs/stages
 import ./expr {
   Comparison, Condition, Expr, all_avoid, avoids, condition_avoids, truth_of, value_of,
 }
-import ./plan { Plan, Progress, Step, progress_by, slots_in, step_avoids }
-import ./query { Source }
+import ./plan { Plan, Progress, Step, joins_in, progress, progress_by, slots_in, step_avoids }
+import ./query { Source, are_end_to_end, width_of }
 import ./value { Row, Value }
 
 // The slots that are filled when a table is joined. The first `constant` of them were computed
@@ -33,11 +33,18 @@ pub spec fn steps_of(stage: Stage) -> [Step] {
   stage.on_table + key_steps(stage.keys) + stage.on_pairs
 }
 
+pub spec fn slots_after(stage: Stage) -> Int {
+  width = stage.source.end - stage.source.start
+  stage.outer.size + width + slots_in(stage.on_table) + slots_in(stage.on_pairs)
+}
+
 // The steps of a plan that has been split, put together again.
 pub spec fn in_order(opening: [Step], joins: [Stage]) -> [Step] {
   last = joins.last() else return opening
   in_order(opening, joins[..joins.size - 1]) + [Step.join(last.source)] + steps_of(last)
 }
+
+pub spec fn sources_of(joins: [Stage]) -> [Source] { joins.map(stage => stage.source) }
 
 pub spec fn has_no_join(steps: [Step]) -> Bool {
   every step in steps { step is not :join(_) }

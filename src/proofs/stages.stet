@@ -119,3 +119,142 @@ pub proof fn lookup_is_faithful(stage: Stage, slots: [Value], cells: [Value]) {
     prove outer_values(stage.keys, slots) == outer_values(stage.keys, next)
   }
 }
+
+pub proof fn without_joins(first: [Step], second: [Step], row: [Value]) {
+  require has_no_join(second)
+  claim joins_in(first + second) == joins_in(first)
+  claim progress(first + second, row)
+    == if progress(first, row) is :running(slots) {
+      after(second, slots)
+    } else {
+      progress(first, row)
+    }
+}
+
+proof fn stays_stopped(steps: [Step], count: Int, row: [Value]) {
+  require 0 <= count <= steps.size
+  claim progress(steps[..count], row) is :running(_)
+    or progress(steps, row) == progress(steps[..count], row)
+}
+
+proof fn keys_add_no_slots(keys: [Key]) {
+  claim slots_in(key_steps(keys)) == 0
+
+  if keys.size > 0 {
+    keys_add_no_slots(keys[..keys.size - 1])
+    prove key_steps(keys)[..keys.size - 1] == key_steps(keys[..keys.size - 1])
+  }
+}
+
+proof fn slots_of_stage(before: [Step], stage: Stage) {
+  require stage.outer.size == slots_in(before)
+  claim slots_in(before + [Step.join(stage.source)] + steps_of(stage)) == slots_after(stage)
+
+  slots_in_both(before + [Step.join(stage.source)], steps_of(stage))
+  slots_in_both(stage.on_table + key_steps(stage.keys), stage.on_pairs)
+  slots_in_both(stage.on_table, key_steps(stage.keys))
+  keys_add_no_slots(stage.keys)
+}
+
+pub proof fn each_is_sound(opening: [Step], joins: [Stage]) {
+  require are_sound(opening, joins)
+  claim has_no_join(opening) and joins_in(in_order(opening, joins)) == sources_of(joins)
+  claim every stage in joins {
+    is_separated(stage) and stage.outer.constant == slots_in(opening)
+  }
+
+  claim if joins.first() is some(first) { first.outer.size == slots_in(opening) }
+  claim every at in 1..joins.size { joins[at].outer.size == slots_after(joins[at - 1]) }
+  claim if joins.last() is some(last) { slots_in(in_order(opening, joins)) == slots_after(last) }
+
+  if joins.last() is some(last) {
+    earlier = joins[..joins.size - 1]
+    each_is_sound(opening, earlier)
+    slots_of_stage(in_order(opening, earlier), last)
+    without_joins(in_order(opening, earlier) + [Step.join(last.source)], steps_of(last), [])
+  } else {
+    without_joins([], opening, [])
+  }
+}
+
+proof fn starts_with_stages(opening: [Step], joins: [Stage], count: Int) {
+  require 0 <= count <= joins.size
+  claim in_order(opening, joins[..count]).is_prefix_of(in_order(opening, joins))
+
+  if count < joins.size { starts_with_stages(opening, joins[..joins.size - 1], count) }
+}
+
+// How far the first few stages get with a joined row.
+pub spec fn reached(split: Stages, count: Int, row: [Value]) -> Progress {
+  if not 0 <= count <= split.joins.size { return :dropped }
+  progress(in_order(split.opening, split.joins[..count]), row)
+}
+
+proof fn one_more_stage(split: Stages, at: Int, row: [Value]) {
+  require are_sound(split.opening, split.joins), 0 <= at < split.joins.size
+
+  spec stage = split.joins[at]
+  claim reached(split, at + 1, row) == match reached(split, at, row) {
+    :running(slots) if stage.source.end <= row.size =>
+      after(steps_of(stage), slots + row[stage.source.start..stage.source.end])
+    :failed => Progress.failed
+    else => Progress.dropped
+  }
+
+  each_is_sound(split.opening, split.joins)
+  without_joins(
+    in_order(split.opening, split.joins[..at]) + [Step.join(stage.source)],
+    steps_of(stage),
+    row,
+  )
+}
+
+proof fn later_cells_are_ignored(split: Stages, count: Int, row: [Value], cells: [Value]) {
+  require are_sound(split.opening, split.joins), are_end_to_end(sources_of(split.joins))
+  require 0 <= count <= split.joins.size, width_of(sources_of(split.joins), count) <= row.size
+  claim reached(split, count, row + cells) == reached(split, count, row)
+
+  if count == 0 {
+    each_is_sound(split.opening, split.joins)
+    without_joins([], split.opening, row)
+    without_joins([], split.opening, row + cells)
+  } else {
+    later_cells_are_ignored(split, count - 1, row, cells)
+    one_more_stage(split, count - 1, row)
+    one_more_stage(split, count - 1, row + cells)
+  }
+}
+
+// What the earlier stages did for a row needn't be done again for each row that's joined to it.
+pub proof fn carries_on(split: Stages, at: Int, row: [Value], cells: [Value]) {
+  require are_sound(split.opening, split.joins), are_end_to_end(sources_of(split.joins))
+  require 0 <= at < split.joins.size, row.size == split.joins[at].source.start
+  require row.size + cells.size == split.joins[at].source.end
+  claim reached(split, at + 1, row + cells)
+    == if reached(split, at, row) is :running(slots) {
+      after(steps_of(split.joins[at]), slots + cells)
+    } else {
+      reached(split, at, row)
+    }
+
+  prove sources_of(split.joins)[at] == split.joins[at].source
+
+  later_cells_are_ignored(split, at, row, cells)
+  one_more_stage(split, at, row + cells)
+}
+
+// A row that's too short for a join gets no further.
+pub proof fn stops_short(split: Stages, at: Int, row: [Value]) {
+  require are_sound(split.opening, split.joins)
+  require 0 <= at < split.joins.size, row.size < split.joins[at].source.end
+  claim progress(in_order(split.opening, split.joins), row)
+    == if reached(split, at, row) is :failed { Progress.failed } else { Progress.dropped }
+
+  one_more_stage(split, at, row)
+  starts_with_stages(split.opening, split.joins, at + 1)
+  stays_stopped(
+    in_order(split.opening, split.joins),
+    in_order(split.opening, split.joins[..at + 1]).size,
+    row,
+  )
+}
