@@ -23,7 +23,7 @@ fn query_where(condition: Condition, low: Int) -> Query {
   query.add_source("a", [up_to_nine(low)])
   query.add_source("b", [up_to_nine(0)])
   query.add_filter(condition)
-  query.outputs.push(inverse())
+  query.add_output(inverse())
   query
 }
 

@@ -2,6 +2,8 @@
 //
 // A condition either passes or doesn't, and a comparison with NULL doesn't. There's no NOT, since
 // it's pushed down to the comparisons as a query is read, which keeps the same rows as SQL does.
+part proofs/expr
+
 import ./number { Number, Places }
 import ./value { Order, Value }
 
@@ -162,6 +164,13 @@ pub spec fn condition_avoids(condition: Condition, from: Int, to: Int) -> Bool {
 
 pub spec fn all_avoid(exprs: [Expr], from: Int, to: Int) -> Bool {
   every expr in exprs { avoids(expr, from, to) }
+}
+
+// Whether a row of this width has all the columns that an expression uses.
+pub spec fn is_in_scope(expr: Expr, width: Int) -> Bool { avoids(expr, width, Int.max_value()) }
+
+pub spec fn condition_is_in_scope(condition: Condition, width: Int) -> Bool {
+  condition_avoids(condition, width, Int.max_value())
 }
 
 // What an expression gives on a row, or none if it fails.

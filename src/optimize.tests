@@ -36,7 +36,7 @@ fn query_on(joins: [Joined], outputs: [Text]) -> (Query, Scope) {
     if not join.on.is_empty() { query.add_filter(scope.condition(read(join.on))) }
   }
 
-  query.outputs = outputs.map(output => scope.value(read(output)).expr)
+  for output in outputs { query.add_output(scope.value(read(output)).expr) }
   (query, scope)
 }
 

@@ -3,10 +3,10 @@
 // They work on a list of slots, which starts empty. A column in a step's formula means a slot, so
 // it may be a table's column or a value that an earlier step computed.
 import ./expr {
-  Condition, Expr, all_avoid, any_fails, avoids, condition_avoids, truth_of, value_of, values_of,
+  Condition, Expr, all_avoid, any_fails, avoids, condition_avoids, same_truth, truth_of, value_of,
+  values_of,
 }
-import ./query { Query, Source, fails_as_written, is_selected, passes_first }
-import ./stages
+import ./query { Query, Source, fails_as_written, is_selected, passes_first, width_of }
 import ./value { Row, Value }
 
 pub type Step =
@@ -133,19 +133,53 @@ pub proof fn guards_hold(plan: Plan, query: Query, row: [Value], guard: Size) {
 pub fn as_written(query: Query) -> Plan {
   claim joins_in(result.steps) == query.sources
 
-  var steps = filters_at(query, 0)
-  proof stages.without_joins([], steps, [])
-  for at, source in query.sources {
-    invariant joins_in(steps) == query.sources[..at]
-
-    steps.push(:join(source))
-    proof stages.without_joins(steps, filters_at(query, source.end), [])
-    steps.append(filters_at(query, source.end))
+  // It fails on just the rows that excuse another plan's failing.
+  claim every row: Row {
+    if row.size <= query.columns.size {
+      agrees(result, query, row) and fails_on(result, row) == fails_as_written(query, row)
+    }
   }
 
-  Plan { steps, outputs: query.outputs }
+  var steps = List<Step>(), joined: Size = 0, kept: Size = 0
+  loop {
+    invariant joined <= query.sources.size and joins_in(steps) == query.sources[..joined]
+    invariant kept <= query.filters.size
+    invariant every i in kept..query.filters.size {
+      query.filters[i].width >= width_of(query.sources, joined)
+    }
+
+    invariant every row: Row {
+      is_as_written(query, steps, width_of(query.sources, joined), kept, row)
+    }
+
+    next = query.sources.get(joined)
+    if query.filters.get(kept) is some(filter)
+        and filter.width == (next?.start else query.columns.size) {
+      prove every row: Row {
+        if filter.width <= row.size {
+          truth_of(filter.condition, row[..filter.width]) == truth_of(filter.condition, row)
+        }
+      } by {
+        same_truth(filter.condition, row[..filter.width], row, filter.width, Int.max_value())
+      }
+
+      steps.push(:keep(filter.condition))
+      kept += 1
+    } else if next is some(source) {
+      steps.push(:join(source))
+      joined += 1
+    } else {
+      return Plan { steps, outputs: query.outputs }
+    }
+  }
 }
 
-fn filters_at(query: Query, width: Size) -> List<Step> {
-  query.filters.filter(filter => filter.width == width).map(filter => Step.keep(filter.condition))
+// Whether some steps do to a row just what the query does, up to this width and this many filters.
+spec fn is_as_written(query: Query, steps: [Step], width: Int, kept: Int, row: [Value]) -> Bool {
+  match progress(steps, row) {
+    :failed => fails_as_written(query, row)
+    :dropped => not is_selected(query, row) and not fails_as_written(query, row)
+    :running(slots) =>
+      0 <= width <= row.size and slots == row[..width] and passes_first(query, kept, row)
+  }
 }

@@ -4,7 +4,9 @@
 // short of the last table, since an ON runs before the later tables are joined, and those may be
 // empty.
 import ./bounds { Bounds }
-import ./expr { Condition, Expr, truth_of, value_of }
+import ./expr {
+  Condition, Expr, any_fails, condition_is_in_scope, is_in_scope, stays_in_scope, truth_of,
+}
 import ./value { Row, Value }
 
 // A table in the FROM clause, which has the columns from `start` to `end` of a joined row.
@@ -18,10 +20,21 @@ pub type Query {
   pub readonly sources: List<Source> = [],
   pub readonly columns: List<Bounds> = [],
   pub readonly filters: List<Filter> = [],
-  pub outputs: List<Expr> = [],
+  pub readonly outputs: List<Expr> = [],
 }
   claim are_end_to_end(@sources) and @columns.size == width_of(@sources, @sources.size)
   claim every source in @sources { source.end <= @columns.size }
+  // The filters are in the order that they're written, and each stands between two joins.
+  claim every j, later in @filters {
+    every i in 0..j { @filters[i].width <= later.width }
+  }
+  claim every filter in @filters {
+    filter.width <= @columns.size
+      and every source in @sources { not source.start < filter.width < source.end }
+  }
+  // A formula only uses columns that have been joined.
+  claim every filter in @filters { condition_is_in_scope(filter.condition, filter.width) }
+  claim every output in @outputs { is_in_scope(output, @columns.size) }
 
 pub fn empty() -> Query { Query {} }
 
@@ -51,27 +64,44 @@ pub spec fn passes_first(query: Query, count: Int, row: [Value]) -> Bool {
   }
 }
 
+spec fn passes_all(query: Query, row: [Value]) -> Bool {
+  passes_first(query, query.filters.size, row)
+}
+
 // Whether the answer has a line for this row.
 pub spec fn is_selected(query: Query, row: [Value]) -> Bool {
-  row.size == query.columns.size and passes_first(query, query.filters.size, row)
+  row.size == query.columns.size and passes_all(query, row)
+}
+
+spec fn has_failing_filter(query: Query, row: [Value]) -> Bool {
+  any i, filter in query.filters {
+    filter.width <= row.size
+      and passes_first(query, i, row)
+      and truth_of(filter.condition, row) is none
+  }
 }
 
 // Whether running the query as it's written fails on this row. A formula only runs if its tables
 // have been joined, and every filter that's written before it has passed.
 pub spec fn fails_as_written(query: Query, row: [Value]) -> Bool {
-  filter_fails = any i, filter in query.filters {
-    filter.width <= row.size
-      and passes_first(query, i, row)
-      and truth_of(filter.condition, row) is none
-  }
-
-  filter_fails
-    or (is_selected(query, row) and any output in query.outputs { value_of(output, row) is none })
+  has_failing_filter(query, row) or (is_selected(query, row) and any_fails(query.outputs, row))
 }
 
 // Adds a condition on the tables that have been joined so far.
 pub fn Query.add_filter(edit self, condition: Condition) {
+  proved require condition_is_in_scope(condition, @columns.size)
   claim @sources == old @sources and @columns == old @columns and @outputs == old @outputs
+
+  // Splitting it at its ANDs changes neither the rows that pass nor those that it fails on.
+  claim every row: Row {
+    passes_all(self, row) == (passes_all(old self, row) and truth_of(condition, row) == true)
+  }
+
+  claim every row: Row {
+    is_reached = @columns.size <= row.size and passes_all(old self, row)
+    has_failing_filter(self, row)
+      == (has_failing_filter(old self, row) or (is_reached and truth_of(condition, row) is none))
+  }
 
   if condition is :both(a, b) {
     @add_filter(a)
@@ -83,6 +113,16 @@ pub fn Query.add_filter(edit self, condition: Condition) {
 
 pub fn Query.add_source(edit self, label: Str, columns: [Bounds]) {
   start = @columns.size
+  prove every output in @outputs { is_in_scope(output, start + columns.size) } by {
+    stays_in_scope(output, start, start + columns.size)
+  }
+
   @columns.extend(columns)
   @sources.push(Source { label, start, end: @columns.size })
+}
+
+pub fn Query.add_output(edit self, output: Expr) {
+  proved require is_in_scope(output, @columns.size)
+
+  @outputs.push(output)
 }

@@ -1,5 +1,5 @@
 // Checks a formula's names and types, and turns it into an expression or a condition.
-import ./expr { Condition, Expr, Form }
+import ./expr { Condition, Expr, Form, condition_is_in_scope, is_in_scope }
 import ./formula { Formula }
 import ./tables { Column }
 import ./tokens { Mistake, Name, spell }
@@ -16,6 +16,8 @@ pub data Typed { expr: Expr, kind: Kind? }
 pub fn empty() -> Scope { Scope {} }
 
 pub fn Scope.add_table(edit self, alias: Name, columns: [Column]) {
+  claim if succeeds { @fields.size == old @fields.size + columns.size }
+
   if @fields.any(field => field.table == alias.text) {
     fail Mistake { at: alias.at, message: "{spell(alias.text)} is used twice. Give one an alias" }
   }
@@ -48,6 +50,8 @@ fn Scope.find(self, at: Size, table: Text?, name: Str) -> Size {
 }
 
 pub fn Scope.value(self, formula: Formula) -> Typed {
+  claim if succeeds { is_in_scope(result.expr, @fields.size) }
+
   match formula.shape {
     :constant(value) => Typed { expr: :constant(value), kind: value.kind() }
     :column(table, name) => {
@@ -83,6 +87,8 @@ pub fn Scope.value(self, formula: Formula) -> Typed {
 }
 
 pub fn Scope.value_of_kind(self, formula: Formula, kind: Kind) -> Expr {
+  claim if succeeds { is_in_scope(result, @fields.size) }
+
   typed = @value(formula)
   check_kind(formula.at, typed.kind, kind)
   typed.expr
@@ -90,6 +96,10 @@ pub fn Scope.value_of_kind(self, formula: Formula, kind: Kind) -> Expr {
 
 // Two values that have to be of one kind.
 fn Scope.alike(self, a: Formula, b: Formula) -> (Expr, Expr, Kind?) {
+  claim if succeeds {
+    is_in_scope(result.0, @fields.size) and is_in_scope(result.1, @fields.size)
+  }
+
   (left, right) = (@value(a), @value(b))
   if left.kind is some(kind) { check_kind(b.at, right.kind, kind) }
   (left.expr, right.expr, left.kind else right.kind)
@@ -106,6 +116,8 @@ fn check_kind(at: Size, found: Kind?, wanted: Kind) {
 }
 
 pub fn Scope.condition(self, formula: Formula, is_negated: Bool = false) -> Condition {
+  claim if succeeds { condition_is_in_scope(result, @fields.size) }
+
   match formula.shape {
     :opposite(a) => @condition(a, not is_negated)
     :compare(comparison, a, b) => {

@@ -1,6 +1,6 @@
 // SELECT: turns the statement into a query, and the query's rows into an answer.
 import ./execute { Stopped }
-import ./expr { Expr }
+import ./expr { Expr, is_in_scope }
 import ./formula { Formula }
 import ./number
 import ./plan { Plan, joins_in }
@@ -39,6 +39,8 @@ pub fn check(db: Store, select: Select) -> Selection {
 
   var selection = Selection { at: select.at, limit: select.limit }, scope = scope.empty()
   for join in select.joins {
+    invariant scope.fields.size == selection.query.columns.size
+
     index = db.find(join.table)
     entry = db.tables[index].entry
     scope.add_table(join.alias, entry.columns)
@@ -61,6 +63,8 @@ pub fn check(db: Store, select: Select) -> Selection {
 
 // A heading or a position stands for that output. Any other formula becomes one more.
 fn Selection.output_to_sort_by(edit self, scope: Scope, key: Formula) -> Size {
+  proved require scope.fields.size == @query.columns.size
+
   if key.shape is :column(none, name) and @headings.find(name) is some(output) { return output }
   if key.shape is :constant(:number(position)) {
     if position % number.one != 0 or not 1 <= position / number.one <= @headings.size {
@@ -70,15 +74,17 @@ fn Selection.output_to_sort_by(edit self, scope: Scope, key: Formula) -> Size {
     return Size(position / number.one - 1)
   }
 
-  @query.outputs.push(scope.value(key).expr)
+  @query.add_output(scope.value(key).expr)
   @query.outputs.size - 1
 }
 
 fn Selection.add_item(edit self, scope: Scope, item: Item) {
+  proved require scope.fields.size == @query.columns.size
+
   match item {
     :all => {
       if @labels.is_empty() { fail Mistake { at: @at, message: "SELECT * needs a FROM" } }
-      for at in 0..@labels.size { @add_output(scope, :column(at), none) }
+      for at in 0..scope.fields.size { @add_output(scope, :column(at), none) }
     }
     :formula(formula, heading) => @add_output(scope, scope.value(formula).expr, heading)
   }
@@ -86,6 +92,8 @@ fn Selection.add_item(edit self, scope: Scope, item: Item) {
 
 // A column's heading has no quotes, so that CSV output can be loaded again.
 fn Selection.add_output(edit self, scope: Scope, expr: Expr, heading: Text?) {
+  proved require is_in_scope(expr, @query.columns.size)
+
   spelled = spelling.of_expr(expr, @labels)
   if expr is :column(at) and spelled == spell(scope.fields[at].column.name) {
     @headings.push(heading else scope.fields[at].column.name)
@@ -93,7 +101,7 @@ fn Selection.add_output(edit self, scope: Scope, expr: Expr, heading: Text?) {
     @headings.push(heading else spelled)
   }
 
-  @query.outputs.push(expr)
+  @query.add_output(expr)
 }
 
 pub fn Selection.answer(self, db: Store, plan: Plan) -> List<Row> {

@@ -2,9 +2,7 @@
 // only saves repeating a step on the same values, so it brings no new errors.
 part proofs/stages
 
-import ./expr {
-  Comparison, Condition, Expr, all_avoid, avoids, condition_avoids, truth_of, value_of,
-}
+import ./expr { Comparison, Condition, Expr, all_avoid, same_truth, same_value }
 import ./plan { Plan, Progress, Step, joins_in, progress, progress_by, slots_in, step_avoids }
 import ./query { Source, are_end_to_end, width_of }
 import ./value { Row, Value }

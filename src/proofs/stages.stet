@@ -9,46 +9,6 @@ pub proof fn slots_in_both(first: [Step], second: [Step]) {
   claim slots_in(first + second) == slots_in(first) + slots_in(second)
 }
 
-spec fn differ_only(a: [Value], b: [Value], from: Int, to: Int) -> Bool {
-  a.size == b.size and every i in 0..a.size { from <= i < to or a[i] == b[i] }
-}
-
-proof fn same_value(expr: Expr, a: [Value], b: [Value], from: Int, to: Int) {
-  require avoids(expr, from, to), differ_only(a, b, from, to)
-  claim value_of(expr, a) == value_of(expr, b)
-
-  match expr {
-    :constant(_) | :column(_) => {}
-    :unary(_, x) => same_value(x, a, b, from, to)
-    :binary(_, x, y) | :fallback(x, y) => {
-      same_value(x, a, b, from, to)
-      same_value(y, a, b, from, to)
-    }
-    :choice(when, x, y) => {
-      same_truth(when, a, b, from, to)
-      same_value(x, a, b, from, to)
-      same_value(y, a, b, from, to)
-    }
-  }
-}
-
-proof fn same_truth(condition: Condition, a: [Value], b: [Value], from: Int, to: Int) {
-  require condition_avoids(condition, from, to), differ_only(a, b, from, to)
-  claim truth_of(condition, a) == truth_of(condition, b)
-
-  match condition {
-    :compare(_, x, y) => {
-      same_value(x, a, b, from, to)
-      same_value(y, a, b, from, to)
-    }
-    :has_form(_, x) => same_value(x, a, b, from, to)
-    :both(x, y) | :either(x, y) => {
-      same_truth(x, a, b, from, to)
-      same_truth(y, a, b, from, to)
-    }
-  }
-}
-
 // A table's own steps do the same to its cells, whichever row they're joined to.
 proof fn same_progress(steps: [Step], outer: Outer, a: [Value], b: [Value], cells: [Value]) {
   require are_alike(outer, a, b), has_no_join(steps)
