@@ -2,8 +2,11 @@
 part proofs/execute
 
 import ./expr { Expr, Fault, any_fails, values_of }
-import ./plan { Plan, Progress, Step, answer, fails_somewhere, joins_in, progress_by, slots_in }
-import ./query { fit, width_of }
+import ./plan {
+  Plan, Progress, Step, agrees_on_tables, answer, fails_somewhere, is_faithful, joins_in,
+  progress_by, slots_in,
+}
+import ./query { Query, answer_as_written, are_stored, fails_somewhere_as_written, fit, width_of }
 import ./stages {
   Stage, Stages, after, entries, fails_on_table, inner_values, is_separated, outer_values, reached,
   sources_of, steps_of,
@@ -24,6 +27,17 @@ type Run { joins: [Stage], outputs: [Expr], tables: [List<Row>], constants: Proo
       and every cells in @tables[at] { cells.size == stage.source.end - stage.source.start }
   }
   claim every at in 1..@joins.size { @joins[at].outer.size == stages.slots_after(@joins[at - 1]) }
+
+pub fn run_query(query: Query, plan: Plan, tables: [List<Row>]) -> List<Row> {
+  proved require is_faithful(plan, query) and are_stored(query, tables)
+
+  // A query that succeeds as written succeeds, with the same lines in the same order.
+  claim if not fails_somewhere_as_written(query, tables, []) { succeeds }
+  claim if succeeds { result == answer_as_written(query, tables, []) }
+
+  proof agrees_on_tables(plan, query, tables, 0, [])
+  run(plan, tables)
+}
 
 // `tables` has the rows for each join, in order. The results are in the order of the first table's
 // rows, and then the second's, and so on.

@@ -3,12 +3,16 @@ import cli
 import io
 import scan
 import system
+import ./execute
 import ./loading
 import ./report { counted }
 import ./session { Output, Settings }
 import ./statement
 import ./store
 import ./tokens { Mistake, Name }
+
+// No plan is run unless it's proved to agree with its query.
+claim never uses execute.run except [execute.run_query]
 
 // Stores measurement tables, and optimizes queries on them without causing new errors.
 data Options { command: Command }

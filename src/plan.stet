@@ -2,11 +2,15 @@
 //
 // They work on a list of slots, which starts empty. A column in a step's formula means a slot, so
 // it may be a table's column or a value that an earlier step computed.
+import ./bounds { is_within }
 import ./expr {
   Condition, Expr, all_avoid, any_fails, avoids, condition_avoids, same_truth, truth_of, value_of,
   values_of,
 }
-import ./query { Query, Source, fails_as_written, is_selected, passes_first, width_of }
+import ./query {
+  Query, Source, answer_as_written, are_stored, fails_as_written, fails_somewhere_as_written,
+  is_selected, is_stored, passes_first, width_of,
+}
 import ./value { Row, Value }
 
 pub type Step =
@@ -118,6 +122,49 @@ pub spec fn agrees(plan: Plan, query: Query, row: [Value]) -> Bool {
       and every i, output in query.outputs {
         value_of(plan.outputs[i], slots) == value_of(output, row)
       }
+  }
+}
+
+pub spec fn is_faithful(plan: Plan, query: Query) -> Bool {
+  joins_in(plan.steps) == query.sources and every row: Row {
+    if is_stored(query, row) { agrees(plan, query, row) }
+  }
+}
+
+// A plan that agrees with a query on each row agrees with it on whole tables. `row` has the cells
+// of the tables before `at`.
+pub proof fn agrees_on_tables(
+  plan: Plan,
+  query: Query,
+  tables: [List<Row>],
+  at: Int,
+  row: [Value],
+) {
+  require is_faithful(plan, query), are_stored(query, tables)
+  require 0 <= at <= tables.size, row.size == width_of(query.sources, at), is_stored(query, row)
+  claim if fails_somewhere(plan, tables[at..], row) {
+    fails_somewhere_as_written(query, tables[at..], row)
+  } else {
+    answer(plan, tables[at..], row) == answer_as_written(query, tables[at..], row)
+  }
+
+  decreases tables.size - at
+
+  prove agrees(plan, query, row)
+
+  if at < tables.size {
+    later = tables[at..][1..]
+    prove later == tables[at + 1..]
+    prove every cells in tables[at] {
+      if fails_somewhere(plan, later, row + cells) {
+        fails_somewhere_as_written(query, later, row + cells)
+      } else {
+        answer(plan, later, row + cells) == answer_as_written(query, later, row + cells)
+      }
+    } by {
+      prove is_within(cells, query.columns[query.sources[at].start..query.sources[at].end])
+      agrees_on_tables(plan, query, tables, at + 1, row + cells)
+    }
   }
 }
 

@@ -3,9 +3,10 @@
 // A "row" here is a joined row: one row from each of the first few tables, end to end. It may stop
 // short of the last table, since an ON runs before the later tables are joined, and those may be
 // empty.
-import ./bounds { Bounds }
+import ./bounds { Bounds, is_within }
 import ./expr {
   Condition, Expr, any_fails, condition_is_in_scope, is_in_scope, stays_in_scope, truth_of,
+  values_of,
 }
 import ./value { Row, Value }
 
@@ -54,6 +55,13 @@ pub spec fn fit(tables: [List<Row>], sources: [Source]) -> Bool {
   }
 }
 
+// Whether each table's rows are within the bounds that the query has for it.
+pub spec fn are_stored(query: Query, tables: [List<Row>]) -> Bool {
+  tables.size == query.sources.size and every at, source in query.sources {
+    every cells in tables[at] { is_within(cells, query.columns[source.start..source.end]) }
+  }
+}
+
 pub spec fn is_stored(query: Query, row: [Value]) -> Bool {
   row.size <= query.columns.size and every i in 0..row.size { query.columns[i].has(row[i]) }
 }
@@ -85,6 +93,22 @@ spec fn has_failing_filter(query: Query, row: [Value]) -> Bool {
 // have been joined, and every filter that's written before it has passed.
 pub spec fn fails_as_written(query: Query, row: [Value]) -> Bool {
   has_failing_filter(query, row) or (is_selected(query, row) and any_fails(query.outputs, row))
+}
+
+// Whether the query fails on `row`, or on any that comes of joining these tables to it in turn.
+pub spec fn fails_somewhere_as_written(query: Query, tables: [List<Row>], row: [Value]) -> Bool {
+  if fails_as_written(query, row) { return true }
+  next = tables.first() else return false
+  any cells in next { fails_somewhere_as_written(query, tables[1..], row + cells) }
+}
+
+// A line for each way of joining these tables to `row` that passes every filter, in order.
+pub spec fn answer_as_written(query: Query, tables: [List<Row>], row: [Value]) -> [List<Value>] {
+  if tables.first() is some(next) {
+    return next.flat_map(cells => answer_as_written(query, tables[1..], row + cells))
+  }
+
+  if is_selected(query, row) { [values_of(query.outputs, row)] } else { [] }
 }
 
 // Adds a condition on the tables that have been joined so far.

@@ -3,7 +3,7 @@ import ./execute { Stopped }
 import ./expr { Expr, is_in_scope }
 import ./formula { Formula }
 import ./number
-import ./plan { Plan, joins_in }
+import ./plan { Plan, is_faithful }
 import ./query { Query }
 import ./report
 import ./scope { Scope }
@@ -105,10 +105,10 @@ fn Selection.add_output(edit self, scope: Scope, expr: Expr, heading: Text?) {
 }
 
 pub fn Selection.answer(self, db: Store, plan: Plan) -> List<Row> {
-  proved require reads_from(@query, @tables, db.tables) and joins_in(plan.steps) == @query.sources
+  proved require reads_from(@query, @tables, db.tables) and is_faithful(plan, @query)
 
   tables = @tables.map(index => db.rows(db.tables[index]))
-  var rows = execute.run(plan, tables) catch stopped {
+  var rows = execute.run_query(@query, plan, tables) catch stopped {
     fail Mistake { at: @at, message: @describe_failure(plan, stopped) }
   }
 
