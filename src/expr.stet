@@ -5,7 +5,7 @@
 part proofs/expr
 
 import ./number { Number, Places }
-import ./value { Order, Value }
+import ./value { Order, Row, Value }
 
 pub type Expr =
   | constant(Value)
@@ -202,6 +202,52 @@ pub spec fn truth_of(condition: Condition, row: [Value]) -> Bool? {
     :has_form(form, a) => form.passes(try value_of(a, row))
     :both(a, b) => if try truth_of(a, row) { truth_of(b, row) } else { false }
     :either(a, b) => if try truth_of(a, row) { true } else { truth_of(b, row) }
+  }
+}
+
+// SQL's three truth values, with none for unknown. An operand that fails counts as unknown too.
+pub spec fn sql_truth(condition: Condition, row: [Value]) -> Bool? {
+  match condition {
+    :compare(comparison, a, b) => {
+      (left, right) = (try value_of(a, row), try value_of(b, row))
+      if left is :null or right is :null { none } else { comparison.passes(left, right) }
+    }
+    :has_form(form, a) => form.passes(try value_of(a, row))
+    :both(a, b) => match (sql_truth(a, row), sql_truth(b, row)) {
+      (some(false), _) | (_, some(false)) => false
+      (some(true), some(true)) => true
+      else => none
+    }
+    :either(a, b) => match (sql_truth(a, row), sql_truth(b, row)) {
+      (some(true), _) | (_, some(true)) => true
+      (some(false), some(false)) => false
+      else => none
+    }
+  }
+}
+
+// Unless it fails, a condition passes just if SQL calls it true.
+pub proof fn passes_if_true(condition: Condition, row: [Value]) {
+  claim if truth_of(condition, row) is some(passed) {
+    passed == (sql_truth(condition, row) == true)
+  }
+}
+
+// The condition that NOT makes of this one.
+pub fn Condition.negated(self) -> Condition {
+  claim every row: Row {
+    sql_truth(result, row) == sql_truth(self, row).map(truth => not truth)
+  }
+
+  claim every from: Int, to: Int {
+    condition_avoids(result, from, to) == condition_avoids(self, from, to)
+  }
+
+  match self {
+    :compare(comparison, a, b) => :compare(comparison.opposite(), a, b)
+    :has_form(form, a) => :has_form(form.opposite(), a)
+    :both(a, b) => :either(a.negated(), b.negated())
+    :either(a, b) => :both(a.negated(), b.negated())
   }
 }
 

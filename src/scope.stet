@@ -115,24 +115,18 @@ fn check_kind(at: Size, found: Kind?, wanted: Kind) {
   fail Mistake { at, message }
 }
 
-pub fn Scope.condition(self, formula: Formula, is_negated: Bool = false) -> Condition {
+pub fn Scope.condition(self, formula: Formula) -> Condition {
   claim if succeeds { condition_is_in_scope(result, @fields.size) }
 
   match formula.shape {
-    :opposite(a) => @condition(a, not is_negated)
+    :opposite(a) => @condition(a).negated()
     :compare(comparison, a, b) => {
       (left, right, _) = @alike(a, b)
-      :compare(if is_negated { comparison.opposite() } else { comparison }, left, right)
+      :compare(comparison, left, right)
     }
-    :has_form(form, a) => :has_form(if is_negated { form.opposite() } else { form }, @value(a).expr)
-    :both(a, b) | :either(a, b) => {
-      (left, right) = (@condition(a, is_negated), @condition(b, is_negated))
-      if (formula.shape is :both(_, _)) != is_negated {
-        :both(left, right)
-      } else {
-        :either(left, right)
-      }
-    }
+    :has_form(form, a) => :has_form(form, @value(a).expr)
+    :both(a, b) => :both(@condition(a), @condition(b))
+    :either(a, b) => :either(@condition(a), @condition(b))
     else => fail Mistake { at: formula.at, message: "expected a condition, but this is a value" }
   }
 }
