@@ -1,10 +1,10 @@
 // A plan that's being put together. It accepts no step that could bring a new error, so the
 // optimizer's choices need no proof of their own.
-import ./expr { Expr, truth_of, value_of }
+import ./expr { Expr, is_in_scope, stays_in_scope, truth_of, value_of }
 import ./facts { Facts, hold }
 import ./plan { Plan, Step, agrees, joins_in, progress }
-import ./query { Query, fails_as_written, is_selected, is_stored }
-import ./slots { are_filled }
+import ./query { Query, fails_as_written, is_selected, is_stored, width_of }
+import ./slots { are_filled, has_column, hold_columns }
 import ./value { Row, Value }
 
 pub type Draft {
@@ -18,6 +18,7 @@ pub type Draft {
 }
   claim @is_kept.size == @query.filters.size
   claim @joined <= @query.sources.size and joins_in(@steps) == @query.sources[..@joined]
+  claim @width == width_of(@query.sources, @joined) and hold_columns(@held, @width)
   claim every row: Row {
     if is_stored(@query, row) {
       is_on_track(@query, @steps, @held, @facts, @is_kept, @width, row)
@@ -56,7 +57,15 @@ pub fn Draft.join_next(edit self) {
   claim @query == old @query
 
   source = copy @query.sources[@joined]
+  prove every expr in @held { is_in_scope(expr, source.end) } by {
+    stays_in_scope(expr, @width, source.end)
+  }
+
   @held.append(List.filled_by(source.end - source.start, i => Expr.column(source.start + i)))
+  prove every at in source.start..source.end { has_column(@held, at) } by {
+    prove @held[old @held.size + at - source.start] == :column(at)
+  }
+
   @facts.add_all(stored_facts(@query, source.start, source.end))
   @joined += 1
   @width = source.end
@@ -113,6 +122,7 @@ pub fn Draft.compute(edit self, expr: Expr) {
 
 // Returns none if a table or a filter has been left out.
 pub fn Draft.finish(self) -> Plan? {
+  claim (result is none) == (@joined < @query.sources.size or @is_kept.has(false))
   claim if result is some(plan) { joins_in(plan.steps) == @query.sources }
   claim every row: Row {
     if result is some(plan) and is_stored(@query, row) { agrees(plan, @query, row) }

@@ -1,6 +1,6 @@
 // Chooses the order of a plan's steps. Whether a step is allowed is for the draft to say.
 import ./draft { Draft }
-import ./expr { Condition, Expr }
+import ./expr { Condition, Expr, condition_stays_in_scope }
 import ./plan { Plan, agrees, joins_in }
 import ./query { Query, is_stored }
 import ./slots
@@ -13,11 +13,17 @@ pub fn plan_for(query: Query) -> Plan {
     if is_stored(query, row) { agrees(result, query, row) }
   }
 
+  // Every query gets a plan, since no step that's picked is refused, and no filter is left over.
+  // The parser limits a formula's depth, and one whose cost overflowed wouldn't fit in memory.
+  claim never panics except ["deep recursion", "deep values", cost_of, prelude.Slice.sum]
+
   var draft = draft.start(query)
-  keep_allowed(edit draft, _ => true)
+  keep_all_allowed(edit draft)
   hoist_all(edit draft, none)
   constant = draft.held.size
   for index in 0..query.sources.size {
+    invariant draft.joined == index and draft.query == query and is_caught_up(draft)
+
     if index > 0 { hoist_all(edit draft, none) }
     outer = Outer { constant, size: draft.held.size }
     draft.join_next()
@@ -30,37 +36,92 @@ pub fn plan_for(query: Query) -> Plan {
       keep_allowed(edit draft, condition => outer.key_in(condition) is not none)
     }
 
-    keep_allowed(edit draft, _ => true)
+    keep_all_allowed(edit draft)
   }
 
   share_all(edit draft, query.outputs)
   draft.finish() else panic("after the last join, the first filter that's left is always allowed")
 }
 
+// Whether each filter that's written before the next join has its step.
+spec fn is_caught_up(draft: Draft) -> Bool {
+  every i, filter in draft.query.filters { draft.is_kept[i] or filter.width > draft.width }
+}
+
+// A draft that has only gained slots allows all the steps that it did before.
+spec fn has_only_gained_slots(draft: Draft, earlier: Draft) -> Bool {
+  draft.query == earlier.query
+    and draft.joined == earlier.joined
+    and draft.is_kept == earlier.is_kept
+    and identical(draft.facts, earlier.facts)
+}
+
+proof fn is_still_allowed(draft: Draft, earlier: Draft, index: Size) {
+  require has_only_gained_slots(draft, earlier), index < draft.query.filters.size
+  claim if earlier.may_keep(index) { draft.may_keep(index) }
+}
+
+// The first filter that's left is behind all of its guards, so it's allowed once its tables are
+// joined.
+fn keep_all_allowed(edit draft: Draft) {
+  claim draft.query == old draft.query and draft.joined == old draft.joined
+  claim is_caught_up(draft)
+
+  keep_allowed(edit draft, _ => true)
+  prove is_caught_up(draft) by {
+    if draft.is_kept.find(false) is some(first) {
+      filter = draft.query.filters[first]
+      if filter.width <= draft.width {
+        condition_stays_in_scope(filter.condition, filter.width, draft.width)
+      }
+    }
+  }
+}
+
 // Each filter runs as early as it may, and the cheapest goes first. It may allow others by what it
 // shows, so the choice is made again each time.
 fn keep_allowed(edit draft: Draft, is_wanted: fn(Condition) -> Bool) {
-  claim draft.query == old draft.query
+  claim draft.query == old draft.query and draft.joined == old draft.joined
+  claim every index, is_kept in draft.is_kept { is_kept or not is_ready(draft, index, is_wanted) }
 
-  var waiting = waiting_filters(draft)
-  waiting.sort_by(index => cost_of_all(draft.query.filters[index].condition.operands()))
-  while waiting.find_where(index => {
-    slots.of_condition(draft.query.filters[index].condition, draft.held) is some(condition)
-      and is_wanted(condition)
-      and draft.may_keep(index)
-  }) is some(position) {
+  var waiting = cheapest_first(draft)
+  while waiting.find_where(index => is_ready(draft, index, is_wanted)) is some(position) {
+    invariant draft.query == old draft.query and draft.joined == old draft.joined
+    invariant has_all_waiting(waiting, draft)
+
     index = waiting.remove(position)
+    spec earlier = draft
+    prove draft.may_keep(index)
     share_all(edit draft, draft.query.filters[index].condition.operands())
+    proof is_still_allowed(draft, earlier, index)
 
     // allow(slow-guard): the draft checks each step for itself, once for each plan.
     draft.keep(index)
   }
 }
 
+fn is_ready(draft: Draft, index: Size, is_wanted: fn(Condition) -> Bool) -> Bool {
+  slots.of_condition(draft.query.filters[index].condition, draft.held) is some(condition)
+    and is_wanted(condition)
+    and draft.may_keep(index)
+}
+
+spec fn has_all_waiting(indexes: [Size], draft: Draft) -> Bool {
+  (every index in indexes { index < draft.is_kept.size })
+    and every index, is_kept in draft.is_kept { is_kept or indexes.has(index) }
+}
+
+fn cheapest_first(draft: Draft) -> List<Size> {
+  claim has_all_waiting(result, draft)
+
+  waiting_filters(draft)
+    .sorted_by(index => cost_of_all(draft.query.filters[index].condition.operands()))
+}
+
 // Gives a slot to each part of these expressions that will be needed again. That's done just before
 // its first use, when the fewest rows are left and the most guards have passed.
 fn share_all(edit draft: Draft, exprs: [Expr]) {
-  claim draft.query == old draft.query
+  claim has_only_gained_slots(draft, old draft)
 
   var uses = Map<Expr, Int>()
   for expr in work_left(draft) { count_uses(draft, expr, edit uses) }
@@ -76,10 +137,10 @@ fn count_uses(draft: Draft, expr: Expr, edit uses: Map<Expr, Int>) {
 }
 
 fn share(edit draft: Draft, expr: Expr, uses: Map<Expr, Int>, is_in_repeated: Bool) {
-  claim draft.query == old draft.query
+  claim has_only_gained_slots(draft, old draft)
 
   if is_free(draft, expr) { return }
-  is_repeated = is_in_repeated or uses[expr] > 1
+  is_repeated = is_in_repeated or (uses.get(expr) is some(count) and count > 1)
   is_shared = is_repeated and draft.may_compute(expr)
   for part in expr.parts() { share(edit draft, part, uses, is_repeated and not is_shared) }
 
@@ -90,13 +151,13 @@ fn share(edit draft: Draft, expr: Expr, uses: Map<Expr, Int>, is_in_repeated: Bo
 // Works out now whatever it can, so that it isn't done again for each pair of rows in a join. With
 // `avoiding`, that's only what doesn't use those slots.
 fn hoist_all(edit draft: Draft, avoiding: Outer?) {
-  claim draft.query == old draft.query
+  claim has_only_gained_slots(draft, old draft)
 
   for expr in work_left(draft) { hoist(edit draft, expr, avoiding) }
 }
 
 fn hoist(edit draft: Draft, expr: Expr, avoiding: Outer?) {
-  claim draft.query == old draft.query
+  claim has_only_gained_slots(draft, old draft)
 
   if is_free(draft, expr) { return }
   is_wanted = slots.of_expr(expr, draft.held) is some(rewritten)
@@ -121,6 +182,8 @@ fn work_left(draft: Draft) -> List<Expr> {
 }
 
 fn waiting_filters(draft: Draft) -> List<Size> {
+  claim has_all_waiting(result, draft)
+
   List.filled_by(draft.is_kept.size, index => Size(index)).filter(index => not draft.is_kept[index])
 }
 

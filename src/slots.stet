@@ -1,11 +1,19 @@
 // Rewrites a formula on a query's columns as one on a plan's slots. That's where sharing happens:
 // any part that a slot already holds is read from there.
-import ./expr { Condition, Expr, truth_of, value_of }
+import ./expr { Condition, Expr, condition_is_in_scope, is_in_scope, truth_of, value_of }
 import ./value { Row, Value }
 
 // Whether each slot has the value that the expression it's meant to hold has on this row.
 pub spec fn are_filled(held: [Expr], slots: [Value], row: [Value]) -> Bool {
   held.size == slots.size and every i in 0..held.size { value_of(held[i], row) == slots[i] }
+}
+
+pub spec fn has_column(held: [Expr], at: Size) -> Bool { held.has(:column(at)) }
+
+// Whether the slots hold each of the first few columns, and nothing that needs a later one.
+pub spec fn hold_columns(held: [Expr], width: Size) -> Bool {
+  (every at in 0..width { has_column(held, at) })
+    and every expr in held { is_in_scope(expr, width) }
 }
 
 // Returns none if it needs a column that no slot has yet.
@@ -16,7 +24,12 @@ pub fn of_expr(expr: Expr, held: [Expr]) -> Expr? {
     }
   }
 
+  claim every width: Size {
+    if hold_columns(held, width) { (result is not none) == is_in_scope(expr, width) }
+  }
+
   if held.find(expr) is some(slot) { return :column(slot) }
+  prove if expr is :column(at) { not has_column(held, at) }
   match expr {
     :constant(_) => expr
     :column(_) => none
@@ -33,6 +46,12 @@ pub fn of_condition(condition: Condition, held: [Expr]) -> Condition? {
   claim every slots: Row, row: Row {
     if result is some(rewritten) and are_filled(held, slots, row) {
       truth_of(rewritten, slots) == truth_of(condition, row)
+    }
+  }
+
+  claim every width: Size {
+    if hold_columns(held, width) {
+      (result is not none) == condition_is_in_scope(condition, width)
     }
   }
 
