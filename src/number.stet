@@ -2,6 +2,7 @@
 //
 // A Number counts units of 10^-12. With these sizes, a dividend that's scaled up still fits in an
 // i128, and a product that doesn't fit in one is too large for a Number anyway.
+part proofs/number
 
 pub const max_places = 12
 pub const one: i128 = 1_000_000_000_000
@@ -122,9 +123,45 @@ pub fn places_in(a: Number) -> Places {
   max_places
 }
 
+spec fn are_digits(text: [u8]) -> Bool {
+  every byte in text { '0' <= byte <= '9' }
+}
+
+// The units that the digits after a point stand for, up to the last place.
+spec fn fraction_units(fraction: [u8]) -> Int {
+  places = min(fraction.size, max_places)
+  value_of_digits(fraction[..places], 10) * pow10(max_places - places)
+}
+
+spec fn has_room_for(fraction: [u8]) -> Bool {
+  every at in max_places..fraction.size { fraction[at] == '0' }
+}
+
+spec fn unsigned_units(whole: [u8], fraction: [u8]) -> Int? {
+  if whole.size + fraction.size == 0 { return none }
+  if not (are_digits(whole) and are_digits(fraction) and has_room_for(fraction)) { return none }
+  value_of_digits(whole, 10) * one + fraction_units(fraction)
+}
+
+// The exact number of units that a text spells, however large. It's none unless the text is digits
+// with an optional sign and point, and has only zeros after the last place.
+pub spec fn units_in(text: [u8]) -> Int? {
+  is_negative = text.starts_with("-")
+  digits = if is_negative or text.starts_with("+") { text[1..] } else { text }
+  (whole, fraction) = digits.cut('.')
+  units = try unsigned_units(whole, fraction else [])
+  if is_negative { -units } else { units }
+}
+
 // Reads a number such as -12.5, .5 or +3, with any spaces around it. Returns none for other text,
 // and for a number that can't be held without losing a digit.
 pub fn parse(text: Str) -> Number? {
+  claim if units_in(text.bytes.trim()) is some(exact) {
+    is_exactly(result, exact)
+  } else {
+    result is none
+  }
+
   claim never panics
   claim terminates
 
@@ -135,18 +172,51 @@ pub fn parse(text: Str) -> Number? {
   fraction = after_point else []
   if whole.is_empty() and fraction.is_empty() { return none }
 
+  units = try add(try parse_whole(whole), try parse_fraction(fraction))
+  if is_negative { -units } else { units }
+}
+
+fn parse_whole(whole: [u8]) -> Number? {
+  claim if are_digits(whole) {
+    is_exactly(result, value_of_digits(whole, 10) * one)
+  } else {
+    result is none
+  }
+
   var units: Number = 0
-  for byte in whole { units = try Number.of(units * 10 + (try digit(byte)) * one) }
+  for at, byte in whole {
+    invariant are_digits(whole[..at]) and units == value_of_digits(whole[..at], 10) * one
+
+    proof more_digits_are_more(whole, at + 1)
+    units = try Number.of(units * 10 + (try digit(byte)) * one)
+  }
+
+  units
+}
+
+fn parse_fraction(fraction: [u8]) -> Number? {
+  claim if are_digits(fraction) and has_room_for(fraction) {
+    result is some(units) and units == fraction_units(fraction)
+  } else {
+    result is none
+  }
+
+  var units: Number = 0
   for at, byte in fraction {
+    invariant are_digits(fraction[..at]) and has_room_for(fraction[..at])
+    invariant units == fraction_units(fraction[..at])
+      and 0 <= units <= min(at, max_places) * 9 * one
+
     value = try digit(byte)
     if at < max_places {
-      units = try Number.of(units + value * step(at + 1))
+      proof one_more_place(fraction[..at + 1])
+      units += value * step(at + 1)
     } else if value != 0 {
       return none
     }
   }
 
-  if is_negative { -units } else { units }
+  units
 }
 
 fn digit(byte: u8) -> i128? {
@@ -155,11 +225,17 @@ fn digit(byte: u8) -> i128? {
 
 // Writes every digit, with no zeros at the end of the fraction.
 pub fn format(a: Number) -> Text {
+  claim units_in(result.bytes) == a
+
   sign = if a < 0 { "-" } else { "" }
   whole = Int(a.abs() / one)
   places = places_in(a)
+  proof whole_reads_back(sign.bytes, whole)
   if places == 0 { return "{sign}{whole}" }
 
   fraction = Int(a.abs() % one / step(places))
+  proof fraction_is_whole(a, places)
+  proof padding_reads_back(fraction, places)
+  proof parts_read_back(sign.bytes, decimal(whole), zero_padded(fraction, places))
   "{sign}{whole}.{fraction.zero_pad(places)}"
 }

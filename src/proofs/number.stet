@@ -1,0 +1,76 @@
+part of number
+
+proof fn step_is_a_power(places: Places) {
+  claim step(places) == pow10(max_places - places) and step(places) * pow10(places) == one by {
+    cases places
+  }
+}
+
+proof fn more_digits_are_more(digits: [u8], count: Int) {
+  require 0 <= count <= digits.size
+  claim value_of_digits(digits[..count], 10) <= value_of_digits(digits, 10)
+}
+
+proof fn one_more_place(fraction: [u8]) {
+  require 1 <= fraction.size <= max_places
+
+  spec last = fraction.size - 1
+  claim fraction_units(fraction)
+    == fraction_units(fraction[..last]) + digit_of(fraction[last]) * step(fraction.size)
+
+  step_is_a_power(fraction.size)
+  prove pow10(max_places - last) == 10 * pow10(max_places - fraction.size)
+}
+
+proof fn has_few_digits(n: Int, count: Int) {
+  require count >= 1, 0 <= n < pow10(count)
+  claim decimal(n).size <= count
+
+  if n >= 10 { has_few_digits(n / 10, count - 1) }
+}
+
+proof fn fraction_is_whole(a: Number, places: Places) {
+  require a % step(places) == 0
+
+  spec fraction = a.abs() % one / step(places)
+  claim fraction * step(places) == a.abs() % one and 0 <= fraction < pow10(places) by {
+    cases places
+  }
+}
+
+proof fn padding_reads_back(n: Int, places: Places) {
+  require places >= 1, 0 <= n < pow10(places), n < one
+
+  spec digits = zero_padded(n, places)
+  claim digits.size == places and are_digits(digits) and fraction_units(digits) == n * step(places)
+
+  number_reads_back(n, places)
+  has_few_digits(n, places)
+  step_is_a_power(places)
+}
+
+proof fn whole_reads_back(sign: [u8], whole: Int) {
+  require sign == "" or sign == "-", 0 <= whole <= Int.max_value()
+  claim are_digits(decimal(whole))
+    and decimal(whole).size > 0
+    and value_of_digits(decimal(whole), 10) == whole
+  claim units_in(sign + decimal(whole)) is some(units)
+    and units == if sign == "" { whole * one } else { -whole * one }
+
+  number_reads_back(whole, 0)
+  prove (sign + decimal(whole))[sign.size..] == decimal(whole)
+  prove decimal(whole).find('.') is none
+}
+
+proof fn parts_read_back(sign: [u8], whole: [u8], fraction: [u8]) {
+  require sign == "" or sign == "-", are_digits(whole), whole.size > 0
+  claim if unsigned_units(whole, fraction) is some(units) {
+    units_in(sign + whole + "." + fraction) is some(signed)
+      and signed == if sign == "" { units } else { -units }
+  }
+
+  digits = whole + "." + fraction
+  prove (sign + whole + "." + fraction)[sign.size..] == digits
+  prove digits[whole.size] == '.' and digits.find('.') == whole.size
+  prove digits[..whole.size] == whole and digits[whole.size + 1..] == fraction
+}
