@@ -1,44 +1,40 @@
 // Writes out a plan, with the reason that each risky step is safe, or the guards that it stays
 // behind.
 import printf
-import ./draft
-import ./expr { Comparison, Condition, Expr, Fault }
-import ./facts { Facts }
+import ./expr { Expr, Fault }
 import ./formula { and_level }
 import ./guards { Guard }
 import ./number
 import ./plan { Plan, Step }
-import ./query { Query }
 import ./report
+import ./risks { Verdict }
 import ./selection { Selection }
 import ./slots
 import ./spelling
 import ./stages { Stage }
 
-// Formulas are kept in terms of the query's columns, as the facts are, and only spelled by slots.
+// Formulas are kept in terms of the query's columns, as the verdicts are, and only spelled by
+// slots.
 type Explanation {
-  query: read Query,
+  verdicts: [List<Verdict>],  // A list for each step that's still to come, and one for the outputs.
   column_labels: [Text],
   text: Text = "plan:\n",
   step_count: Int = 0,
   computed_count: Int = 0,
   held: List<Expr> = [],
   slot_labels: List<Text> = [],
-  stored: Facts = facts.none_yet(),
-  guards: List<Guard> = [],
 }
 
 pub fn text_of(plan: Plan, selection: Selection) -> Text {
-  var explanation = Explanation { query: selection.query, column_labels: selection.labels }
+  verdicts = risks.of_plan(plan, selection.query)
+  var explanation = Explanation { verdicts, column_labels: selection.labels }
   staged = stages.of(plan)
   for step in staged.opening { explanation.add_step(step) }
   for at, stage in staged.joins { explanation.add_stage(stage, is_first: at == 0) }
 
   outputs = plan.outputs.map(output => spelling.of_expr(output, explanation.slot_labels))
   explanation.add_line("output {outputs.join(", ")}")
-  for output in plan.outputs {
-    explanation.add_risks(slots.expanded_expr(output, explanation.held))
-  }
+  explanation.add_verdicts()
 
   if not selection.order.is_empty() {
     keys =
@@ -60,7 +56,7 @@ fn Explanation.add_stage(edit self, stage: Stage, is_first: Bool) {
   @add_line("read {source.label}")
   for at in source.start..source.end { @held.push(:column(at)) }
   @slot_labels.extend(@column_labels[source.start..source.end])
-  @stored.add_all(draft.stored_facts(@query, source.start, source.end))
+  @add_verdicts()
 
   for step in stage.on_table { @add_step(step) }
   if not is_first { @add_pairing(stage) }
@@ -72,10 +68,7 @@ fn Explanation.add_pairing(edit self, stage: Stage) {
 
   equalities = stage.keys.map(key => "{@slot_labels[key.outer]} = {@slot_labels[key.inner]}")
   @add_line("join by looking up {equalities.join(" AND ")}")
-  for key in stage.keys {
-    condition = Condition.compare(Comparison { equal: true }, @held[key.outer], @held[key.inner])
-    @guards.push(Guard { condition, has_passed: true })
-  }
+  for _ in stage.keys { @add_verdicts() }
 }
 
 fn Explanation.add_step(edit self, step: Step) {
@@ -83,78 +76,26 @@ fn Explanation.add_step(edit self, step: Step) {
     :join(_) => panic("a stage has no join among its steps")
     :keep(kept) => {
       @add_line("keep {spelling.of_condition(kept, @slot_labels)}")
-      condition = slots.expanded_condition(kept, @held)
-      @add_risks_of_condition(condition)
-      @guards.push(Guard { condition, has_passed: true })
+      @add_verdicts()
     }
     :compute(computed) => {
       @computed_count += 1
       label = "#{@computed_count}"
       @add_line("compute {label} = {spelling.of_expr(computed, @slot_labels)}")
-      expr = slots.expanded_expr(computed, @held)
-      @add_risks(expr)
-      @held.push(expr)
+      @add_verdicts()
+      @held.push(slots.expanded_expr(computed, @held))
       @slot_labels.push(label)
     }
   }
 }
 
-// Goes through the operators in the order that they run. What's in a slot was explained there.
-fn Explanation.add_risks(edit self, expr: Expr) {
-  if @held.has(expr) { return }
-  match expr {
-    :constant(_) | :column(_) => {}
-    :unary(_, a) => @add_risks(a)
-    :binary(_, a, b) => {
-      @add_risks(a)
-      @add_risks(b)
-    }
-    :choice(when, a, b) => {
-      @add_risks_of_condition(when)
-      @add_risks_behind(Guard { condition: when, has_passed: true }, a)
-      @add_risks_behind(Guard { condition: when, has_passed: false }, b)
-    }
-    :fallback(a, b) => {
-      @add_risks(a)
-      @add_risks_behind(Guard { condition: :has_form(:null, a), has_passed: true }, b)
-    }
+// Writes the next step's verdicts. It's called once for each step, even one that has none.
+fn Explanation.add_verdicts(edit self) {
+  for verdict in @verdicts[0] {
+    @text.add("       {printf.replace_control_chars(@spell_verdict(verdict))}\n")
   }
 
-  for (fault, subject) in hazards_of(expr) {
-    @text.add("       {printf.replace_control_chars(@verdict(expr, fault, subject))}\n")
-  }
-}
-
-fn Explanation.add_risks_behind(edit self, guard: Guard, expr: Expr) {
-  @guards.push(guard)
-  @add_risks(expr)
-  _ = @guards.pop()
-}
-
-fn Explanation.add_risks_of_condition(edit self, condition: Condition) {
-  match condition {
-    :compare(_, _, _) | :has_form(_, _) => for operand in condition.operands() {
-      @add_risks(operand)
-    }
-    :both(a, b) | :either(a, b) => {
-      @add_risks_of_condition(a)
-      @guards.push(Guard { condition: a, has_passed: condition is :both(_, _) })
-      @add_risks_of_condition(b)
-      _ = @guards.pop()
-    }
-  }
-}
-
-// The faults that an operator can have, each with the value whose bounds rule it out.
-fn hazards_of(expr: Expr) -> List<(Fault, Expr)> {
-  match expr {
-    :unary(:to_number, a) => [(:not_a_number, a)]
-    :unary(:square_root, a) => [(:negative_root, a)]
-    :binary(:arithmetic(:divide), _, b) => [(:division_by_zero, b), (:overflow, expr)]
-    :unary(:round(_), _) | :binary(:arithmetic(_), _, _) => [(:overflow, expr)]
-    :unary(:negate | :abs, _) | :binary(:null_if, _, _) => []
-    :constant(_) | :column(_) | :choice(_, _, _) | :fallback(_, _) => []
-  }
+  @verdicts = @verdicts[1..]
 }
 
 table verb_for(fault: Fault) -> Str {
@@ -164,18 +105,18 @@ table verb_for(fault: Fault) -> Str {
   :negative_root    => "meet a negative number"
 }
 
-fn Explanation.verdict(self, expr: Expr, fault: Fault, subject: Expr) -> Text {
-  enough = guards.needed(@guards, @stored, expr, fault) else {
-    behind = if @guards.is_empty() {
+fn Explanation.spell_verdict(self, verdict: Verdict) -> Text {
+  Verdict { expr, fault, subject, guards: named, finding } = verdict
+  :ruled_out(limits) = finding else {
+    behind = if named.is_empty() {
       "Nothing guards it"
     } else {
-      "It stays behind {@spell_guards(@guards)}"
+      "It stays behind {@spell_guards(named)}"
     }
 
     return "{@spell(expr)} MAY {verb_for(fault)}. {behind}"
   }
 
-  limits = guards.facts_behind(enough, @stored).outlook(subject).bounds
   reason = if fault is :overflow and not limits.numbers.is_empty() {
     "it's within {number.format(limits.numbers.low)} to {number.format(limits.numbers.high)}"
   } else if fault is :overflow or limits.is_empty() {
@@ -186,7 +127,7 @@ fn Explanation.verdict(self, expr: Expr, fault: Fault, subject: Expr) -> Text {
     "{@spell(subject)} is {limits.describe()}"
   }
 
-  guard = if enough.is_empty() { "" } else { ". Guard: {@spell_guards(enough)}" }
+  guard = if named.is_empty() { "" } else { ". Guard: {@spell_guards(named)}" }
   "{@spell(expr)} can't {verb_for(fault)}, as {reason}{guard}"
 }
 

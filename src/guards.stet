@@ -42,6 +42,9 @@ fn rule_out(guards: [Guard], stored: Facts, expr: Expr, fault: Fault) -> Bool {
 pub fn needed(guards: [Guard], stored: Facts, expr: Expr, fault: Fault) -> List<Guard>? {
   // No row that's within the stored bounds and gets through just these guards has that fault.
   claim if result is some(enough) { suffice(enough, stored, expr, fault) }
+  claim if result is some(enough) {
+    every guard in enough { guards.has(guard) }
+  }
 
   if rule_out([], stored, expr, fault) { return some([]) }
   if not rule_out(guards, stored, expr, fault) { return none }

@@ -114,6 +114,14 @@ test "the plan finds a guard in a branch, an OR or a join, and says when there's
       "select cast(radar as number) from runs where radar <> 'n/a'",
       "CAST(radar AS NUMBER) MAY fail to convert. It stays behind radar <> 'n/a'",
     ),
+    (
+      "select coalesce(dt, 1 / coalesce(dt, 0)) from runs",
+      "1 / COALESCE(dt, 0) MAY divide by zero. It stays behind dt IS NULL",
+    ),
+    (
+      "select cast(radar as number) from runs join cars on name = car",
+      "CAST(radar AS NUMBER) MAY fail to convert. It stays behind name = car",
+    ),
     ("select dist / dt from runs", "dist / dt MAY divide by zero. Nothing guards it"),
     (
       "select 1 / dt from runs where id > 9 and dt > 9",
