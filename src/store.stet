@@ -9,7 +9,7 @@ import file_changes
 import file_trees
 import io
 import ./bounds { is_within }
-import ./tables { Entry, Segment, Table }
+import ./tables { Entry, Files, Segment, Table, rows_in, rows_of }
 import ./tokens { Mistake, Name, spell }
 import ./value { Row }
 
@@ -70,6 +70,17 @@ pub fn Store.find(self, name: Name) -> Size {
     else fail Mistake { at: name.at, message: "there's no table {spell(name.text)}" }
 }
 
+// Whether each segment that's been read had the rows that `files` has for it.
+pub spec fn reads_agree(files: Files) -> Bool {
+  every Store.read_segment(_, segment, _) returned rows { files.get(segment.file) == rows }
+}
+
+spec fn writes_agree(files: Files) -> Bool {
+  every Store.write_segment(_, file, rows) returned _ {
+    files.get(file) is some(held) and held == rows
+  }
+}
+
 // The table's rows, in the order that they were added.
 pub fn Store.rows(self, table: Table) -> List<Row> {
   // The planner trusts the bounds, so no row that's outside them gets this far.
@@ -77,15 +88,40 @@ pub fn Store.rows(self, table: Table) -> List<Row> {
     every row in result { is_within(row, table.entry.bounds) }
   }
 
+  claim every files: Files {
+    if succeeds and reads_agree(files) { result == rows_of(table, files) }
+  }
+
   var rows = List<Row>()
-  for segment in table.entry.segments { rows.append(@read_segment(segment, table.entry)) }
+  for at, segment in table.entry.segments {
+    invariant every row in rows { is_within(row, table.entry.bounds) }
+    invariant every files: Files {
+      if reads_agree(files) { rows == rows_in(table.entry.segments[..at], files) }
+    }
+
+    rows.append(@read_segment(segment, table.entry))
+  }
+
   rows.extend(table.unsaved)
   rows
+}
+
+spec fn is_file_of(contents: [u8], segment: Segment, rows: [Row]) -> Bool {
+  contents.size <= Size.max_items()
+    and crc.crc32c(0, contents) == segment.checksum
+    and bytes.try_decode<SavedRows>(contents) is some(saved)
+    and saved.rows == rows
 }
 
 fn Store.read_segment(self, segment: Segment, entry: Entry) -> List<Row> {
   claim if succeeds {
     every row in result { is_within(row, entry.bounds) }
+  }
+
+  claim if succeeds {
+    any io.read(path, _) returned found {
+      path == @path_of(segment.file) and is_file_of(found, segment, result)
+    }
   }
 
   contents = io.read(@path_of(segment.file)) catch io.Error { reason: :missing, .. } {
@@ -98,12 +134,54 @@ fn Store.read_segment(self, segment: Segment, entry: Entry) -> List<Row> {
   saved.rows
 }
 
+fn Store.write_segment(self, file: Size, rows: [Row]) -> Segment {
+  claim if succeeds { result.file == file and result.row_count == rows.size }
+  claim if succeeds {
+    any io.save(path, written, is_durable) returned _ {
+      path == @path_of(file) and is_file_of(written, result, rows) and is_durable
+    }
+  }
+
+  contents = bytes.encode(SavedRows { rows })
+  io.save(@path_of(file), contents)
+  Segment { file, row_count: rows.size, checksum: crc.crc32c(0, contents) }
+}
+
+// Whether the entry has the table's bounds, and names files that have just its rows, in order.
+spec fn records(entry: Entry, table: Table, files: Files) -> Bool {
+  entry.name == table.entry.name
+    and entry.columns == table.entry.columns
+    and entry.bounds == table.entry.bounds
+    and rows_in(entry.segments, files) == rows_of(table, files)
+}
+
+spec fn record_all(entries: [Entry], saved: [Table], files: Files) -> Bool {
+  entries.size == saved.size and every at, entry in entries { records(entry, saved[at], files) }
+}
+
 // Saves every change at once.
 pub fn Store.commit(take self) {
   require @access is :write
 
+  // One catalog brings every table's rows together with its bounds, once they've been written.
+  claim if succeeds { save_catalog returned _ }
+  claim save_catalog.calls.size <= 1
+  claim before save_catalog(_, saved) {
+    every files: Files {
+      if reads_agree(files) and writes_agree(files) {
+        record_all(saved.entries, old @tables, files)
+      }
+    }
+  }
+
   var catalog = Catalog { next_file: @next_file }
-  for table in @tables {
+  for at, table in @tables {
+    invariant every files: Files {
+      if reads_agree(files) and writes_agree(files) {
+        record_all(catalog.entries, @tables[..at], files)
+      }
+    }
+
     entry = @save_rows(table, edit catalog.next_file)
     catalog.entries.push(entry)
   }
@@ -117,6 +195,9 @@ pub fn Store.commit(take self) {
 // Writes the table's new rows to files, and returns the entry that names them.
 fn Store.save_rows(self, table: Table, edit next_file: Size) -> Entry {
   claim if succeeds { result.bounds == table.entry.bounds }
+  claim every files: Files {
+    if succeeds and reads_agree(files) and writes_agree(files) { records(result, table, files) }
+  }
 
   var entry = copy table.entry, rows = copy table.unsaved
 
@@ -124,15 +205,25 @@ fn Store.save_rows(self, table: Table, edit next_file: Size) -> Entry {
   // few files, and a row is only rewritten a logarithmic number of times.
   while entry.segments.last() is some(last)
       and last.row_count < min(2 * rows.size, full_segment_rows) {
+    invariant every files: Files {
+      if reads_agree(files) {
+        rows_in(entry.segments, files) + rows == rows_of(table, files)
+      }
+    }
+
     rows = @read_segment(last, entry) + rows
     _ = entry.segments.pop()
   }
 
   for chunk in rows.chunks(full_segment_rows) {
-    contents = bytes.encode(SavedRows { rows: chunk })
-    io.save(@path_of(next_file), contents)
-    checksum = crc.crc32c(0, contents)
-    entry.segments.push(Segment { file: next_file, row_count: chunk.size, checksum })
+    invariant every files: Files {
+      if reads_agree(files) and writes_agree(files) {
+        rows_in(entry.segments, files) + _rest.remaining().flat_map(part => part)
+          == rows_of(table, files)
+      }
+    }
+
+    entry.segments.push(@write_segment(next_file, chunk))
     next_file += 1
   }
 

@@ -19,6 +19,18 @@ pub type Table { pub readonly entry: Entry, pub readonly unsaved: List<Row> = []
   // The entry that's committed with these rows has bounds that cover them.
   claim every row in @unsaved { is_within(row, @entry.bounds) }
 
+// The rows that each numbered file holds.
+pub type Files = Map<Size, List<Row>>
+
+pub spec fn rows_in(segments: [Segment], files: Files) -> [Row] {
+  last = segments.last() else return []
+  rows_in(segments[..segments.size - 1], files) + (files.get(last.file) else [])
+}
+
+pub spec fn rows_of(table: Table, files: Files) -> [Row] {
+  rows_in(table.entry.segments, files) + table.unsaved
+}
+
 pub fn create(name: Str, columns: [Column]) -> Table {
   Table { entry: Entry { name, columns, bounds: List.filled(columns.size, bounds.nothing) } }
 }
