@@ -159,6 +159,20 @@ spec fn record_all(entries: [Entry], saved: [Table], files: Files) -> Bool {
   entries.size == saved.size and every at, entry in entries { records(entry, saved[at], files) }
 }
 
+fn are_below(saved: [Table], file: Size) -> Bool {
+  saved.all(table => table.entry.segments.all(segment => segment.file < file))
+}
+
+spec fn writes_are_below(next_file: Int) -> Bool {
+  every Store.write_segment(_, file, _) returned _ { file < next_file }
+}
+
+spec fn names(catalog: Catalog, file: Int) -> Bool {
+  any entry in catalog.entries {
+    any segment in entry.segments { segment.file == file }
+  }
+}
+
 // Saves every change at once.
 pub fn Store.commit(take self) {
   require @access is :write
@@ -174,8 +188,29 @@ pub fn Store.commit(take self) {
     }
   }
 
+  // No file that has a table's rows is written over, and none is removed before the commit stands.
+  claim before Store.write_segment(_, file, _) {
+    are_below(old @tables, file) and writes_are_below(file)
+  }
+
+  claim before save_catalog(_, saved) {
+    every entry in saved.entries {
+      every segment in entry.segments { segment.file < saved.next_file }
+    }
+  }
+
+  claim before Store.remove_segment(_, file) {
+    any save_catalog(_, saved) returned _ { not names(saved, file) }
+  }
+
+  if not are_below(@tables, @next_file) { fail Problem.damaged_catalog }
   var catalog = Catalog { next_file: @next_file }
   for at, table in @tables {
+    invariant catalog.next_file >= @next_file and writes_are_below(catalog.next_file)
+    invariant every entry in catalog.entries {
+      every segment in entry.segments { segment.file < catalog.next_file }
+    }
+
     invariant every files: Files {
       if reads_agree(files) and writes_agree(files) {
         record_all(catalog.entries, @tables[..at], files)
@@ -199,6 +234,14 @@ fn Store.save_rows(self, table: Table, edit next_file: Size) -> Entry {
     if succeeds and reads_agree(files) and writes_agree(files) { records(result, table, files) }
   }
 
+  claim before Store.write_segment(_, file, _) { file >= old next_file and writes_are_below(file) }
+  claim if succeeds { next_file >= old next_file and writes_are_below(next_file) }
+  claim if succeeds {
+    every segment in result.segments {
+      segment.file < next_file or table.entry.segments.has(segment)
+    }
+  }
+
   var entry = copy table.entry, rows = copy table.unsaved
 
   // Each segment is left at least twice as long as the next, or else full. So small inserts make
@@ -216,6 +259,7 @@ fn Store.save_rows(self, table: Table, edit next_file: Size) -> Entry {
   }
 
   for chunk in rows.chunks(full_segment_rows) {
+    invariant next_file >= old next_file and writes_are_below(next_file)
     invariant every files: Files {
       if reads_agree(files) and writes_agree(files) {
         rows_in(entry.segments, files) + _rest.remaining().flat_map(part => part)
@@ -235,13 +279,15 @@ fn Store.remove_unused_files(self, catalog: Catalog) {
   used = Set.of(catalog.entries.flat_map(entry => entry.segments.map(segment => Int(segment.file))))
   for name in io.list_names(@folder) {
     file = name.strip_suffix(segment_suffix)?.parse_digits(10) else continue
-    if not used.has(file) { io.remove("{@folder}/{name}", durable: false) }
+    if not used.has(file) { @remove_segment(file) }
   }
 
   _ = file_changes.remove_temps(@folder)
 }
 
-fn Store.path_of(self, file: Size) -> Path { "{@folder}/{file}{segment_suffix}" }
+fn Store.remove_segment(self, file: Int) { io.remove(@path_of(file), durable: false) }
+
+fn Store.path_of(self, file: Int) -> Path { "{@folder}/{file}{segment_suffix}" }
 
 fn save_catalog(folder: Path, catalog: Catalog) {
   body = bytes.encode(catalog)

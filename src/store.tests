@@ -73,6 +73,15 @@ test "a row outside the catalog's bounds is refused, even if the checksums are r
   expect saved_rows() fails :damaged_catalog
 }
 
+test "a catalog whose next file is already in use can't lose that file's rows" {
+  make_table()
+  add([3, 5])
+  catalog = decode_catalog(io.read("db/catalog")) else panic("it was just saved")
+  save_catalog("db", Catalog { ..catalog, next_file: 1 })
+  expect add([7]) fails :damaged_catalog
+  expect saved_rows() == [row_of(3), row_of(5)]
+}
+
 test "a folder is only used if init made it a database" {
   expect open("db", :write) fails :no_database
   make_table()
