@@ -1,13 +1,33 @@
 // UPDATE and DELETE. Both run as they're written, and then store the table's rows anew, which makes
 // its bounds as narrow as they can be.
-import ./expr { Condition, Expr, Fault }
+import ./expr { Condition, Expr, truth_of, value_of }
 import ./formula { Formula }
 import ./report { counted }
 import ./scope { Scope }
-import ./store { Store }
-import ./tables { Table }
+import ./store { Store, reads_agree }
+import ./tables { Files, Table, rows_of }
 import ./tokens { Mistake, Name, spell }
-import ./value { Row }
+import ./value { Row, Value }
+
+// What's done to each row that passes the filter. An update has formulas by their columns.
+type Change = update(Map<Size, Expr>) | delete
+
+spec fn updated(row: Row, formulas: Map<Size, Expr>) -> List<Value> {
+  range_list(0, row.size).map(at => {
+    cell = row.get(at) else :null
+    if 0 <= at <= Size.largest() and formulas.get(at) is some(expr) {
+      value_of(expr, row) else cell
+    } else {
+      cell
+    }
+  })
+}
+
+// What takes a row's place.
+spec fn left_of(row: Row, condition: Condition?, change: Change) -> [List<Value>] {
+  if condition is some(test) and truth_of(test, row) != true { return [row] }
+  if change is :update(formulas) { [updated(row, formulas)] } else { [] }
+}
 
 pub fn update(
   edit db: Store,
@@ -29,17 +49,14 @@ pub fn update(
     changes[at] = scope.value_of_kind(formula, table.entry.columns[at].kind)
   }
 
-  count = rewrite(edit db, name, filter, row => {
-    var changed = copy row
-    for at, expr in changes { changed[at] = expr.evaluate(row) }
-    changed
-  })
-
+  count = rewrite(edit db, index, name, condition_of(filter, scope), :update(changes))
   "updated {counted(count)}\n"
 }
 
 pub fn delete(edit db: Store, name: Name, filter: Formula?) -> Text {
-  count = rewrite(edit db, name, filter, _ => none)
+  index = db.find(name)
+  condition = condition_of(filter, scope_of(name, db.tables[index]))
+  count = rewrite(edit db, index, name, condition, :delete)
   "deleted {counted(count)}\n"
 }
 
@@ -49,30 +66,61 @@ fn scope_of(name: Name, table: Table) -> Scope {
   scope
 }
 
-// Replaces or removes each row that passes the filter, and returns how many did.
-fn rewrite(
-  edit db: Store,
-  name: Name,
-  filter: Formula?,
-  replacement: fn(Row) -> Row? fails Fault,
-) -> Int {
-  index = db.find(name)
-  scope = scope_of(name, db.tables[index])
-  condition: Condition? = if filter is some(formula) { scope.condition(formula) } else { none }
-  var rewritten = tables.create(name.text, db.tables[index].entry.columns), count = 0
-  for row in db.rows(db.tables[index]) {
+fn condition_of(filter: Formula?, scope: Scope) -> Condition? { scope.condition(try filter) }
+
+// Replaces or removes each row that passes the condition, and returns how many did.
+fn rewrite(edit db: Store, index: Size, name: Name, condition: Condition?, change: Change) -> Int {
+  claim every files: Files {
+    if succeeds and reads_agree(files) {
+      rows_of(db.tables[index], files)
+        == rows_of((old db.tables)[index], files).flat_map(row => left_of(row, condition, change))
+    }
+  }
+
+  claim db.tables == (old db.tables).with_item_at(index, db.tables[index])
+
+  table = db.tables[index]
+  rows = db.rows(table)
+  var rewritten = tables.create(name.text, table.entry.columns), count = 0
+  spec before = rows
+  for at, row in take rows {
+    invariant rewritten.entry.segments.is_empty() and count >= 0
+    invariant rewritten.unsaved == before[..at].flat_map(each => left_of(each, condition, change))
+    invariant count > 0 or rewritten.unsaved == before[..at]
+
     {
       if condition is some(test) and not test.passes(row) {
         rewritten.add(row)
       } else {
         count += 1
-        if replacement(row) is some(changed) { rewritten.add(changed) }
+        if change is :update(formulas) { rewritten.add(update_row(row, formulas)) }
       }
     } catch fault {
-      fail Mistake { at: name.at, message: "{fault.message}{report.on_row(scope.labels(), row)}" }
+      labels = scope_of(name, table).labels()
+      fail Mistake { at: name.at, message: "{fault.message}{report.on_row(labels, row)}" }
     }
   }
 
   if count > 0 { db.tables[index] = rewritten }
   count
+}
+
+fn update_row(row: Row, formulas: Map<Size, Expr>) -> Row {
+  claim if succeeds { result == updated(row, formulas) }
+
+  var changed = copy row
+  for at, expr in formulas {
+    invariant changed.size == row.size
+    invariant every i in 0..row.size {
+      if not _rest.has(i) and formulas.get(i) is some(done) {
+        value_of(done, row) == changed[i]
+      } else {
+        changed[i] == row[i]
+      }
+    }
+
+    changed[at] = expr.evaluate(row)
+  }
+
+  changed
 }
