@@ -14,6 +14,10 @@ import ./tokens { Mistake, Name }
 // No plan is run unless it's proved to agree with its query.
 claim never uses execute.run except [execute.run_query]
 
+// Nothing but init and a command's one commit changes a file.
+claim before store.Store.commit(_) { not store.Store.commit called }
+claim never uses files except [files.read, store.init, io.lock, store.Store.commit]
+
 // Stores measurement tables, and optimizes queries on them without causing new errors.
 data Options { command: Command }
 
@@ -39,6 +43,14 @@ const refused = 1
 const files_failed = 3
 
 fn run_script(folder: Path, script: Str, settings: Settings) -> Output {
+  // A script is only committed once all of it has run, and doesn't succeed with changes unsaved.
+  claim before store.Store.commit(_) { not session.run failed _ }
+  claim before session.run(_, _, _, _) { not store.Store.commit called }
+  claim if succeeds {
+    store.Store.commit returned _
+      or every session.run(_, done, _, _) returned _ { not done.writes() }
+  }
+
   statements = statement.parse_script(script)
   writes = statements.any(statement => statement.writes())
   var db = store.open(folder, if writes { :write } else { :read })
@@ -49,6 +61,9 @@ fn run_script(folder: Path, script: Str, settings: Settings) -> Output {
 }
 
 fn load(folder: Path, name: Str, text: Str) -> Output {
+  claim before store.Store.commit(_) { loading.add_csv returned _ }
+  claim if succeeds { store.Store.commit returned _ }
+
   var db = store.open(folder, :write)
   index = db.find(Name { at: 0, text: name.lower_ascii() })
   count = loading.add_csv(edit db.tables[index], text)

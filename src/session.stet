@@ -30,6 +30,9 @@ fn Output.add_rows(edit self, headings: [Text], rows: [Row], settings: Settings)
 }
 
 pub fn run(edit db: Store, statement: Statement, settings: Settings, edit output: Output) {
+  // A script of such statements isn't committed, so any change would be lost.
+  claim if not statement.writes() { db.tables == old db.tables }
+
   note = match statement {
     :create(table, columns) => create(edit db, table, columns)
     :drop(table) => {
