@@ -84,7 +84,6 @@ fn rewrite(edit db: Store, index: Size, name: Name, condition: Condition?, chang
   var rewritten = tables.create(name.text, table.entry.columns), count = 0
   spec before = rows
   for at, row in take rows {
-    invariant rewritten.entry.segments.is_empty() and count >= 0
     invariant rewritten.unsaved == before[..at].flat_map(each => left_of(each, condition, change))
     invariant count > 0 or rewritten.unsaved == before[..at]
 
@@ -110,7 +109,6 @@ fn update_row(row: Row, formulas: Map<Size, Expr>) -> Row {
 
   var changed = copy row
   for at, expr in formulas {
-    invariant changed.size == row.size
     invariant every i in 0..row.size {
       if not _rest.has(i) and formulas.get(i) is some(done) {
         value_of(done, row) == changed[i]

@@ -203,9 +203,8 @@ fn parse_fraction(fraction: [u8]) -> Number? {
 
   var units: Number = 0
   for at, byte in fraction {
-    invariant are_digits(fraction[..at]) and has_room_for(fraction[..at])
+    // Each digit so far has been counted at its own place.
     invariant units == fraction_units(fraction[..at])
-      and 0 <= units <= min(at, max_places) * 9 * one
 
     value = try digit(byte)
     if at < max_places {

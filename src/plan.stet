@@ -150,8 +150,6 @@ pub proof fn agrees_on_tables(
 
   decreases tables.size - at
 
-  prove agrees(plan, query, row)
-
   if at < tables.size {
     later = tables[at..][1..]
     prove later == tables[at + 1..]
@@ -190,7 +188,6 @@ pub fn as_written(query: Query) -> Plan {
   var steps = List<Step>(), joined: Size = 0, kept: Size = 0
   loop {
     invariant joined <= query.sources.size and joins_in(steps) == query.sources[..joined]
-    invariant kept <= query.filters.size
     invariant every i in kept..query.filters.size {
       query.filters[i].width >= width_of(query.sources, joined)
     }

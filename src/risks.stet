@@ -65,7 +65,6 @@ pub fn of_plan(plan: Plan, query: Query) -> List<List<Verdict>> {
 
   var place = Place { stored: facts.none_yet() }, found = List<List<Verdict>>()
   for done, step in plan.steps {
-    invariant found.size == done
     invariant every row: Row {
       if is_stored(query, row) { is_reviewed(plan.steps[..done], place, found, row) }
     }
@@ -146,15 +145,7 @@ fn Place.of_outputs(self, outputs: [Expr]) -> List<Verdict> {
   }
 
   var verdicts = List<Verdict>()
-  for done, output in outputs {
-    invariant every row: Row {
-      if hold(@stored, row) { are_true(verdicts, row) }
-    }
-
-    invariant every slots: Row, row: Row {
-      if is_at(self, slots, row) and any_fails(outputs[..done], slots) { warn_of(verdicts, row) }
-    }
-
+  for output in outputs {
     verdicts.append(@of_expr(slots.expanded_expr(output, @held), @guards))
   }
 

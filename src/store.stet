@@ -94,7 +94,6 @@ pub fn Store.rows(self, table: Table) -> List<Row> {
 
   var rows = List<Row>()
   for at, segment in table.entry.segments {
-    invariant every row in rows { is_within(row, table.entry.bounds) }
     invariant every files: Files {
       if reads_agree(files) { rows == rows_in(table.entry.segments[..at], files) }
     }
@@ -259,7 +258,6 @@ fn Store.save_rows(self, table: Table, edit next_file: Size) -> Entry {
   }
 
   for chunk in rows.chunks(full_segment_rows) {
-    invariant next_file >= old next_file and writes_are_below(next_file)
     invariant every files: Files {
       if reads_agree(files) and writes_agree(files) {
         rows_in(entry.segments, files) + _rest.remaining().flat_map(part => part)

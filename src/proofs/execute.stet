@@ -157,10 +157,8 @@ proof fn nothing_follows(chosen: Plan, split: Stages, tables: [List<Row>], at: I
   decreases tables.size - at
 
   if at < tables.size and reached(split, at, row) is not :running(_) {
-    prove sources_of(split.joins)[at] == split.joins[at].source
     stages.stops_short(split, at, row)
     later = tables[at..][1..]
-    prove later == tables[at + 1..]
     prove every cells in tables[at] {
       answer(chosen, later, row + cells).is_empty()
         and fails_somewhere(chosen, later, row + cells) == (reached(split, at, row) is :failed)

@@ -30,6 +30,7 @@ pub proof fn same_truth(condition: Condition, a: [Value], b: [Value], from: Int,
 
   match condition {
     :compare(_, x, y) => {
+      // Each side gives the same on both rows.
       same_value(x, a, b, from, to)
       same_value(y, a, b, from, to)
     }

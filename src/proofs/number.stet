@@ -1,9 +1,7 @@
 part of number
 
 proof fn step_is_a_power(places: Places) {
-  claim step(places) == pow10(max_places - places) and step(places) * pow10(places) == one by {
-    cases places
-  }
+  claim step(places) == pow10(max_places - places) and step(places) * pow10(places) == one
 }
 
 proof fn more_digits_are_more(digits: [u8], count: Int) {
@@ -19,23 +17,13 @@ proof fn one_more_place(fraction: [u8]) {
     == fraction_units(fraction[..last]) + digit_of(fraction[last]) * step(fraction.size)
 
   step_is_a_power(fraction.size)
-  prove pow10(max_places - last) == 10 * pow10(max_places - fraction.size)
-}
-
-proof fn has_few_digits(n: Int, count: Int) {
-  require count >= 1, 0 <= n < pow10(count)
-  claim decimal(n).size <= count
-
-  if n >= 10 { has_few_digits(n / 10, count - 1) }
 }
 
 proof fn fraction_is_whole(a: Number, places: Places) {
   require a % step(places) == 0
 
   spec fraction = a.abs() % one / step(places)
-  claim fraction * step(places) == a.abs() % one and 0 <= fraction < pow10(places) by {
-    cases places
-  }
+  claim fraction * step(places) == a.abs() % one and 0 <= fraction < pow10(places)
 }
 
 proof fn padding_reads_back(n: Int, places: Places) {
@@ -44,8 +32,6 @@ proof fn padding_reads_back(n: Int, places: Places) {
   spec digits = zero_padded(n, places)
   claim digits.size == places and are_digits(digits) and fraction_units(digits) == n * step(places)
 
-  number_reads_back(n, places)
-  has_few_digits(n, places)
   step_is_a_power(places)
 }
 
@@ -56,10 +42,6 @@ proof fn whole_reads_back(sign: [u8], whole: Int) {
     and value_of_digits(decimal(whole), 10) == whole
   claim units_in(sign + decimal(whole)) is some(units)
     and units == if sign == "" { whole * one } else { -whole * one }
-
-  number_reads_back(whole, 0)
-  prove (sign + decimal(whole))[sign.size..] == decimal(whole)
-  prove decimal(whole).find('.') is none
 }
 
 proof fn parts_read_back(sign: [u8], whole: [u8], fraction: [u8]) {
@@ -68,9 +50,4 @@ proof fn parts_read_back(sign: [u8], whole: [u8], fraction: [u8]) {
     units_in(sign + whole + "." + fraction) is some(signed)
       and signed == if sign == "" { units } else { -units }
   }
-
-  digits = whole + "." + fraction
-  prove (sign + whole + "." + fraction)[sign.size..] == digits
-  prove digits[whole.size] == '.' and digits.find('.') == whole.size
-  prove digits[..whole.size] == whole and digits[whole.size + 1..] == fraction
 }

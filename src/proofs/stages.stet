@@ -55,10 +55,7 @@ proof fn keys_are_compared(keys: [Key], outer: Outer, slots: [Value]) {
       Progress.dropped
     }
 
-  if keys.size > 0 {
-    keys_are_compared(keys[..keys.size - 1], outer, slots)
-    prove key_steps(keys)[..keys.size - 1] == key_steps(keys[..keys.size - 1])
-  }
+  if keys.size > 0 { keys_are_compared(keys[..keys.size - 1], outer, slots) }
 }
 
 // Looking a row up does what comparing its keys would.
@@ -97,23 +94,11 @@ proof fn stays_stopped(steps: [Step], count: Int, row: [Value]) {
     or progress(steps, row) == progress(steps[..count], row)
 }
 
-proof fn keys_add_no_slots(keys: [Key]) {
-  claim slots_in(key_steps(keys)) == 0
-
-  if keys.size > 0 {
-    keys_add_no_slots(keys[..keys.size - 1])
-    prove key_steps(keys)[..keys.size - 1] == key_steps(keys[..keys.size - 1])
-  }
-}
-
 proof fn slots_of_stage(before: [Step], stage: Stage) {
   require stage.outer.size == slots_in(before)
   claim slots_in(before + [Step.join(stage.source)] + steps_of(stage)) == slots_after(stage)
 
-  slots_in_both(before + [Step.join(stage.source)], steps_of(stage))
   slots_in_both(stage.on_table + key_steps(stage.keys), stage.on_pairs)
-  slots_in_both(stage.on_table, key_steps(stage.keys))
-  keys_add_no_slots(stage.keys)
 }
 
 pub proof fn each_is_sound(opening: [Step], joins: [Stage]) {
@@ -132,8 +117,6 @@ pub proof fn each_is_sound(opening: [Step], joins: [Stage]) {
     each_is_sound(opening, earlier)
     slots_of_stage(in_order(opening, earlier), last)
     without_joins(in_order(opening, earlier) + [Step.join(last.source)], steps_of(last), [])
-  } else {
-    without_joins([], opening, [])
   }
 }
 
@@ -196,8 +179,6 @@ pub proof fn carries_on(split: Stages, at: Int, row: [Value], cells: [Value]) {
     } else {
       reached(split, at, row)
     }
-
-  prove sources_of(split.joins)[at] == split.joins[at].source
 
   later_cells_are_ignored(split, at, row, cells)
   one_more_stage(split, at, row + cells)
