@@ -122,6 +122,14 @@ test "the plan finds a guard in a branch, an OR or a join, and says when there's
       "select cast(radar as number) from runs join cars on name = car",
       "CAST(radar AS NUMBER) MAY fail to convert. It stays behind name = car",
     ),
+    (
+      "select 1 / dt from runs where (dt < 0 or dt > 1 or dt = 0.5) and dt >= 0",
+      "1 / dt can't divide by zero, as dt is -0.5 to 3.25 in steps of 0.01 but not 0. Guard: (dt < 0 OR dt > 1 OR dt = 0.5)",
+    ),
+    (
+      "select 1 / dt from runs where id > 1 and (id = 3 or id = 5)",
+      "1 / dt MAY divide by zero. It stays behind id > 1 AND (id = 3 OR id = 5)",
+    ),
     ("select dist / dt from runs", "dist / dt MAY divide by zero. Nothing guards it"),
     (
       "select 1 / dt from runs where id > 9 and dt > 9",

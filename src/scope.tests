@@ -45,6 +45,7 @@ test mistake_in {
   "(dt > 1) + 1 > 0"               => "1: expected a value, but this is a condition"
   "'a' = dt"                       => "6: expected text, but this is a number"
   "dt / '2' > 0"                   => "5: expected a number, but this is text. To convert it, use CAST(… AS NUMBER)"
+  "sqrt('4') > 0"                  => "5: expected a number, but this is text. To convert it, use CAST(… AS NUMBER)"
   "coalesce(null, 'a', 1) is null" => "20: expected text, but this is a number"
   "coalesce(null, dt) > null"      => "none"
 }
