@@ -59,28 +59,57 @@ UPDATE t SET name = value, … [WHERE cond]     DELETE FROM t [WHERE cond]
 A query holds its tables and its answer in memory. A million rows of five columns take about 200 MB.
 
 ## What's proved
-- **The optimized plan agrees with the query on each combination of joined rows** that's within the
-  stored bounds. It fails on one only if the query as written does. Otherwise it selects the same
-  ones and gives the same values, and a row that a guard excludes is dropped without an error. This
-  rests on a test of each step that the optimizer picks, which is proved to be enough and is checked
-  on every call.
-- **When a risk is ruled out, it can't happen** on any row that's within the stored bounds and gets
-  through the guards that were picked to explain it.
+**Queries.** These proofs start once a query has been parsed and its names have been looked up, and
+stop before `ORDER BY`, `LIMIT` and printing.
+- **A query that succeeds as written succeeds when optimized,** with the same rows in the same order
+  and the same digits. That's proved of the code that runs, on whole tables, with its join loops and
+  its lookups by key. If a query only succeeds when optimized, it gives just the rows that pass
+  every condition.
+- **A row that a guard excludes is dropped without an error,** whatever is written after the guard.
+- **`--as-written` fails on just the rows that the query does,** so those are the only rows that an
+  optimized plan may fail on. Splitting a condition at its ANDs changes nothing, and `NOT` follows
+  SQL's three truth values.
+- **The optimizer never refuses a query or panics,** given enough stack and memory, and unless its
+  estimate of a formula's cost overflows 64 bits. That it comes to an end is only tested.
+
+**The printed plan.** These proofs stop before its wording.
+- **When a risk is ruled out, it can't happen** on any row that's within the stored bounds and passes
+  the guards that are named. On such a row, the range that's given as the reason is right too.
+- **A plan only fails where it says `MAY`,** and on a row that passes the guards that it lists there.
+
+**Numbers.**
 - **Sums and differences are exact,** and products, quotients, roots and `ROUND` give the nearest
   number. An overflow is reported just when the result is too large.
-- **Adding a row widens its table's bounds** to cover it and all that they covered before. Saving the
-  two together is only tested.
+- **A number's text is read exactly,** and is refused just when it isn't a number or a digit would be
+  lost. A number is written with every digit.
+
+**Files.** These proofs suppose that a file of rows reads back as what was written to it. They cover
+what's written and in what order, but not what a crash or another command does meanwhile.
+- **Adding a row widens its table's bounds** to cover it and all that they covered before.
+- **A commit saves one catalog, which has each table's bounds and names files with just its rows,** in
+  order, however they were merged. It writes over no file that its tables name, and only removes a
+  file of rows after saving a catalog that doesn't name it.
+- **`UPDATE` and `DELETE` change just the rows that pass their condition.** An update's formulas read
+  the row as it was.
+- **A command commits at most once,** and only after all of it has run. One that changes a table
+  doesn't succeed without its commit.
+
+All the proofs take Stet's libraries at their word.
 
 ## What's only tested or checked as it runs
 - Every row is checked against the stored bounds when it's read, and every file against a checksum.
-- The loops that pair up rows, the lookups by key, sorting, parsing, reading and writing numbers, what
-  the operators do with NULL, and the plan's wording are tested. test/model.py compares random
-  queries' answers with those of a model that shares no code with the program.
-- That rows and bounds are committed together is tested with a kill, a power cut and a failing disk
-  at each file operation, and with commands that run at the same time.
-- That the optimizer always finishes a plan, and finds the usual guards, is tested.
+  Each commit checks that the catalog's next file isn't one that its tables name.
+- Parsing, names and types, putting a statement's clauses together, CSV, sorting, `LIMIT`, and what
+  the operators do with NULL are tested. test/model.py compares random queries' answers with those of
+  a model that shares no code with the program.
+- The plan's wording is tested by reading it back, and trying each guard and range on the rows.
+- That a commit is whole and lasts is tested with a kill, a power cut and a failing disk at each file
+  operation, and with commands that run at the same time.
+- That the optimizer finds the usual guards, that running and printing a plan don't panic, and that
+  the deepest formulas fit in the stack, are tested.
 
 ## Where things are
-In src/, `facts` tracks ranges and forms, `draft` says which steps are safe, `optimize` picks among
-them, `execute` runs them and `explain` prints them. `query` and `plan` state what agreeing means.
-`store` has the files.
+In src/, `facts` tracks ranges and forms, `draft` says which steps are safe, and `optimize` picks
+among them. `stages` splits them at the joins, and `execute` runs them. `risks` judges each risky
+step, and `explain` prints that. `query` and `plan` state what agreeing means, and
+`execute.run_query` has the main claim. `store` has the files. Longer lemmas are in src/proofs/.

@@ -1,5 +1,6 @@
 // Splits a plan at its joins, and finds the steps that needn't run for every pair of rows. This
-// only saves repeating a step on the same values, so it brings no new errors.
+// only saves repeating a step on the same values, and `execute.run` claims that it brings no new
+// errors.
 part proofs/stages
 
 import ./expr { Comparison, Condition, Expr, all_avoid, same_truth, same_value }
