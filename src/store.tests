@@ -19,8 +19,8 @@ fn add(numbers: [Int]) {
   store.commit()
 }
 
-fn saved_rows() -> List<Row> {
-  store = open("db", :read)
+fn saved_rows(folder: Path = "db") -> List<Row> {
+  store = open(folder, :read)
   store.rows(store.tables[0])
 }
 
@@ -86,4 +86,18 @@ test "a folder is only used if init made it a database" {
   expect open("db", :write) fails :no_database
   make_table()
   expect init("db") fails :folder_in_use
+}
+
+test "a commit goes to the database that was opened, even if another has taken its name" {
+  make_table()
+  add([8])
+  io.rename("db", "other")
+  make_table()
+  var store = open("db", :write)
+  store.tables[0].add(row_of(7))
+  io.rename("db", "moved")
+  io.rename("other", "db")
+  store.commit()
+  expect saved_rows() == [row_of(8)]
+  expect saved_rows("moved") == [row_of(7)]
 }
