@@ -1,6 +1,8 @@
 // These tests run the real main on a simulated machine.
+import sim
 import server/scenarios {
-  CommandResult, check_all_or_nothing, check_concurrent, run_command, start_command, write_file,
+  CommandResult, check_all_or_nothing, check_concurrent, main_host, run_command, start_command,
+  write_file,
 }
 
 const setup = """
@@ -356,4 +358,57 @@ test "whatever fails, a CSV file is loaded whole or not at all" with scenarios {
 
 test "whatever fails, init can be run again" with scenarios {
   scenarios.run(main, autostart: false, () => check_all_or_nothing("init db", reads: reads))
+}
+
+fn rename(from: Path, to: Path) { main_host().run_function(() => io.rename(from, to)) }
+
+// All that a database holds, or why that can't be read.
+fn contents_of(folder: Str) -> CommandResult {
+  run_command("sql {folder} 'describe; select * from runs, cars'")
+}
+
+// Runs a script on db, and swaps that folder with another just before one of its file operations.
+fn run_with_swap(script: Str, operation: Int) -> (CommandResult, Bool) {
+  (outcome, swap) = sim.pause_at_file_operation(
+    operation,
+    1m,
+    () => sql(script),
+    _ => {
+      rename("db", "moved")
+      rename("other", "db")
+      rename("moved", "other")
+    },
+  )
+
+  (outcome, swap is not none)
+}
+
+const other_case = """
+  create table cars (name text, mass number); insert into cars values ('coach', 8000);
+  create table runs (id number, car text, dist number, dt number, radar text);
+  insert into runs values (9, 'coach', 50, 2, '25')
+  """
+
+const max_file_operations = 60
+
+test "whenever two databases swap names, a command acts on one and leaves the other alone"
+    with scenarios {
+  set_time_limit(120s)
+  (script, operation) = (each(Script.all), each(1..=max_file_operations))
+  with_database(() => {
+    for (folder, filling) in [("other", other_case), ("other2", other_case), ("db2", setup)] {
+      expect run_command("init {folder}") == CommandResult {}
+      expect run_command("sql {folder}", input: filling).exit_code == 0
+    }
+
+    (outcome, was_swapped) = run_with_swap(script.text, operation)
+    if operation == max_file_operations { expect not was_swapped }
+    (first, second) = if was_swapped { ("other", "db") } else { ("db", "other") }
+
+    // The same script is run in peace, on a copy of whichever database it should have met.
+    met_second = contents_of(second) != contents_of("other2") or outcome.stdout.contains("coach")
+    expect outcome
+      == run_command(if met_second { "sql other2" } else { "sql db2" }, input: script.text)
+    expect contents_of(first) == contents_of("db2") and contents_of(second) == contents_of("other2")
+  })
 }

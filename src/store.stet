@@ -92,6 +92,9 @@ pub fn Store.rows(self, table: Table) -> List<Row> {
     if succeeds and reads_agree(files) { result == rows_of(table, files) }
   }
 
+  // Nothing is read by a path, which may lead to another database by now.
+  claim never uses files except [io.Folder.read]
+
   var rows = List<Row>()
   for at, segment in table.entry.segments {
     invariant every files: Files {
@@ -175,6 +178,9 @@ spec fn names(catalog: Catalog, file: Int) -> Bool {
 // Saves every change at once.
 pub fn Store.commit(take self) {
   require @access is :write
+
+  // Nothing is reached by a path, which may lead to another database by now.
+  claim never uses files except [io.Folder.read, io.Folder.save, io.Folder.list, io.Folder.remove]
 
   // One catalog brings every table's rows together with its bounds, once they've been written.
   claim if succeeds { save_catalog returned _ }
