@@ -48,3 +48,5 @@
 - A script prints nothing unless all of it succeeds. After exit code 3, its changes are either all
   saved or all lost, so look before you run it again.
 - A command that writes waits for all others on that database. Those that only read run together.
+- A command stays with the folder that it opened, even if that's renamed or a link to it is changed.
+  The folder may be reached through a link, but the files in it can't be links.

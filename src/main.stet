@@ -16,7 +16,14 @@ claim never uses execute.run except [execute.run_query]
 
 // Nothing but init and a command's one commit changes a file.
 claim before store.Store.commit(_) { not store.Store.commit called }
-claim never uses files except [files.read, store.init, io.lock, store.Store.commit]
+
+claim never uses files except [
+  files.read,
+  store.init,
+  io.Folder.open_to_edit,
+  io.Folder.lock,
+  store.Store.commit,
+]
 
 // Stores measurement tables, and optimizes queries on them without causing new errors.
 data Options { command: Command }

@@ -5,7 +5,6 @@
 // that one rename, and the same rename brings their bounds, so a crash can't part the two.
 import bytes { Bytes }
 import crc
-import file_changes
 import file_trees
 import io
 import ./bounds { is_within }
@@ -14,6 +13,7 @@ import ./tokens { Mistake, Name, spell }
 import ./value { Row }
 
 const magic = "skid catalog\n"
+const catalog_name = "catalog"
 const segment_suffix = ".rows"
 const full_segment_rows = 65_536
 
@@ -33,35 +33,47 @@ pub table Problem | message: Str {
 pub type Access = read | write
 
 // An open database, which holds a lock until it's dropped. Changes to `tables` last only if they're
-// committed.
+// committed. It keeps its folder open, and so stays with that one whatever becomes of its name.
 pub type Store {
-  folder: Path,
+  folder: io.Folder,
   lock: io.Lock,
   access: Access,
   next_file: Size,
   pub tables: List<Table>,
 }
 
-pub fn init(folder: Path) {
-  io.make_folders(folder)
-  _lock = io.lock("{folder}/")
-  if not io.list_names(folder).all(name => file_trees.is_unfinished(name)) {
+pub fn init(path: Path) {
+  io.make_folders(path)
+  folder = io.Folder.open_to_edit(path)
+  _lock = folder.lock()
+  if not folder.list_names().all(name => file_trees.is_unfinished(name)) {
     fail Problem.folder_in_use
   }
 
   save_catalog(folder, Catalog {})
 }
 
-pub fn open(folder: Path, access: Access) -> Store {
-  if not io.exists("{folder}/catalog") { fail Problem.no_database }
-  lock = io.lock("{folder}/", shared: access is :read)
-  catalog = decode_catalog(io.read("{folder}/catalog")) else fail Problem.damaged_catalog
+pub fn open(path: Path, access: Access) -> Store {
+  folder = open_folder(path, access) catch io.Error { reason: :missing | :not_folder, .. } {
+    fail Problem.no_database
+  }
+
+  if not folder.exists(catalog_name) { fail Problem.no_database }
+  lock = folder.lock(shared: access is :read)
+  catalog = decode_catalog(folder.read(catalog_name)) else fail Problem.damaged_catalog
   Store {
     folder,
     lock,
     access,
     next_file: catalog.next_file,
     tables: catalog.entries.map(entry => tables.from_entry(entry)),
+  }
+}
+
+fn open_folder(path: Path, access: Access) -> io.Folder {
+  match access {
+    :read => io.Folder.open_to_read(path)
+    :write => io.Folder.open_to_edit(path)
   }
 }
 
@@ -121,12 +133,12 @@ fn Store.read_segment(self, segment: Segment, entry: Entry) -> List<Row> {
   }
 
   claim if succeeds {
-    any io.read(path, _) returned found {
-      path == @path_of(segment.file) and is_file_of(found, segment, result)
+    any io.Folder.read(_, name, _) returned found {
+      name == name_of(segment.file) and is_file_of(found, segment, result)
     }
   }
 
-  contents = io.read(@path_of(segment.file)) catch io.Error { reason: :missing, .. } {
+  contents = @folder.read(name_of(segment.file)) catch io.Error { reason: :missing, .. } {
     fail Problem.damaged_rows
   }
 
@@ -139,13 +151,13 @@ fn Store.read_segment(self, segment: Segment, entry: Entry) -> List<Row> {
 fn Store.write_segment(self, file: Size, rows: [Row]) -> Segment {
   claim if succeeds { result.file == file and result.row_count == rows.size }
   claim if succeeds {
-    any io.save(path, written, is_durable) returned _ {
-      path == @path_of(file) and is_file_of(written, result, rows) and is_durable
+    any io.Folder.save(_, name, written, _, is_durable) returned _ {
+      name == name_of(file) and is_file_of(written, result, rows) and is_durable
     }
   }
 
   contents = bytes.encode(SavedRows { rows })
-  io.save(@path_of(file), contents)
+  @folder.save(name_of(file), contents)
   Segment { file, row_count: rows.size, checksum: crc.crc32c(0, contents) }
 }
 
@@ -281,21 +293,23 @@ fn Store.save_rows(self, table: Table, edit next_file: Size) -> Entry {
 // Removes the segments that were replaced, and whatever a crash left behind.
 fn Store.remove_unused_files(self, catalog: Catalog) {
   used = Set.of(catalog.entries.flat_map(entry => entry.segments.map(segment => Int(segment.file))))
-  for name in io.list_names(@folder) {
-    file = name.strip_suffix(segment_suffix)?.parse_digits(10) else continue
-    if not used.has(file) { @remove_segment(file) }
+  for found in @folder.list() {
+    if found.name.strip_suffix(segment_suffix)?.parse_digits(10) is some(file) {
+      if not used.has(file) { @remove_segment(file) }
+    } else if found.stat.kind is :file and file_trees.is_unfinished(found.name) {
+      // The lock keeps other commands out, so none of them is still saving this.
+      @folder.remove(found.name, durable: false)
+    }
   }
-
-  _ = file_changes.remove_temps(@folder)
 }
 
-fn Store.remove_segment(self, file: Int) { io.remove(@path_of(file), durable: false) }
+fn Store.remove_segment(self, file: Int) { @folder.remove(name_of(file), durable: false) }
 
-fn Store.path_of(self, file: Int) -> Path { "{@folder}/{file}{segment_suffix}" }
+fn name_of(file: Int) -> Text { "{file}{segment_suffix}" }
 
-fn save_catalog(folder: Path, catalog: Catalog) {
+fn save_catalog(folder: io.Folder, catalog: Catalog) {
   body = bytes.encode(catalog)
-  io.save("{folder}/catalog", concat([magic, crc.crc32c(0, body).le_bytes(), body]))
+  folder.save(catalog_name, concat([magic, crc.crc32c(0, body).le_bytes(), body]))
 }
 
 fn decode_catalog(contents: [u8]) -> Catalog? {

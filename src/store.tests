@@ -49,6 +49,16 @@ test "small inserts leave few files" {
   expect io.list_names("db").size == 1 + 5
 }
 
+test "a commit removes what a crash left behind, and leaves the user's files" {
+  make_table()
+  for name in ["9.rows", ".catalog.f9928605e9a2ddd8.saving~", "runs.csv"] {
+    io.save("db/{name}", "x")
+  }
+
+  add([3])
+  expect io.list_names("db") == ["1.rows", "catalog", "runs.csv"]
+}
+
 test "a change to any byte is reported" {
   make_table()
   add([3, 5])
@@ -69,7 +79,7 @@ test "a row outside the catalog's bounds is refused, even if the checksums are r
   add([3, 0])
   var catalog = decode_catalog(io.read("db/catalog")) else panic("it was just saved")
   catalog.entries[0].bounds[0] = bounds.just(row_of(3)[0])
-  save_catalog("db", catalog)
+  save_catalog(io.Folder.open_to_edit("db"), catalog)
   expect saved_rows() fails :damaged_catalog
 }
 
@@ -77,7 +87,7 @@ test "a catalog whose next file is already in use can't lose that file's rows" {
   make_table()
   add([3, 5])
   catalog = decode_catalog(io.read("db/catalog")) else panic("it was just saved")
-  save_catalog("db", Catalog { ..catalog, next_file: 1 })
+  save_catalog(io.Folder.open_to_edit("db"), Catalog { ..catalog, next_file: 1 })
   expect add([7]) fails :damaged_catalog
   expect saved_rows() == [row_of(3), row_of(5)]
 }
