@@ -171,6 +171,17 @@ test "ORDER BY takes headings, positions and formulas, keeps ties in order and p
   })
 }
 
+test "ORDER BY refuses a heading that two different values have" with scenarios {
+  with_database(() => {
+    expect sql("""
+      select *, cast(radar as number) as radar from runs where radar is number
+      order by radar limit 1
+      """)
+      == refusal("line 2, column 10: more than one selected value is called radar")
+    expect csv_of("select id, id from runs order by id desc limit 1") == "id,id\n5,5\n"
+  })
+}
+
 test "CSV tells NULL from an empty text, and has only rows on standard output" with scenarios {
   with_database(() => {
     expect sql("drop table runs", "--csv") == CommandResult { stderr: "dropped runs\n" }
