@@ -65,6 +65,13 @@ pub fn check(db: Store, select: Select) -> Selection {
 fn Selection.output_to_sort_by(edit self, scope: Scope, key: Formula) -> Size {
   proved require scope.fields.size == @query.columns.size
 
+  // Whichever value with that heading the user had in mind, the rows are sorted by it.
+  claim every at, heading in @headings {
+    if succeeds and key.shape is :column(none, name) and heading == name {
+      @query.outputs.get(result) == @query.outputs.get(at)
+    }
+  }
+
   if key.shape is :column(none, name) and @headings.find(name) is some(output) { return output }
   if key.shape is :constant(:number(position)) {
     if position % number.one != 0 or not 1 <= position / number.one <= @headings.size {
