@@ -30,7 +30,8 @@
 - Tables are joined in the order that they're written. Without `ORDER BY`, and among ties, rows come
   in the order that they were added, by the first table and then by each later one.
 - `ORDER BY` puts NULL last in either direction. A lone name means a heading if there is one, and a
-  lone number means a position. Text is compared by its bytes.
+  lone number means a position. A heading that two different values have is refused. Text is
+  compared by its bytes.
 - `LIMIT` applies last, so it doesn't guard a formula.
 - Arithmetic on NULL gives NULL, so `NULL / 0` isn't an error. `NULL IS NUMBER` is false.
 - Text reads as a number if it's digits with an optional sign and point, and any spaces around them.

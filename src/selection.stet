@@ -72,7 +72,16 @@ fn Selection.output_to_sort_by(edit self, scope: Scope, key: Formula) -> Size {
     }
   }
 
-  if key.shape is :column(none, name) and @headings.find(name) is some(output) { return output }
+  if key.shape is :column(none, name) and @headings.find(name) is some(output) {
+    for at, heading in @headings {
+      if heading == name and @query.outputs[at] != @query.outputs[output] {
+        fail Mistake { at: key.at, message: "more than one selected value is called {spell(name)}" }
+      }
+    }
+
+    return output
+  }
+
   if key.shape is :constant(:number(position)) {
     if position % number.one != 0 or not 1 <= position / number.one <= @headings.size {
       fail Mistake { at: key.at, message: "no selected value has this position" }
