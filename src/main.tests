@@ -293,6 +293,15 @@ test "what's printed as CSV can be loaded again, whatever the columns are called
   })
 }
 
+test "a column that's printed alone keeps its NULLs when it's loaded again" with scenarios {
+  with_database(() => {
+    expect sql("create table times (dt number)").exit_code == 0
+    write_file("times.csv", csv_of("select dt from runs"))
+    expect run_command("load db times times.csv") == printed("inserted 5 rows")
+    expect csv_of("select dt from times") == "dt\n1.5\n0\n3.25\n\n-0.5\n"
+  })
+}
+
 test "a CSV file with a mistake adds nothing" with scenarios {
   (text, message) = each(
     ("name,mass\nbus,1\nvan,n/a\n", "line 3: mass is a NUMBER column, and can't hold 'n/a'"),
