@@ -43,7 +43,8 @@
 - A formula may be nested 500 deep, where each operator in a chain and each `WHEN` is a level, and
   the subject of a `BETWEEN` counts double. A deeper one is refused.
 - In CSV, an empty cell is NULL, and `""` is an empty text. A blank cell in a NUMBER column is NULL.
-  Blank lines are skipped, so a table with one column can't load a NULL text.
+  If the table has one column, each blank line after the header is a NULL, even at the end of the
+  file. Other blank lines are skipped.
 - `UPDATE` and `DELETE` aren't optimized. If they change any row, they rewrite the table, and its
   bounds shrink to fit what's left.
 - A script prints nothing unless all of it succeeds. After exit code 3, its changes are either all

@@ -5,6 +5,8 @@ import ./tables { Column, Table }
 import ./tokens { spell }
 import ./value { Row, Value }
 
+const byte_order_mark = "\u{feff}"
+
 pub data BadFile { message: Text }
 
 // The header has to name each of the table's columns, in any order. Returns the number of rows.
@@ -13,10 +15,17 @@ pub fn add_csv(edit table: Table, text: Str) -> Int {
 }
 
 fn add_rows(edit table: Table, text: Str) -> Int {
-  var reader = csv.named_reader(text, ','), nulls = List<Bool>(), count = 0
+  var reader = csv.reader_with_blank_lines(text.trim_prefix(byte_order_mark), ',')
+  var nulls = List<Bool>(), count = 0
   columns = copy table.entry.columns
-  positions = positions_of(columns, reader.names.map(name => name.trim().lower_ascii()))
+  positions = positions_of(columns, read_header(edit reader))
   while reader.next_with_nulls(edit nulls) {
+    if nulls.size != columns.size {
+      // If there's only one column, a blank line is a row that has NULL in it.
+      if is_blank_line(nulls) { continue }
+      fail csv.ParseError { line: reader.line, kind: :wrong_cell_count }
+    }
+
     var row = Row()
     for i, at in positions {
       row.push(if nulls[at] { :null } else { value_in(reader.row[at], columns[i], reader.line) })
@@ -27,6 +36,17 @@ fn add_rows(edit table: Table, text: Str) -> Int {
   }
 
   count
+}
+
+fn is_blank_line(nulls: [Bool]) -> Bool { nulls == [true] }
+
+fn read_header(edit reader: csv.Reader) -> List<Text> {
+  var nulls = List<Bool>()
+  while reader.next_with_nulls(edit nulls) {
+    if not is_blank_line(nulls) { return reader.row.map(name => name.trim().lower_ascii()) }
+  }
+
+  []
 }
 
 fn positions_of(columns: [Column], header: [Text]) -> List<Size> {

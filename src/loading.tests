@@ -21,3 +21,19 @@ test "any rows that are printed as CSV load as the same rows" (samples: List<Sam
   count = add_csv(edit table, report.as_csv(columns.map(column => column.name), rows))
   expect table.unsaved == rows and count == rows.size
 }
+
+fn loaded(text: Str) -> Text {
+  var table = tables.create("t", [Column { name: "n", kind: :number }])
+  _ = add_csv(edit table, text) catch e { return e.message }
+  table.unsaved.map(row => row[0].literal()).join(" ")
+}
+
+// With one column, each line after the header is a row.
+test loaded {
+  "n\n1"                           => "1"
+  "n\n1\n"                         => "1"
+  "n\n1\n\n"                       => "1 NULL"
+  "\u{feff}\r\n\"n\"\r\n\r\n2\r\n" => "NULL 2"
+  "n\n\n1,2\n"                     => "a row has a different number of cells than the header, on line 3"
+  "\n\n"                           => "the header has no n"
+}
