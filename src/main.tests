@@ -238,6 +238,12 @@ test "DELETE keeps the rows that don't pass, and narrows the bounds" with scenar
   })
 }
 
+test "a comment that ends in a lone CR doesn't hide the WHERE on the next line" with scenarios {
+  with_database(() => {
+    expect sql("delete from runs -- a false start\rwhere dt = 0\r") == printed("deleted 1 row")
+  })
+}
+
 test "a script with a mistake changes nothing" with scenarios {
   (script, message) = each(
     ("insert into cars values ('a', 1 / 0)", "column 31: division by zero"),
