@@ -13,6 +13,14 @@ test "each kind of token is read, and comments are skipped" {
   ]
 }
 
+test "comments hide nothing but the rest of their lines, however those end" (remark: Text) {
+  line_end = each("\n", "\r\n", "\r")
+  comment = "--{remark.replace("\r", "").replace("\n", "")}"
+  lines: List<Text> = ["", "select '--', 1", "", "- 2 from t", "where \"--\" > 0"]
+  script = lines.map(line => line + comment).join(line_end)
+  expect tokens_of(script) == tokens_of(lines.join(" "))
+}
+
 test "a mistake says where it is" {
   expect split("a 'b") fails Mistake { at: 2, .. }
   expect split("a é") fails Mistake { at: 2, .. }
