@@ -39,7 +39,7 @@
 - Numbers and text don't mix without `CAST`, and a condition isn't a value.
 - Numbers print without zeros at the end of the fraction.
 - Names ignore ASCII case, even in double quotes, which allow any other characters. `--` starts a
-  comment.
+  comment, which ends at the next LF or CR.
 - A formula may be nested 500 deep, where each operator in a chain and each `WHEN` is a level, and
   the subject of a `BETWEEN` counts double. A deeper one is refused.
 - In CSV, an empty cell is NULL, and `""` is an empty text. A blank cell in a NUMBER column is NULL.

@@ -23,16 +23,21 @@ const symbols: List<Text> = [
   "<=", ">=", "<>", "!=", "<", ">", "=", "+", "-", "*", "/", "(", ")", ",", ".", ";",
 ]
 
+const line_ends = ascii_set("\r\n")
 const word_bytes = ascii_set_where(c => c is 'a'..='z' | 'A'..='Z' | '0'..='9' | '_')
 const number_bytes = ascii_set_where(c => c is 'a'..='z' | 'A'..='Z' | '0'..='9' | '_' | '.')
 
 pub type Tokens { items: List<(Size, Token)>, position: Size = 0 }
 
 pub fn split(script: Str) -> Tokens {
-  var input = scan.new(script, scan.Comments { line: "--" }), items = List<(Size, Token)>()
+  var input = scan.new(script), items = List<(Size, Token)>()
   while input.skip_to_token() is some(first) {
     at = input.offset()
-    items.push((at, read_token(edit input, first)))
+    if input.eat("--") {
+      _ = input.eat_until_one_of(line_ends)  // scan's own comments would run on past a lone CR.
+    } else {
+      items.push((at, read_token(edit input, first)))
+    }
   }
 
   items.push((script.size, :end))
