@@ -215,6 +215,8 @@ test "a failure names the formula and the row" with scenarios {
       == refusal("line 1, column 1: division by zero in dist / dt, {row}")
     expect sql("select id - 2, 1 / (id - 2) from runs")
       == refusal("line 1, column 1: division by zero in 1 / (id - 2), {row}")
+    expect sql("select -dt, 1 / -(-dt) from runs")
+      == refusal("line 1, column 1: division by zero in 1 / -(-dt), {row}")
     expect sql("select id from runs where cast(radar as number) > 0")
       == refusal("line 1, column 1: failed conversion in CAST(radar AS NUMBER) > 0, {row}")
   })
