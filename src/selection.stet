@@ -7,6 +7,7 @@ import ./plan { Plan, is_faithful }
 import ./query { Query }
 import ./report
 import ./scope { Scope }
+import ./slots
 import ./spelling
 import ./statement { Item, Select }
 import ./store { Store }
@@ -150,23 +151,23 @@ fn Selection.sorts_before(self, a: Row, b: Row) -> Bool {
 
 // Says what failed in the query's own terms, and on which row.
 fn Selection.describe_failure(self, plan: Plan, stopped: Stopped) -> Text {
-  var slot_labels = List<Text>(), cells = Row()
+  var held = List<Expr>(), cells = Row()
   for step in plan.steps {
-    if slot_labels.size == stopped.slots.size { break }
+    if held.size == stopped.slots.size { break }
     match step {
-      :join(source) => for label in @labels[source.start..source.end] {
-        cells.push(stopped.slots[slot_labels.size])
-        slot_labels.push(label)
+      :join(source) => for at in source.start..source.end {
+        cells.push(stopped.slots[held.size])
+        held.push(:column(at))
       }
-      :compute(expr) => slot_labels.push(spelling.of_operand(expr, slot_labels))
+      :compute(expr) => held.push(slots.expanded_expr(expr, held))
       :keep(_) => {}
     }
   }
 
   formula = match stopped.step {
     :join(_) => panic("a join can't fail")
-    :keep(condition) => spelling.of_condition(condition, slot_labels)
-    :compute(expr) => spelling.of_expr(expr, slot_labels)
+    :keep(condition) => spelling.of_condition(slots.expanded_condition(condition, held), @labels)
+    :compute(expr) => spelling.of_expr(slots.expanded_expr(expr, held), @labels)
   }
 
   "{stopped.fault.message} in {formula}{report.on_row(@labels, cells)}"

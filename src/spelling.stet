@@ -23,9 +23,6 @@ pub fn of_expr(expr: Expr, labels: [Text], level: Int = or_level) -> Text {
   }
 }
 
-// Text that can stand in any place in another expression.
-pub fn of_operand(expr: Expr, labels: [Text]) -> Text { of_expr(expr, labels, product_level + 1) }
-
 fn branches(expr: Expr, labels: [Text]) -> Text {
   match expr {
     :choice(when, a, b) => {
