@@ -308,6 +308,13 @@ fn Store.remove_segment(self, file: Int) { @folder.remove(name_of(file), durable
 fn name_of(file: Int) -> Text { "{file}{segment_suffix}" }
 
 fn save_catalog(folder: io.Folder, catalog: Catalog) {
+  // What's saved lasts, and is what the next command will read.
+  claim if succeeds {
+    any io.Folder.save(_, name, written, _, is_durable) returned _ {
+      name == catalog_name and decode_catalog(written) == catalog and is_durable
+    }
+  }
+
   body = bytes.encode(catalog)
   folder.save(catalog_name, concat([magic, crc.crc32c(0, body).le_bytes(), body]))
 }
