@@ -14,6 +14,18 @@
   part that isn't true, `OR` at the first that is, and `CASE` and `COALESCE` only work out the branch
   that they take. So a guard that meets a NULL excludes that row too. `NOT (a AND b)` is read as
   `NOT a OR NOT b`, so there a NULL in `a` doesn't keep `b` from running: SQL's answer depends on it.
+- **Should `IS NUMBER` be false for a reading that skid can't hold?** It's false for `'1e2'` and
+  `'30.000000000000004'`, just as for `'n/a'`, so that guard drops such rows without a word. The
+  alternative is to read exponents, and to round the extra places, which rule 6 now forbids.
+- **Should a join that can't use a key be faster?** A range such as `ON b.t BETWEEN a.t AND a.t + 1`,
+  a key that may fail, and `FROM a, b, c` where only `c` links the other two all try every pair. For
+  30,000 rows on each side, that takes over half a minute. Range lookups and reordering joins would
+  help the first and the last.
+- **Should `ORDER BY 'speed'` be refused?** In single quotes that's a constant, so nothing is sorted.
+  SQLite does the same, and Postgres refuses it.
+- **Should NULL look different from the text `'NULL'`?** Only `--csv` tells them apart.
+- **Should a command notice files that are copied over its database while it runs?** It doesn't, and
+  its commit can then leave the database damaged. Replacing the whole folder is safe.
 
 ## Rules that must always hold
 1. If my query succeeds as written, it succeeds when optimized, with the same rows in the same order

@@ -56,16 +56,20 @@ UPDATE t SET name = value, … [WHERE cond]     DELETE FROM t [WHERE cond]
 - **Numbers** are decimals with up to 14 digits before the point and 12 after it. A product, a
   quotient or a root that needs more places is rounded, with halves going away from zero.
 
-A query holds its tables and its answer in memory. A million rows of five columns take about 200 MB.
+A query holds its tables and its answer in memory. A million rows of five columns take about 200 MB
+to read, and up to 600 MB to load, update or print. A join is quick if it has an `=` between the new
+table and the earlier ones, whose sides can't fail. Any other join tries every pair of rows.
 
 ## What's proved
 **Queries.** These proofs start once a query has been parsed and its names have been looked up, and
-stop before `ORDER BY`, `LIMIT` and printing.
+stop before `ORDER BY`, `LIMIT` and printing. They take the program's word for what each comparison
+and function means.
 - **A query that succeeds as written succeeds when optimized,** with the same rows in the same order
   and the same digits. That's proved of the code that runs, on whole tables, with its join loops and
   its lookups by key. If a query only succeeds when optimized, it gives just the rows that pass
   every condition.
 - **A row that a guard excludes is dropped without an error,** whatever is written after the guard.
+  Here a guard is an `ON`, a `WHERE`, or one of the parts that `AND` joins at the top of either.
 - **`--as-written` fails on just the rows that the query does,** so those are the only rows that an
   optimized plan may fail on. Splitting a condition at its ANDs changes nothing, and `NOT` follows
   SQL's three truth values.
@@ -88,7 +92,7 @@ what's written and in what order, but not what a crash or another command does m
 - **Adding a row widens its table's bounds** to cover it and all that they covered before.
 - **A commit saves one catalog, which has each table's bounds and names files with just its rows,** in
   order, however they were merged. It writes over no file that its tables name, and only removes a
-  file of rows after saving a catalog that doesn't name it.
+  file of rows after saving a catalog that doesn't name it. The catalog reads back as it was saved.
 - **`UPDATE` and `DELETE` change just the rows that pass their condition.** An update's formulas read
   the row as it was.
 - **A command commits at most once,** and only after all of it has run. One that changes a table
@@ -99,12 +103,12 @@ All the proofs take Stet's libraries at their word.
 ## What's only tested or checked as it runs
 - Every row is checked against the stored bounds when it's read, and every file against a checksum.
   Each commit checks that the catalog's next file isn't one that its tables name.
-- Parsing, names and types, putting a statement's clauses together, CSV, sorting, `LIMIT`, and what
-  the operators do with NULL are tested. test/model.py compares random queries' answers with those of
-  a model that shares no code with the program.
+- Parsing, names and types, putting a statement's clauses together, CSV, sorting, `LIMIT`, what each
+  comparison and function means, and what the operators do with NULL are tested. test/model.py
+  compares random queries' answers with those of a model that shares no code with the program.
 - The plan's wording is tested by reading it back, and trying each guard and range on the rows.
 - That a commit is whole and lasts is tested with a kill, a power cut and a failing disk at each file
-  operation, and with commands that run at the same time.
+  operation, with commands that run at the same time, and with a folder that's swapped for another.
 - That the optimizer finds the usual guards, that running and printing a plan don't panic, and that
   the deepest formulas fit in the stack, are tested.
 
