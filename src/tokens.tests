@@ -36,3 +36,5 @@ test "a name in quotes is never a keyword or a symbol" {
 test "a name reads back as it's spelled" (name: Text) {
   expect tokens_of(spell(name)) == [:name(name.lower_ascii()), :end]
 }
+
+expect spell("And") == "\"And\""
