@@ -85,7 +85,7 @@ pub fn spell(name: Str) -> Text {
   is_plain = name.get(0) is some(first)
     and not first.is_digit()
     and name.bytes.all(byte => word_bytes.has(byte))
-    and not reserved.has(name)
+    and not reserved.has(name.lower_ascii())
   if is_plain { name } else { "\"{name.replace("\"", "\"\"")}\"" }
 }
 
