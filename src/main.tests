@@ -182,6 +182,35 @@ test "ORDER BY refuses a heading that two different values have" with scenarios 
   })
 }
 
+const logged = """
+  CREATE TABLE log (id NUMBER, v TEXT);
+  INSERT INTO log VALUES
+    (1, '13.75'), (2, '13.916666666666666'), (3, 'n/a'), (4, '1e-05'), (5, ' -1.5E+2 '),
+    (6, '4e-13'), (7, '-5e-13'), (8, '0.00000000000049999'), (9, '1.e1'), (10, '.5e+1'),
+    (11, '0.000000000000000001e18'), (12, '0e99999999999999999999'),
+    (13, '7e-99999999999999999999'), (14, '1e14'), (15, '99999999999999.9999999999995'),
+    (16, '1e'), (17, 'e5'), (18, '1e1.5'), (19, 'NaN'), (20, 'inf')
+  """
+
+test "a logger's readings are numbers, even with an exponent or too many places" with scenarios {
+  with_database(() => {
+    expect sql(logged).exit_code == 0
+    readings = "SELECT id, CAST(v AS NUMBER) AS x FROM log WHERE v IS NUMBER"
+    expect csv_of("{readings} ORDER BY x DESC LIMIT 1") == "id,x\n2,13.916666666667\n"
+    expect csv_of(readings).lines() == [
+      "id,x", "1,13.75", "2,13.916666666667", "4,0.00001", "5,-150", "6,0", "7,-0.000000000001",
+      "8,0", "9,10", "10,5", "11,1", "12,0", "13,0",
+    ]
+    expect csv_of("select v from log where v = '1e-05' or v = '13.916666666667'") == "v\n1e-05\n"
+    expect sql("describe log").stdout
+      .contains("text that reads as -150 to 13.916666666667, or text")
+    expect sql("SELECT 1 / CAST(v AS NUMBER) AS x FROM log WHERE id = 6 AND v IS NUMBER", "--csv")
+      == refusal(
+        "line 1, column 1: division by zero in 1 / CAST(v AS NUMBER), on the row with id = 6, v = '4e-13'"
+      )
+  })
+}
+
 test "CSV tells NULL from an empty text, and has only rows on standard output" with scenarios {
   with_database(() => {
     expect sql("drop table runs", "--csv") == CommandResult { stderr: "dropped runs\n" }
