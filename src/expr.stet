@@ -102,6 +102,17 @@ pub fn Unary.apply(self, operand: Value) -> Value {
   :number(@on_number(operand.reading() else fail Fault.not_a_number))
 }
 
+// A text passes IS NUMBER just if it converts, and then it converts to the nearest number.
+pub proof fn no_reading_is_lost(text: Text) {
+  claim if number.nearest_to(text.bytes.trim()) is some(nearest) {
+    Form.number.passes(:text(text))
+      and Unary.to_number.apply(:text(text)) is :number(a)
+      and a == nearest
+  } else {
+    not Form.number.passes(:text(text)) and Unary.to_number.apply(:text(text)) fails :not_a_number
+  }
+}
+
 pub fn Binary.apply(self, left: Value, right: Value) -> Value {
   match self {
     :null_if => if left == right { :null } else { left }

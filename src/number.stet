@@ -127,6 +127,51 @@ spec fn are_digits(text: [u8]) -> Bool {
   every byte in text { '0' <= byte <= '9' }
 }
 
+spec fn without_sign(text: [u8]) -> [u8] {
+  if text.starts_with("-") or text.starts_with("+") { text[1..] } else { text }
+}
+
+spec fn with_sign_of(text: [u8], size: Int) -> Int {
+  if text.starts_with("-") { -size } else { size }
+}
+
+spec fn exponent_in(text: [u8]) -> Int? {
+  digits = without_sign(text)
+  if digits.size == 0 or not are_digits(digits) { return none }
+  with_sign_of(text, value_of_digits(digits, 10))
+}
+
+// A count of units that needn't be whole.
+pub spec data Fraction { top: Int, bottom: Int }
+
+// Some digits times a power of ten. pow10 gives 1 for a negative power.
+spec fn scaled(digits: [u8], power: Int) -> Fraction {
+  Fraction { top: value_of_digits(digits, 10) * pow10(power), bottom: pow10(-power) }
+}
+
+spec fn unsigned_value(text: [u8]) -> Fraction? {
+  end = text.find_where(byte => byte == 'e' or byte == 'E') else text.size
+  exponent = if end == text.size { 0 } else { try exponent_in(text[end + 1..]) }
+  (whole, after_point) = text[..end].cut('.')
+  fraction = after_point else []
+  if whole.size + fraction.size == 0 or not are_digits(whole + fraction) { return none }
+  scaled(whole + fraction, exponent - fraction.size + max_places)
+}
+
+// The exact value that a text spells, however large or fine. It's none unless the text is digits
+// with an optional sign, point and exponent.
+pub spec fn exact_value(text: [u8]) -> Fraction? {
+  size = try unsigned_value(without_sign(text))
+  Fraction { top: with_sign_of(text, size.top), bottom: size.bottom }
+}
+
+// What a text's exact value rounds to, or none if it has no value or that's too large.
+pub spec fn nearest_to(text: [u8]) -> Int? {
+  exact = try exact_value(text)
+  units = nearest(exact.top, exact.bottom)
+  if fits(units) { units } else { none }
+}
+
 // The units that the digits after a point stand for, up to the last place.
 spec fn fraction_units(fraction: [u8]) -> Int {
   places = min(fraction.size, max_places)

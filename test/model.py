@@ -18,6 +18,7 @@ UNIT = Fraction(1, 10**12)
 NUMBERS = ["0", "0", "1", "1", "2", "3", "-1", "0.5", "-2.25", "7.125"]
 EXTREMES = ["0.000000000001", "-0.0000005", "9999999", "99999999999999.999999999999"]
 TEXTS = ["0", "1", "10", "9", " 2.5", "-3", "n/a"]
+READINGS = ["13.916666666666666", "1e-05", "-1.5E+2 ", "4e-13", "-5e-13", "9.9e13", "1e14", "1e"]
 COMPARISONS = {"<": operator.lt, "<=": operator.le, "=": operator.eq,
                "<>": operator.ne, ">": operator.gt, ">=": operator.ge}
 ARITHMETIC = {"+": operator.add, "-": operator.sub, "*": operator.mul, "/": operator.truediv}
@@ -32,6 +33,19 @@ def rounded(x, unit=UNIT):
 
 def root(x):
     return rounded(Fraction(math.isqrt(int(x * 10**60)), 10**30))
+
+
+def cast(text):
+    if not re.fullmatch(r" *[+-]?(\d+\.?\d*|\.\d+)([eE][+-]?\d+)? *", text):
+        raise ValueError
+    return rounded(Fraction(text))
+
+
+def is_number(text):
+    try:
+        return text is not None and cast(text) is not None
+    except (OverflowError, ValueError):
+        return False
 
 
 def strict(function, *operands):
@@ -69,7 +83,7 @@ class Generator:
             return f"({text})", lambda row: Fraction(text)
         if kind == 4:
             name, raw = self.column(["raw"])
-            return f"CAST({name} AS NUMBER)", strict(Fraction, raw)
+            return f"CAST({name} AS NUMBER)", strict(cast, raw)
         a, first = self.value(depth - 1)
         if kind == 5:
             sql, function = self.rng.choice([
@@ -93,7 +107,7 @@ class Generator:
         kind = self.rng.randrange(12 if depth > 0 else 9)
         if kind == 0:
             name, raw = self.column(["raw"])
-            return f"{name} IS NUMBER", lambda row, wanted: (raw(row) not in (None, "n/a")) == wanted
+            return f"{name} IS NUMBER", lambda row, wanted: is_number(raw(row)) == wanted
         if kind == 1:
             a, value = self.value(depth)
             return f"{a} IS NULL", lambda row, wanted: (value(row) is None) == wanted
@@ -150,7 +164,8 @@ def make_database(rng, folder):
     tables = {}
     for name in ["s", "t"]:
         numbers = NUMBERS + rng.choice([[], [None], EXTREMES])
-        rows = [(rng.choice(numbers), rng.choice(numbers), rng.choice(TEXTS + [None]))
+        texts = TEXTS + rng.choice([[], READINGS])
+        rows = [(rng.choice(numbers), rng.choice(numbers), rng.choice(texts + [None]))
                 for _ in range(rng.choice([0, 2, 3, 4, 5, 6, 7, 8]))]
         statements = [f"CREATE TABLE {name} (x NUMBER, y NUMBER, raw TEXT)"] + [
             f"INSERT INTO {name} VALUES ({x or 'NULL'}, {y or 'NULL'}, {repr(raw) if raw else 'NULL'})"
