@@ -14,9 +14,6 @@
   part that isn't true, `OR` at the first that is, and `CASE` and `COALESCE` only work out the branch
   that they take. So a guard that meets a NULL excludes that row too. `NOT (a AND b)` is read as
   `NOT a OR NOT b`, so there a NULL in `a` doesn't keep `b` from running: SQL's answer depends on it.
-- **Should `IS NUMBER` be false for a reading that skid can't hold?** It's false for `'1e2'` and
-  `'30.000000000000004'`, just as for `'n/a'`, so that guard drops such rows without a word. The
-  alternative is to read exponents, and to round the extra places, which rule 6 now forbids.
 - **Should a join that can't use a key be faster?** A range such as `ON b.t BETWEEN a.t AND a.t + 1`,
   a key that may fail, and `FROM a, b, c` where only `c` links the other two all try every pair. For
   30,000 rows on each side, that takes over half a minute. Range lookups and reordering joins would
@@ -35,8 +32,10 @@
 4. A column's stored bounds cover every one of its rows, since they're widened in the same commit.
 5. A command's changes are saved completely or not at all, whatever crashes and whoever else is
    running, and once it has succeeded they stay saved.
-6. I never get a wrong number in place of an error: nothing wraps, no digit that I typed is dropped,
-   and a damaged file is reported.
+6. I never get a wrong number in place of an error: nothing wraps, a number that I type or load into
+   a NUMBER column is kept exactly or refused, and a damaged file is reported.
+7. A text that passes `IS NUMBER` always converts, to the nearest number that skid can hold, and a
+   text that converts always passes.
 
 ## Other rules
 - Tables are joined in the order that they're written. Without `ORDER BY`, and among ties, rows come
@@ -46,8 +45,11 @@
   compared by its bytes.
 - `LIMIT` applies last, so it doesn't guard a formula.
 - Arithmetic on NULL gives NULL, so `NULL / 0` isn't an error. `NULL IS NUMBER` is false.
-- Text reads as a number if it's digits with an optional sign and point, and any spaces around them.
-  `1e3`, `1,000` and a number with too many digits don't, so nothing is rounded on the way in.
+- Text reads as a number if it's digits with an optional sign, point and exponent, and any spaces
+  around them. An exponent is `e` or `E`, an optional sign and digits, and may be of any size. So
+  `1.e2` and `.5e+1` are numbers, and `1,000`, `1e`, `1e1.5`, `NaN` and `inf` aren't.
+- `CAST` rounds a text's exact value once, as a product is rounded, so `'4e-13'` gives 0. If the
+  result has more than 14 whole digits, the conversion fails. The text itself stays as it was.
 - Numbers and text don't mix without `CAST`, and a condition isn't a value.
 - Numbers print without zeros at the end of the fraction.
 - Names ignore ASCII case, even in double quotes, which allow any other characters. `--` starts a

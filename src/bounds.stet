@@ -28,7 +28,7 @@ pub fn Bounds.has(self, value: Value) -> Bool {
   match value {
     :null => @has_null
     :number(a) => @numbers.has(a)
-    :text(text) => if number.parse(text) is some(a) { @numerals.has(a) } else { @has_words }
+    :text(text) => if number.convert(text) is some(a) { @numerals.has(a) } else { @has_words }
   }
 }
 
@@ -45,7 +45,7 @@ pub fn just(value: Value) -> Bounds {
   match value {
     :null => Bounds { has_null: true }
     :number(a) => Bounds { numbers: range.just(a) }
-    :text(text) => match number.parse(text) {
+    :text(text) => match number.convert(text) {
       some(a) => Bounds { numerals: range.just(a) }
       none => Bounds { has_words: true }
     }

@@ -263,6 +263,127 @@ fn parse_fraction(fraction: [u8]) -> Number? {
   units
 }
 
+// Reads a number such as -12.5, .5 or +3e-2, with any spaces around it, and rounds it as a product
+// is rounded. Returns none for other text, and if the result is too large.
+pub fn convert(text: Str) -> Number? {
+  claim result == nearest_to(text.bytes.trim())
+  claim never panics
+  claim terminates
+
+  read(text.bytes.trim())?.units
+}
+
+// The number that's nearest to a text's value, and whether it's that very value.
+data Reading { units: Number, is_exact: Bool }
+
+spec fn is_reading_of(answer: Reading?, value: Fraction?) -> Bool {
+  exact = value else return answer is none
+  units = nearest(exact.top, exact.bottom)
+  reading = answer else return not fits(units)
+  reading.units == units and reading.is_exact == (units * exact.bottom == exact.top)
+}
+
+fn read(text: [u8]) -> Reading? {
+  claim is_reading_of(result, exact_value(text))
+
+  (is_negative, unsigned) = split_sign(text)
+  size = try read_unsigned(unsigned)
+  if is_negative { Reading { ..size, units: -size.units } } else { size }
+}
+
+fn split_sign(text: [u8]) -> (Bool, [u8]) {
+  is_negative = text.starts_with("-")
+  (is_negative, if is_negative or text.starts_with("+") { text[1..] } else { text })
+}
+
+fn read_unsigned(text: [u8]) -> Reading? {
+  claim is_reading_of(result, unsigned_value(text))
+
+  end = text.find_where(byte => byte is 'e' | 'E') else text.size
+  exponent = if end == text.size { 0 } else { try read_exponent(text[end + 1..]) }
+  (whole, after_point) = text[..end].cut('.')
+  fraction = after_point else []
+  if whole.is_empty() and fraction.is_empty() { return none }
+
+  spec exact = if end == text.size { 0 } else { exponent_in(text[end + 1..]) else 0 }
+  spec shift = max_places - fraction.size
+  proof vast_powers_agree(whole + fraction, exponent + shift, exact + shift)
+  read_digits(whole, fraction, whole.size + exponent + max_places)
+}
+
+// No text has nearly this many digits, so any larger exponent has the same effect as this one.
+const vast_exponent = 1 << 60
+
+fn read_exponent(text: [u8]) -> Int? {
+  claim if exponent_in(text) is some(exact) {
+    result is some(exponent) and exponent == max(-vast_exponent, min(exact, vast_exponent))
+  } else {
+    result is none
+  }
+
+  (is_negative, digits) = split_sign(text)
+  if digits.is_empty() or not digits.all(byte => byte.is_digit()) { return none }
+  size = min(digits.parse_digits(10) else vast_exponent, vast_exponent)
+  if is_negative { -size } else { size }
+}
+
+// Reads the digits on both sides of a point as one run, whose first `kept` count whole units.
+fn read_digits(whole: [u8], fraction: [u8], kept: Int) -> Reading? {
+  spec digits = whole + fraction
+  claim if are_digits(digits) {
+    is_reading_of(result, scaled(digits, kept - digits.size))
+  } else {
+    result is none
+  }
+
+  count = whole.size + fraction.size
+  var units: Number = 0, rounds_up = false, is_exact = true
+  for at in 0..count {
+    invariant are_digits(digits[..at])
+    invariant is_cut(value_of_digits(digits[..at], 10), at - kept, units, rounds_up, is_exact)
+
+    value = try digit(if at < whole.size { whole[at] } else { fraction[at - whole.size] })
+    if at < kept {
+      proof large_start_overflows(digits, at + 1, kept - count)
+      units = try Number.of(units * 10 + value)
+    } else {
+      if at == kept { rounds_up = value >= 5 }
+      if value != 0 { is_exact = false }
+    }
+  }
+
+  if kept > count { units = try with_zeros(units, kept - count) }
+  Reading { units: try Number.of(if rounds_up { units + 1 } else { units }), is_exact }
+}
+
+// What's left of a whole number without its last `dropped` digits, and what those came to.
+spec fn is_cut(all: Int, dropped: Int, units: Int, rounds_up: Bool, is_exact: Bool) -> Bool {
+  rest = all - units * pow10(dropped)
+  0 <= rest < pow10(dropped)
+    and rounds_up == (2 * rest >= pow10(dropped))
+    and is_exact == (rest == 0)
+}
+
+// It takes a few steps at most, however many zeros there are.
+fn with_zeros(a: Number, zeros: Int) -> Number? {
+  require a >= 0, zeros >= 0
+  claim is_exactly(result, a * pow10(zeros))
+
+  var units = a, left = zeros
+  while units != 0 and left > 0 {
+    invariant units >= 0 and left >= 0 and units * pow10(left) == a * pow10(zeros)
+    decreases left
+
+    added = min(left, max_places)
+    proof step_is_a_power(max_places - added)
+    proof pow10_of_sum(added, left - added)
+    units = try Number.of(units * step(max_places - added))
+    left -= added
+  }
+
+  units
+}
+
 fn digit(byte: u8) -> i128? {
   if byte is '0'..='9' { i128(byte - '0') } else { none }
 }

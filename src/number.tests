@@ -27,6 +27,53 @@ test reread {
   "12 mph"                      => "none"
 }
 
+fn converted(text: Str) -> Text { shown(convert(text)) }
+
+test converted {
+  " +012.50 "                          => "12.5"
+  "13.916666666666666"                 => "13.916666666667"
+  "1.5E-3"                             => "0.0015"
+  "1.e2"                               => "100"
+  ".5e+1"                              => "5"
+  "4e-13"                              => "0"
+  "-5e-13"                             => "-0.000000000001"
+  "5e-14"                              => "0"
+  "0.00000000000049999"                => "0"
+  "-0.9999999999995"                   => "-1"
+  "99999999999999.9999999999994999"    => "99999999999999.999999999999"
+  "99999999999999.9999999999995"       => "none"
+  "-9.9e13"                            => "-99000000000000"
+  "1e14"                               => "none"
+  "123456789012345678901234567890e-20" => "1234567890.123456789012"
+  "1e000000000000000000000000000002"   => "100"
+  "0e99999999999999999999"             => "0"
+  "1e99999999999999999999"             => "none"
+  "7e-99999999999999999999"            => "0"
+  "1e9223372036854775807"              => "none"
+  "1e-9223372036854775808"             => "0"
+  "0e99999999999999999999x"            => "none"
+  "1e"                                 => "none"
+  "1e+"                                => "none"
+  "1e+-1"                              => "none"
+  "e5"                                 => "none"
+  ".e5"                                => "none"
+  "1e1.5"                              => "none"
+  "1e1e1"                              => "none"
+  "1 e1"                               => "none"
+  "1e 1"                               => "none"
+  "NaN"                                => "none"
+  "inf"                                => "none"
+}
+
+test "an exponent makes up for any number of zeros" {
+  zeros = "0".repeat(100_000)
+  expect converted("0.{zeros}25e100001") == "2.5" and converted("25{zeros}e-100001") == "2.5"
+}
+
+test "a text is rounded as a product is" (a: Number, places: Places) {
+  expect convert("{format(a)}e-{places}") == multiply(a, step(places))
+}
+
 test "what's written reads back" (a: Number) { expect parse(format(a)) == a }
 
 test "sums are exact, up to the largest number" {

@@ -18,12 +18,12 @@ pub fn Value.kind(self) -> Kind? {
   }
 }
 
-// The number that a value is, or that its text spells.
+// The number that a value is, or that its text converts to.
 pub fn Value.reading(self) -> Number? {
   match self {
     :null => none
     :number(a) => a
-    :text(text) => number.parse(text)
+    :text(text) => number.convert(text)
   }
 }
 

@@ -9,6 +9,71 @@ proof fn more_digits_are_more(digits: [u8], count: Int) {
   claim value_of_digits(digits[..count], 10) <= value_of_digits(digits, 10)
 }
 
+proof fn start_is_worth(digits: [u8], count: Int) {
+  require 0 <= count <= digits.size
+  decreases digits.size
+  claim value_of_digits(digits[..count], 10) * pow10(digits.size - count)
+    <= value_of_digits(digits, 10)
+
+  if count < digits.size { start_is_worth(digits[..digits.size - 1], count) }
+}
+
+proof fn large_start_overflows(digits: [u8], count: Int, power: Int) {
+  require 0 <= count <= digits.size, count <= digits.size + power
+
+  spec exact = scaled(digits, power)
+  claim fits(value_of_digits(digits[..count], 10)) or not fits(nearest(exact.top, exact.bottom))
+
+  start_is_worth(digits, count)
+  pow10_grows(-power, digits.size - count)
+  prove value_of_digits(digits[..count], 10) * exact.bottom <= exact.top
+}
+
+proof fn digits_are_below(digits: [u8]) {
+  require are_digits(digits)
+  decreases digits.size
+  claim value_of_digits(digits, 10) < pow10(digits.size)
+
+  if digits.size > 0 { digits_are_below(digits[..digits.size - 1]) }
+}
+
+proof fn high_power_overflows(digits: [u8], power: Int) {
+  require power >= 26
+
+  spec exact = scaled(digits, power)
+  claim exact.bottom == 1
+  claim if value_of_digits(digits, 10) == 0 { exact.top == 0 } else { not fits(exact.top) }
+
+  pow10_grows(26, power)
+}
+
+proof fn low_power_vanishes(digits: [u8], power: Int) {
+  require are_digits(digits), power < -digits.size
+
+  spec exact = scaled(digits, power)
+  claim exact.top == value_of_digits(digits, 10) and nearest(exact.top, exact.bottom) == 0
+
+  digits_are_below(digits)
+  pow10_grows(digits.size + 1, -power)
+}
+
+proof fn vast_powers_agree(digits: [u8], a: Int, b: Int) {
+  require a == b or min(a, b) >= 26 or max(a, b) < -digits.size
+  claim every answer: Reading? {
+    if are_digits(digits) and is_reading_of(answer, scaled(digits, a)) {
+      is_reading_of(answer, scaled(digits, b))
+    }
+  }
+
+  if min(a, b) >= 26 {
+    high_power_overflows(digits, a)
+    high_power_overflows(digits, b)
+  } else if a != b and are_digits(digits) {
+    low_power_vanishes(digits, a)
+    low_power_vanishes(digits, b)
+  }
+}
+
 proof fn one_more_place(fraction: [u8]) {
   require 1 <= fraction.size <= max_places
 
