@@ -50,6 +50,8 @@
   `1.e2` and `.5e+1` are numbers, and `1,000`, `1e`, `1e1.5`, `NaN` and `inf` aren't.
 - `CAST` rounds a text's exact value once, as a product is rounded, so `'4e-13'` gives 0. If the
   result has more than 14 whole digits, the conversion fails. The text itself stays as it was.
+- A number that's typed, or loaded into a NUMBER column, may have an exponent too, but is never
+  rounded. So `10e-13` is kept, and `4e-13` is refused.
 - Numbers and text don't mix without `CAST`, and a condition isn't a value.
 - Numbers print without zeros at the end of the fraction.
 - Names ignore ASCII case, even in double quotes, which allow any other characters. `--` starts a

@@ -211,6 +211,20 @@ test "a logger's readings are numbers, even with an exponent or too many places"
   })
 }
 
+test "a number that's typed may have an exponent, but is never rounded" with scenarios {
+  with_database(() => {
+    expect sql(logged).exit_code == 0
+    expect csv_of("""
+      SELECT id, 1e-3 / CAST(v AS NUMBER) AS x FROM log
+      WHERE v IS NUMBER AND CAST(v AS NUMBER) <> 0 AND id BETWEEN 4 AND 8
+      """)
+      == "id,x\n4,100\n5,-0.000006666667\n7,-1000000000\n"
+    expect sql("select 1.5e-12") == refusal(
+      "line 1, column 8: 1.5e-12 isn't a number with at most 14 digits before its point and 12 after"
+    )
+  })
+}
+
 test "CSV tells NULL from an empty text, and has only rows on standard output" with scenarios {
   with_database(() => {
     expect sql("drop table runs", "--csv") == CommandResult { stderr: "dropped runs\n" }
@@ -317,6 +331,18 @@ test "a CSV file is loaded by its header, and empty cells are NULL" with scenari
     expect csv_of("select * from cars")
       == "name,mass\ntruck,9000\nsedan,1400\n\"a,b\",0.5\n\"\",\n,\n"
     expect sql("describe cars").stdout.contains("0.5 to 9000 in steps of 0.1, or NULL")
+  })
+}
+
+test "a number that's loaded may have an exponent, but is never rounded" with scenarios {
+  with_database(() => {
+    expect sql("create table laps (id number, speed number)").exit_code == 0
+    write_file("noisy.csv", "id,speed\n4,2.5e1\n5,1.5e-12\n")
+    expect run_command("load db laps noisy.csv")
+      == refusal("line 3: speed is a NUMBER column, and can't hold '1.5e-12'")
+    write_file("laps.csv", "id,speed\n1,9e0\n2,2.01E+1\n3,1400e-2\n")
+    expect run_command("load db laps laps.csv") == printed("inserted 3 rows")
+    expect csv_of(`SELECT * FROM laps ORDER BY "speed" DESC`) == "id,speed\n2,20.1\n3,14\n1,9\n"
   })
 }
 

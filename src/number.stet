@@ -172,99 +172,24 @@ pub spec fn nearest_to(text: [u8]) -> Int? {
   if fits(units) { units } else { none }
 }
 
-// The units that the digits after a point stand for, up to the last place.
-spec fn fraction_units(fraction: [u8]) -> Int {
-  places = min(fraction.size, max_places)
-  value_of_digits(fraction[..places], 10) * pow10(max_places - places)
+spec fn spells(text: [u8], units: Int) -> Bool {
+  exact_value(text) is some(exact) and exact.top == units * exact.bottom
 }
 
-spec fn has_room_for(fraction: [u8]) -> Bool {
-  every at in max_places..fraction.size { fraction[at] == '0' }
-}
-
-spec fn unsigned_units(whole: [u8], fraction: [u8]) -> Int? {
-  if whole.size + fraction.size == 0 { return none }
-  if not (are_digits(whole) and are_digits(fraction) and has_room_for(fraction)) { return none }
-  value_of_digits(whole, 10) * one + fraction_units(fraction)
-}
-
-// The exact number of units that a text spells, however large. It's none unless the text is digits
-// with an optional sign and point, and has only zeros after the last place.
-pub spec fn units_in(text: [u8]) -> Int? {
-  is_negative = text.starts_with("-")
-  digits = if is_negative or text.starts_with("+") { text[1..] } else { text }
-  (whole, fraction) = digits.cut('.')
-  units = try unsigned_units(whole, fraction else [])
-  if is_negative { -units } else { units }
-}
-
-// Reads a number such as -12.5, .5 or +3, with any spaces around it. Returns none for other text,
-// and for a number that can't be held without losing a digit.
+// Reads a number such as -12.5, .5 or +3e-2, with any spaces around it. Returns none for other
+// text, and for a number that can't be held without losing a digit.
 pub fn parse(text: Str) -> Number? {
-  claim if units_in(text.bytes.trim()) is some(exact) {
-    is_exactly(result, exact)
-  } else {
-    result is none
-  }
-
+  claim every a: Number { (result == a) == spells(text.bytes.trim(), a) }
   claim never panics
   claim terminates
 
-  signed = text.bytes.trim()
-  is_negative = signed.starts_with("-")
-  digits = if is_negative or signed.starts_with("+") { signed[1..] } else { signed }
-  (whole, after_point) = digits.cut('.')
-  fraction = after_point else []
-  if whole.is_empty() and fraction.is_empty() { return none }
-
-  units = try add(try parse_whole(whole), try parse_fraction(fraction))
-  if is_negative { -units } else { units }
+  proof exact_is_nearest(text.bytes.trim())
+  reading = try read(text.bytes.trim())
+  if reading.is_exact { reading.units } else { none }
 }
 
-fn parse_whole(whole: [u8]) -> Number? {
-  claim if are_digits(whole) {
-    is_exactly(result, value_of_digits(whole, 10) * one)
-  } else {
-    result is none
-  }
-
-  var units: Number = 0
-  for at, byte in whole {
-    invariant are_digits(whole[..at]) and units == value_of_digits(whole[..at], 10) * one
-
-    proof more_digits_are_more(whole, at + 1)
-    units = try Number.of(units * 10 + (try digit(byte)) * one)
-  }
-
-  units
-}
-
-fn parse_fraction(fraction: [u8]) -> Number? {
-  claim if are_digits(fraction) and has_room_for(fraction) {
-    result is some(units) and units == fraction_units(fraction)
-  } else {
-    result is none
-  }
-
-  var units: Number = 0
-  for at, byte in fraction {
-    // Each digit so far has been counted at its own place.
-    invariant units == fraction_units(fraction[..at])
-
-    value = try digit(byte)
-    if at < max_places {
-      proof one_more_place(fraction[..at + 1])
-      units += value * step(at + 1)
-    } else if value != 0 {
-      return none
-    }
-  }
-
-  units
-}
-
-// Reads a number such as -12.5, .5 or +3e-2, with any spaces around it, and rounds it as a product
-// is rounded. Returns none for other text, and if the result is too large.
+// Reads a number as `parse` does, but rounds it as a product is rounded. Returns none for other
+// text, and if the result is too large.
 pub fn convert(text: Str) -> Number? {
   claim result == nearest_to(text.bytes.trim())
   claim never panics
@@ -390,7 +315,7 @@ fn digit(byte: u8) -> i128? {
 
 // Writes every digit, with no zeros at the end of the fraction.
 pub fn format(a: Number) -> Text {
-  claim units_in(result.bytes) == a
+  claim spells(result.bytes, a)
 
   sign = if a < 0 { "-" } else { "" }
   whole = Int(a.abs() / one)

@@ -23,7 +23,14 @@ test reread {
   "--1"                         => "none"
   "1.2.3"                       => "none"
   "1,5"                         => "none"
-  "1e3"                         => "none"
+  "1e3"                         => "1000"
+  "-1400E-2"                    => "-14"
+  "10e-13"                      => "0.000000000001"
+  "1.5e-12"                     => "none"
+  "1.00000000000000001"         => "none"
+  "1e14"                        => "none"
+  "0e-99999999999999999999"     => "0"
+  "7e-99999999999999999999"     => "none"
   "12 mph"                      => "none"
 }
 

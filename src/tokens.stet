@@ -47,7 +47,7 @@ pub fn split(script: Str) -> Tokens {
 fn read_token(edit input: scan.Scanner, first: u8) -> Token {
   at = input.offset()
   if first.is_digit() or (first == '.' and input.rest.get(1) is some('0'..='9')) {
-    digits = input.eat_while(number_bytes)
+    digits = eat_number(edit input)
     return :number(number.parse(digits) else fail Mistake {
       at,
       message: "{digits} isn't a number with at most 14 digits before its point and 12 after",
@@ -66,6 +66,17 @@ fn read_token(edit input: scan.Scanner, first: u8) -> Token {
   }
 
   fail Mistake { at, message: "unexpected character" }
+}
+
+// Letters are taken too, so that `1x` isn't read as two tokens.
+fn eat_number(edit input: scan.Scanner) -> Str {
+  at = input.offset()
+  start = input.eat_while(number_bytes)
+  if start.bytes.last() is some('e' | 'E') and (input.eat("+") or input.eat("-")) {
+    input.skip_while(number_bytes)
+  }
+
+  input.text_since(at)
 }
 
 // Reads up to the closing quote. Two quotes in a row stand for one.

@@ -21,10 +21,17 @@ test "comments hide nothing but the rest of their lines, however those end" (rem
   expect tokens_of(script) == tokens_of(lines.join(" "))
 }
 
+test "a sign belongs to a number only if it's the exponent's" {
+  expect tokens_of("1.5E-3-1.e2+.5e+1 e-1") == tokens_of("0.0015 - 100 + 5 e - 1")
+}
+
 test "a mistake says where it is" {
   expect split("a 'b") fails Mistake { at: 2, .. }
   expect split("a é") fails Mistake { at: 2, .. }
-  expect split("1e3") fails Mistake { at: 0, .. }
+  for typed in ["1e", "1e+", "1e- 3", "1e--3", "1e-x", "1e1.5", "1e-1.5", "1e3x", "1e14", "4e-13"] {
+    expect split(typed) fails Mistake { at: 0, .. }
+  }
+
   expect split(" 0.1234567890123") fails Mistake { at: 1, .. }
 }
 

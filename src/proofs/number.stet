@@ -4,11 +4,6 @@ proof fn step_is_a_power(places: Places) {
   claim step(places) == pow10(max_places - places) and step(places) * pow10(places) == one
 }
 
-proof fn more_digits_are_more(digits: [u8], count: Int) {
-  require 0 <= count <= digits.size
-  claim value_of_digits(digits[..count], 10) <= value_of_digits(digits, 10)
-}
-
 proof fn start_is_worth(digits: [u8], count: Int) {
   require 0 <= count <= digits.size
   decreases digits.size
@@ -74,14 +69,17 @@ proof fn vast_powers_agree(digits: [u8], a: Int, b: Int) {
   }
 }
 
-proof fn one_more_place(fraction: [u8]) {
-  require 1 <= fraction.size <= max_places
+proof fn whole_is_nearest(units: Int, bottom: Int) {
+  require bottom > 0
+  claim nearest(units * bottom, bottom) == units
+}
 
-  spec last = fraction.size - 1
-  claim fraction_units(fraction)
-    == fraction_units(fraction[..last]) + digit_of(fraction[last]) * step(fraction.size)
-
-  step_is_a_power(fraction.size)
+proof fn exact_is_nearest(text: [u8]) {
+  claim every a: Number {
+    if spells(text, a) { nearest_to(text) is some(units) and units == a }
+  } by {
+    if exact_value(text) is some(exact) { whole_is_nearest(a, exact.bottom) }
+  }
 }
 
 proof fn fraction_is_whole(a: Number, places: Places) {
@@ -95,9 +93,7 @@ proof fn padding_reads_back(n: Int, places: Places) {
   require places >= 1, 0 <= n < pow10(places), n < one
 
   spec digits = zero_padded(n, places)
-  claim digits.size == places and are_digits(digits) and fraction_units(digits) == n * step(places)
-
-  step_is_a_power(places)
+  claim digits.size == places and are_digits(digits) and value_of_digits(digits, 10) == n
 }
 
 proof fn whole_reads_back(sign: [u8], whole: Int) {
@@ -105,14 +101,25 @@ proof fn whole_reads_back(sign: [u8], whole: Int) {
   claim are_digits(decimal(whole))
     and decimal(whole).size > 0
     and value_of_digits(decimal(whole), 10) == whole
-  claim units_in(sign + decimal(whole)) is some(units)
-    and units == if sign == "" { whole * one } else { -whole * one }
+  claim spells(sign + decimal(whole), with_sign_of(sign, whole * one))
+}
+
+proof fn joined_digits(a: [u8], b: [u8]) {
+  decreases b.size
+  claim value_of_digits(a + b, 10)
+    == value_of_digits(a, 10) * pow10(b.size) + value_of_digits(b, 10)
+
+  if b.size > 0 { joined_digits(a, b[..b.size - 1]) }
 }
 
 proof fn parts_read_back(sign: [u8], whole: [u8], fraction: [u8]) {
   require sign == "" or sign == "-", are_digits(whole), whole.size > 0
-  claim if unsigned_units(whole, fraction) is some(units) {
-    units_in(sign + whole + "." + fraction) is some(signed)
-      and signed == if sign == "" { units } else { -units }
-  }
+  require are_digits(fraction), fraction.size <= max_places
+
+  spec units =
+    value_of_digits(whole, 10) * one + value_of_digits(fraction, 10) * step(fraction.size)
+  claim spells(sign + whole + "." + fraction, with_sign_of(sign, units))
+
+  joined_digits(whole, fraction)
+  step_is_a_power(fraction.size)
 }
