@@ -1,8 +1,8 @@
 // These tests run the real main on a simulated machine.
 import sim
 import server/scenarios {
-  CommandResult, check_all_or_nothing, check_concurrent, main_host, run_command, start_command,
-  write_file,
+  CommandResult, check_all_or_nothing, check_concurrent, main_host, read_file_bytes, run_command,
+  start_command, write_file,
 }
 
 const setup = """
@@ -383,6 +383,56 @@ test "a CSV file with a mistake adds nothing" with scenarios {
     before = sql("describe")
     expect load_cars(text) == refusal(message)
     expect sql("describe") == before
+  })
+}
+
+// What this script left, when skid took an exponent or a thirteenth place for a word.
+const old_files = embed "../test/old_database/"
+const old_script = """
+  create table log (id number, v text);
+  insert into log values
+    (1, '13.75'), (2, '13.916666666666666'), (3, 'n/a'), (4, '2'), (5, '-1e-05');
+  create table tiny (v text); insert into tiny values ('2'), ('4e-13');
+  create table laps (n number, v text); insert into laps values (1, '2.5')
+  """
+
+// db has the old files, and fresh has the same rows as they're saved today.
+fn with_old_database(scene: fn()) {
+  scenarios.run(main, autostart: false, () => {
+    for folder in ["db", "fresh"] { expect run_command("init {folder}") == CommandResult {} }
+    for (name, contents) in old_files { write_file("db/{name}", contents) }
+    expect run_command("sql fresh", input: old_script).exit_code == 0
+    scene()
+  })
+}
+
+test "an old database gives the new readings, and reading it changes no file" with scenarios {
+  with_old_database(() => {
+    expect csv_of("select cast(v as number) as x from log where v is number")
+      == "x\n13.75\n13.916666666667\n2\n-0.00001\n"
+    expect plan_has(
+      "select 1 / cast(v as number) from tiny where v is number",
+      "1 / CAST(v AS NUMBER) MAY divide by zero. It stays behind v IS NUMBER",
+    )
+    expect sql("describe").exit_code == 0
+    expect main_host().run_function(() => io.list_names("db")).size == old_files.size
+    for (name, contents) in old_files { expect read_file_bytes("db/{name}") == contents }
+  })
+}
+
+test "an old database can be written to" with scenarios {
+  script = each(
+    "insert into log values (6, '1e3')",
+    "insert into laps values (2, '1e3')",
+    "update log set id = cast(v as number) where v is number",
+    "delete from log where v is not number",
+    "drop table tiny",
+  )
+
+  with_old_database(() => {
+    expect sql(script).exit_code == 0 and run_command("sql fresh", input: script).exit_code == 0
+    query = "select *, cast(log.v as number) from log, laps where log.v is number"
+    expect csv_of(query) == run_command("sql fresh --csv", input: query).stdout
   })
 }
 

@@ -1,6 +1,8 @@
 // A table as one command sees it: what's been saved, and the rows that the command has added.
+import bytes { Bytes }
 import ./bounds { Bounds, is_within }
-import ./value { Kind, Row }
+import ./range
+import ./value { Kind, Row, Value }
 
 pub data Column { name: Text, kind: Kind }
 
@@ -13,7 +15,43 @@ pub data Entry {
   columns: List<Column>,
   bounds: List<Bounds>,
   segments: List<Segment> = [],
+  has_loose_bounds: Bool = false,  // They cover the rows, but may be far wider than those need.
 } where bounds.size == columns.size
+
+pub Entry is Bytes {
+  version = 2
+
+  fn upgrade(take earlier: EntryV1) -> Entry {
+    // The bounds cover all that they did, and any text at all in a column that had a word.
+    claim every at, had in earlier.bounds {
+      every value: Value {
+        if had.has(value) or (had.has_words and value is :text(_)) { result.bounds[at].has(value) }
+      }
+    }
+
+    Entry {
+      name: earlier.name,
+      columns: earlier.columns,
+      bounds: earlier.bounds.map(had => if had.has_words {
+        Bounds { ..had, numerals: range.all }
+      } else {
+        had
+      }),
+      segments: earlier.segments,
+      has_loose_bounds: earlier.bounds.any(had => had.has_words),
+    }
+  }
+}
+
+// These bounds counted a text as a word if it had an exponent, or needed rounding.
+data EntryV1 {
+  name: Text,
+  columns: List<Column>,
+  bounds: List<Bounds>,
+  segments: List<Segment> = [],
+} where bounds.size == columns.size
+
+pub EntryV1 is Bytes
 
 pub type Table { pub readonly entry: Entry, pub readonly unsaved: List<Row> = [] }
   // The entry that's committed with these rows has bounds that cover them.

@@ -1,0 +1,1 @@
+¯™baÁØóA2aÁØóE4e-13
