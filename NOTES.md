@@ -28,7 +28,8 @@
 1. If my query succeeds as written, it succeeds when optimized, with the same rows in the same order
    and the same digits.
 2. A formula that might fail is never worked out on a row that my guard would exclude.
-3. When the plan calls a step safe, no stored row that passes the guards it names can make it fail.
+3. When the plan calls a step safe, no stored row that passes the guards it names can make it fail,
+   whichever version of skid stored the row.
 4. A column's stored bounds cover every one of its rows, since they're widened in the same commit.
 5. A command's changes are saved completely or not at all, whatever crashes and whoever else is
    running, and once it has succeeded they stay saved.
@@ -63,6 +64,8 @@
   file. Other blank lines are skipped.
 - `UPDATE` and `DELETE` aren't optimized. If they change any row, they rewrite the table, and its
   bounds shrink to fit what's left.
+- A table that was saved before skid read exponents gives the same answers, bounds and plans as a
+  new one. Reading it changes no file, and `DROP TABLE` and statements on other tables don't read it.
 - A script prints nothing unless all of it succeeds. After exit code 3, its changes are either all
   saved or all lost, so look before you run it again.
 - A command that writes waits for all others on that database. Those that only read run together.

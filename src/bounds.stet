@@ -101,6 +101,15 @@ pub fn widen(edit columns: List<Bounds>, row: [Value]) {
   }
 }
 
+pub fn widen_for_all(edit columns: List<Bounds>, rows: [Row]) {
+  claim columns.size == old columns.size and every row in rows { is_within(row, columns) }
+  claim every other: Row {
+    if is_within(other, old columns) { is_within(other, columns) }
+  }
+
+  for row in rows { widen(edit columns, row) }
+}
+
 // Such as "-1 to 4.5 in steps of 0.01 but not 0, or NULL".
 pub fn Bounds.describe(self) -> Text {
   var forms = List<Text>()

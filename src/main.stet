@@ -62,7 +62,15 @@ fn run_script(folder: Path, script: Str, settings: Settings) -> Output {
   writes = statements.any(statement => statement.writes())
   var db = store.open(folder, if writes { :write } else { :read })
   var output = Output {}
-  for statement in statements { session.run(edit db, statement, settings, edit output) }
+  for statement in statements {
+    // Other tables are left unread, so that neither their size nor their damage matters.
+    for index in 0..db.tables.size {
+      if statement.uses_table(db.tables[index].entry.name) { db.tighten(index) }
+    }
+
+    session.run(edit db, statement, settings, edit output)
+  }
+
   if writes { db.commit() }
   output
 }
@@ -73,6 +81,7 @@ fn load(folder: Path, name: Str, text: Str) -> Output {
 
   var db = store.open(folder, :write)
   index = db.find(Name { at: 0, text: name.lower_ascii() })
+  db.tighten(index)
   count = loading.add_csv(edit db.tables[index], text)
   db.commit()
   Output { stdout: "inserted {counted(count)}\n" }

@@ -406,6 +406,8 @@ fn with_old_database(scene: fn()) {
   })
 }
 
+fn file_names() -> List<Text> { main_host().run_function(() => io.list_names("db")) }
+
 test "an old database gives the new readings, and reading it changes no file" with scenarios {
   with_old_database(() => {
     expect csv_of("select cast(v as number) as x from log where v is number")
@@ -415,24 +417,63 @@ test "an old database gives the new readings, and reading it changes no file" wi
       "1 / CAST(v AS NUMBER) MAY divide by zero. It stays behind v IS NUMBER",
     )
     expect sql("describe").exit_code == 0
-    expect main_host().run_function(() => io.list_names("db")).size == old_files.size
+    expect file_names().size == old_files.size
     for (name, contents) in old_files { expect read_file_bytes("db/{name}") == contents }
   })
 }
 
-test "an old database can be written to" with scenarios {
+const old_reads: List<Text> = [
+  "describe",
+  "describe tiny",
+  "explain select 1 / cast(v as number) from tiny where v is number",
+  "select *, cast(log.v as number) * n from laps, log where log.v is number",
+]
+
+fn is_as_if_fresh(script: Str) -> Bool {
+  outcome = sql(script)
+  outcome.exit_code == 0 and outcome == run_command("sql fresh", input: script)
+}
+
+test "an old database has the bounds, plans and rows of a fresh one, before and after a write"
+    with scenarios {
   script = each(
-    "insert into log values (6, '1e3')",
+    "insert into log values (6, '1e3'); describe log",
     "insert into laps values (2, '1e3')",
     "update log set id = cast(v as number) where v is number",
     "delete from log where v is not number",
-    "drop table tiny",
+    "drop table log; create table log (v text)",
   )
 
   with_old_database(() => {
-    expect sql(script).exit_code == 0 and run_command("sql fresh", input: script).exit_code == 0
-    query = "select *, cast(log.v as number) from log, laps where log.v is number"
-    expect csv_of(query) == run_command("sql fresh --csv", input: query).stdout
+    for step in old_reads + [script] + old_reads { expect is_as_if_fresh(step) }
+  })
+}
+
+test "once an old table has been written to, its bounds are known without its rows" with scenarios {
+  command = each(`sql db "insert into tiny values ('3')"`, "load db tiny tiny.csv")
+  with_old_database(() => {
+    write_file("tiny.csv", "v\n3\n")
+    expect run_command(command).exit_code == 0
+    expect sql("describe tiny").stdout.ends_with("text that reads as 0 to 3 in steps of 1\n")
+    before = sql("describe tiny")
+    for name in file_names().filter(name => name != "catalog") { write_file("db/{name}", "x") }
+    expect sql("describe tiny") == before
+  })
+}
+
+test "a damaged table in an old database doesn't stop the others, and can be dropped"
+    with scenarios {
+  with_old_database(() => {
+    write_file("db/1.rows", "x")
+    expect sql("select * from log")
+      == CommandResult { exit_code: 3, stderr: "skid: a file of rows is damaged or missing\n" }
+    for step in [
+      "select * from tiny",
+      "insert into tiny values ('1')",
+      "drop table log; describe",
+    ] {
+      expect is_as_if_fresh(step)
+    }
   })
 }
 
@@ -480,6 +521,15 @@ test "whatever fails, the rows and their bounds are both old or both new" with s
   set_time_limit(120s)
   script = each(Script.all.filter(script => script is not :read))
   with_database(() => check_all_or_nothing("sql db", script.text, reads))
+}
+
+test "whatever fails, an old database's first write is saved whole or not at all" with scenarios {
+  set_time_limit(120s)
+  with_old_database(() => {
+    check_all_or_nothing("sql db", "insert into log values (6, '1e3')", [
+      "sql db 'describe; select * from log, tiny'",
+    ])
+  })
 }
 
 test "whatever fails, a CSV file is loaded whole or not at all" with scenarios {

@@ -36,6 +36,16 @@ pub fn Statement.writes(self) -> Bool {
   }
 }
 
+// Whether it reads or changes the rows or the bounds of a table that's already there.
+pub fn Statement.uses_table(self, table: Str) -> Bool {
+  match self {
+    :create(_, _) | :drop(_) => false
+    :describe(name) => name is none or name?.text == table
+    :insert(name, _) | :update(name, _, _) | :delete(name, _) => name.text == table
+    :select(select) | :explain(select) => select.joins.any(join => join.table.text == table)
+  }
+}
+
 pub fn parse_script(script: Str) -> List<Statement> {
   var input = tokens.split(script), statements = List<Statement>()
   while input.peek() is not :end {

@@ -7,7 +7,7 @@ import bytes { Bytes }
 import crc
 import file_trees
 import io
-import ./bounds { is_within }
+import ./bounds { Bounds, is_within }
 import ./tables { Entry, Files, Segment, Table, rows_in, rows_of }
 import ./tokens { Mistake, Name, spell }
 import ./value { Row }
@@ -118,6 +118,49 @@ pub fn Store.rows(self, table: Table) -> List<Row> {
 
   rows.extend(table.unsaved)
   rows
+}
+
+// Fits a table's bounds to its rows, if they're loose. Like any change, that's saved by a commit.
+pub fn Store.tighten(edit self, index: Size) {
+  // No row is changed, and any new bounds cover every one.
+  claim every files: Files {
+    rows_of(@tables[index], files) == rows_of((old @tables)[index], files)
+  }
+
+  claim every files: Files {
+    if succeeds and reads_agree(files) and @tables[index] != (old @tables)[index] {
+      every row in rows_of(@tables[index], files) { is_within(row, @tables[index].entry.bounds) }
+    }
+  }
+
+  claim @tables == (old @tables).with_item_at(index, @tables[index])
+  claim never uses files except [io.Folder.read]
+
+  if @tables[index].entry.has_loose_bounds {
+    needed = @bounds_needed(@tables[index].entry)
+    @tables[index].tighten(needed)
+  }
+}
+
+fn Store.bounds_needed(self, entry: Entry) -> List<Bounds> {
+  claim every files: Files {
+    if succeeds and reads_agree(files) {
+      every row in rows_in(entry.segments, files) { is_within(row, result) }
+    }
+  }
+
+  var needed = List.filled(entry.columns.size, bounds.nothing)
+  for at, segment in entry.segments {
+    invariant every files: Files {
+      if reads_agree(files) {
+        every row in rows_in(entry.segments[..at], files) { is_within(row, needed) }
+      }
+    }
+
+    bounds.widen_for_all(edit needed, @read_segment(segment, entry))
+  }
+
+  needed
 }
 
 spec fn is_file_of(contents: [u8], segment: Segment, rows: [Row]) -> Bool {

@@ -88,6 +88,19 @@ pub fn Table.add(edit self, take row: Row) {
   @unsaved.push(row)
 }
 
+// Replaces loose bounds with those that the saved rows need.
+pub fn Table.tighten(edit self, take needed: List<Bounds>) {
+  require needed.size == @entry.columns.size
+  claim @unsaved == old @unsaved and @entry.segments == old @entry.segments
+  claim every saved: Row {
+    if is_within(saved, old needed) { is_within(saved, @entry.bounds) }
+  }
+
+  bounds.widen_for_all(edit needed, @unsaved)
+  @entry.bounds = needed
+  @entry.has_loose_bounds = false
+}
+
 pub fn Table.row_count(self) -> Int {
   @entry.segments.sum(segment => segment.row_count) + @unsaved.size
 }
