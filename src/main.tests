@@ -182,6 +182,19 @@ test "ORDER BY refuses a heading that two different values have" with scenarios 
   })
 }
 
+test "ORDER BY refuses a key that's only a text in single quotes" with scenarios {
+  (query, column) = each(
+    ("SELECT * FROM runs ORDER BY 'dist' DESC LIMIT 1", 29),
+    ("EXPLAIN SELECT * FROM runs ORDER BY id, (('dist'))", 43),
+  )
+
+  with_database(() => {
+    expect sql(query, each("", "--csv", "--as-written")) == refusal(
+      "line 1, column {column}: a text in single quotes sorts nothing. A name takes double quotes or none"
+    )
+  })
+}
+
 const logged = """
   CREATE TABLE log (id NUMBER, v TEXT);
   INSERT INTO log VALUES
