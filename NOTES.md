@@ -18,8 +18,6 @@
   a key that may fail, and `FROM a, b, c` where only `c` links the other two all try every pair. For
   30,000 rows on each side, that takes over half a minute. Range lookups and reordering joins would
   help the first and the last.
-- **Should `ORDER BY 'speed'` be refused?** In single quotes that's a constant, so nothing is sorted.
-  SQLite does the same, and Postgres refuses it.
 - **Should NULL look different from the text `'NULL'`?** Only `--csv` tells them apart.
 - **Should a command notice files that are copied over its database while it runs?** It doesn't, and
   its commit can then leave the database damaged. Replacing the whole folder is safe.
@@ -44,6 +42,8 @@
 - `ORDER BY` puts NULL last in either direction. A lone name means a heading if there is one, and a
   lone number means a position. A heading that two different values have is refused. Text is
   compared by its bytes.
+- A sort key that's only a text in single quotes is refused, in parentheses or not. Any other formula
+  may have a text in it.
 - `LIMIT` applies last, so it doesn't guard a formula.
 - Arithmetic on NULL gives NULL, so `NULL / 0` isn't an error. `NULL IS NUMBER` is false.
 - Text reads as a number if it's digits with an optional sign, point and exponent, and any spaces

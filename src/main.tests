@@ -195,6 +195,15 @@ test "ORDER BY refuses a key that's only a text in single quotes" with scenarios
   })
 }
 
+test "a sort key may still be a formula that has a text in it, or another constant" with scenarios {
+  with_database(() => {
+    expect csv_of("select id from runs order by nullif(car, 'sedan')") == "id\n3\n4\n5\n1\n2\n"
+    for key in ["coalesce('dist')", "(nullif('dist', car))", "null", "1 + 1"] {
+      expect csv_of("select id from runs order by {key}, dist limit 1") == "id\n4\n"
+    }
+  })
+}
+
 const logged = """
   CREATE TABLE log (id NUMBER, v TEXT);
   INSERT INTO log VALUES

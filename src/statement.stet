@@ -139,7 +139,14 @@ fn parse_select(edit input: Tokens) -> Select {
 }
 
 fn parse_ordering(edit input: Tokens) -> Ordering {
+  // The shape alone can't tell 'a' from COALESCE('a').
+  starts_with_text = input.peek_inside() is :text(_)
   key = formula.parse(edit input)
+  if starts_with_text and key.shape is :constant(_) {
+    message = "a text in single quotes sorts nothing. A name takes double quotes or none"
+    fail tokens.Mistake { at: key.at, message }
+  }
+
   is_descending = not input.eat("asc") and input.eat("desc")
   Ordering { by: key, is_descending }
 }

@@ -105,6 +105,13 @@ pub fn Tokens.at(self) -> Size { @items[@position].0 }
 
 pub fn Tokens.peek(self) -> read Token { @items[@position].1 }
 
+// The next token that isn't an opening parenthesis.
+pub fn Tokens.peek_inside(self) -> read Token {
+  var position = @position
+  while @items[position].1 is :symbol("(") { position += 1 }
+  @items[position].1
+}
+
 pub fn Tokens.advance(edit self) {
   if @peek() is not :end { @position += 1 }
 }
