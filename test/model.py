@@ -196,7 +196,7 @@ def check(folder, sql, expected, seen):
 
 def main():
     seen = collections.Counter()
-    for seed in range(int(sys.argv[1]) if len(sys.argv) > 1 else 30):
+    for seed in range(int(sys.argv[1]) if len(sys.argv) > 1 else 60):
         rng = random.Random(seed)
         tables = make_database(rng, f"db{seed}")
         for _ in range(50):
