@@ -1,5 +1,5 @@
 #!/bin/sh
-# Runs each command on a million rows, and plans the deepest formulas that are allowed.
+# Runs each command on a million rows, plans the deepest formulas, and reads vast exponents.
 set -eu
 
 expect() {
@@ -35,3 +35,18 @@ branches=$(seq 1 490 | sed 's|.*|when id = & then dist / (id - & + 2)|')
 expect "select case $branches end from samples where id = 489" 244.75
 terms=$(seq 1 490 | sed 's|.*|+ dist / dt|')
 expect "select 0 $terms from samples where id = 1" 73500
+
+# Working out any of these powers of ten would take forever.
+awk 'BEGIN {
+  print "v"
+  for (i = 1; i <= 1000000; i++) printf "%de%s999999999999999%d\n", i % 2, i % 3 ? "-" : "", i
+  printf "1e-"
+  for (i = 1; i <= 1000000; i++) printf "9"
+  print "\n13.916666666666666"
+}' > log.csv
+
+"$PROGRAM" sql db "create table log (v text)" > /dev/null
+"$PROGRAM" load db log log.csv | grep -qx 'inserted 1,000,002 rows'
+expect "select cast(v as number) from log where v is number and cast(v as number) <> 0" \
+  13.916666666667
+"$PROGRAM" sql db "delete from log where v is not number" | grep -qx 'deleted 166,667 rows'
