@@ -1,26 +1,7 @@
 # Notes
 
 ## Open questions about the spec
-- **How exact is "exact"?** A third has no exact decimal. A number has up to 14 digits before its
-  point and 12 after it. Sums and differences are exact. A product, a quotient or a square root that
-  needs more than 12 places is rounded once, with halves going away from zero. A result with more
-  than 14 whole digits is an overflow. The planner never regroups arithmetic, so the digits are the
-  same with and without it.
-- **May a query that fails as written succeed when optimized?** The spec only rules out the reverse.
-  Here it may: in `WHERE d / t > 5 AND t > 0`, the planner can run `t > 0` first. Its answer then has
-  just the rows that pass every condition. `--as-written` shows the failure.
-- **What does "as written" mean, when SQL promises no order?** Tables are joined from left to right.
-  Each `ON` runs at its join, then `WHERE`, and then the selected values. `AND` stops at the first
-  part that isn't true, `OR` at the first that is, and `CASE` and `COALESCE` only work out the branch
-  that they take. So a guard that meets a NULL excludes that row too. `NOT (a AND b)` is read as
-  `NOT a OR NOT b`, so there a NULL in `a` doesn't keep `b` from running: SQL's answer depends on it.
-- **Should a join that can't use a key be faster?** A range such as `ON b.t BETWEEN a.t AND a.t + 1`,
-  a key that may fail, and `FROM a, b, c` where only `c` links the other two all try every pair. For
-  30,000 rows on each side, that takes over half a minute. Range lookups and reordering joins would
-  help the first and the last.
-- **Should NULL look different from the text `'NULL'`?** Only `--csv` tells them apart.
-- **Should a command notice files that are copied over its database while it runs?** It doesn't, and
-  its commit can then leave the database damaged. Replacing the whole folder is safe.
+None.
 
 ## Rules that must always hold
 1. If my query succeeds as written, it succeeds when optimized, with the same rows in the same order
@@ -37,13 +18,25 @@
    text that converts always passes.
 
 ## Other rules
+- A number has up to 14 digits before its point and 12 after it. Sums and differences are exact. A
+  product, a quotient or a square root that needs more places is rounded once, with halves going
+  away from zero. A result with more than 14 whole digits is an overflow. The planner never regroups
+  arithmetic, so each step is rounded alike with and without it.
+- A query that fails as written may succeed when optimized. In `WHERE d / t > 5 AND t > 0`, the
+  planner can run `t > 0` first. The answer then has just the rows that pass every condition.
+  `--as-written` shows the failure.
+- "As written" means from left to right, stopping early. Each `ON` runs at its join, then `WHERE`,
+  and then the selected values. `AND` stops at the first part that isn't true, `OR` at the first
+  that is, and `CASE` and `COALESCE` only work out the branch that they take. So a guard that meets
+  a NULL excludes that row too. `NOT (a AND b)` is read as `NOT a OR NOT b`, so there a NULL in `a`
+  doesn't keep `b` from running.
 - Tables are joined in the order that they're written. Without `ORDER BY`, and among ties, rows come
   in the order that they were added, by the first table and then by each later one.
 - `ORDER BY` puts NULL last in either direction. A lone name means a heading if there is one, and a
   lone number means a position. A heading that two different values have is refused. Text is
   compared by its bytes.
-- A sort key that's only a text in single quotes is refused, in parentheses or not. Any other formula
-  may have a text in it.
+- A sort key that's only a text in single quotes is refused, in parentheses or not. Any other
+  formula may have a text in it.
 - `LIMIT` applies last, so it doesn't guard a formula.
 - Arithmetic on NULL gives NULL, so `NULL / 0` isn't an error. `NULL IS NUMBER` is false.
 - Text reads as a number if it's digits with an optional sign, point and exponent, and any spaces
@@ -65,7 +58,8 @@
 - `UPDATE` and `DELETE` aren't optimized. If they change any row, they rewrite the table, and its
   bounds shrink to fit what's left.
 - A table that was saved before skid read exponents gives the same answers, bounds and plans as a
-  new one. Reading it changes no file, and `DROP TABLE` and statements on other tables don't read it.
+  new one. Reading it changes no file, and `DROP TABLE` and statements on other tables don't read
+  it.
 - A script prints nothing unless all of it succeeds. After exit code 3, its changes are either all
   saved or all lost, so look before you run it again.
 - A command that writes waits for all others on that database. Those that only read run together.

@@ -54,11 +54,24 @@ UPDATE t SET name = value, … [WHERE cond]     DELETE FROM t [WHERE cond]
 - **Conditions:** `= <> < <= > >=`, `[NOT] BETWEEN`, `IS [NOT] NULL`, `IS [NOT] NUMBER`, `AND`, `OR`
   and `NOT`. `radar IS NUMBER` is the guard for `CAST(radar AS NUMBER)`.
 - **Numbers** are decimals with up to 14 digits before the point and 12 after it. A product, a
-  quotient or a root that needs more places is rounded, with halves going away from zero.
+  quotient, a root or a `CAST` that needs more places is rounded, with halves going away from zero.
+  A number may have an exponent, as in `1.5e-3`. One that you type, or load into a NUMBER column, is
+  kept exactly or refused. So load readings such as `13.916666666666666` as TEXT, and `CAST` them.
+- **Names** take double quotes or none. `ORDER BY 'speed'` is refused, since that's a text.
 
-A query holds its tables and its answer in memory. A million rows of five columns take about 200 MB
-to read, and up to 600 MB to load, update or print. A join is quick if it has an `=` between the new
-table and the earlier ones, whose sides can't fail. Any other join tries every pair of rows.
+## Limits
+- **Don't copy files over a database while a command is running.** That isn't supported, and can
+  leave the database damaged. Replacing the whole folder is safe.
+- A query holds its tables and its answer in memory. A million rows of five columns take about 200
+  MB to read, and up to 600 MB to load, update or print.
+- A join is quick if it has an `=` between the new table and the earlier ones, whose sides can't
+  fail. Any other join tries every pair of rows, which takes over half a minute for 30,000 on each
+  side.
+- Only `--csv` tells NULL from the text `'NULL'`.
+- If a table was saved before skid read exponents, and has text that wasn't a number then, each
+  command that uses it reads it once more to work out its bounds. That takes about 0.3 s for a
+  million rows, and stops once a command has written to the table.
+- Once this version has written to a database, earlier ones refuse it, and call its catalog damaged.
 
 ## What's proved
 **Queries.** These proofs start once a query has been parsed and its names have been looked up, and
@@ -84,12 +97,19 @@ and function means.
 **Numbers.**
 - **Sums and differences are exact,** and products, quotients, roots and `ROUND` give the nearest
   number. An overflow is reported just when the result is too large.
-- **A number's text is read exactly,** and is refused just when it isn't a number or a digit would be
-  lost. A number is written with every digit.
+- **A text passes `IS NUMBER` just when it converts,** and it converts to the number that's nearest
+  to its exact value, whatever its exponent. It fails just when it isn't a number or that's too
+  large.
+- **The reader of typed and loaded numbers is exact,** and refuses a text just when it isn't a
+  number or a digit would be lost. Finding that text in a script or a CSV file is only tested. A
+  number is written with every digit.
 
 **Files.** These proofs suppose that a file of rows reads back as what was written to it. They cover
 what's written and in what order, but not what a crash or another command does meanwhile.
 - **Adding a row widens its table's bounds** to cover it and all that they covered before.
+- **An old table's bounds cover the new readings.** When it's opened, a column that had text that
+  wasn't a number gets bounds that cover any text. When those are fitted to its rows, they cover
+  every row. That the texts that were numbers before still read the same is only tested.
 - **A commit saves one catalog, which has each table's bounds and names files with just its rows,** in
   order, however they were merged. It writes over no file that its tables name, and only removes a
   file of rows after saving a catalog that doesn't name it. The catalog reads back as it was saved.
@@ -103,9 +123,12 @@ All the proofs take Stet's libraries at their word.
 ## What's only tested or checked as it runs
 - Every row is checked against the stored bounds when it's read, and every file against a checksum.
   Each commit checks that the catalog's next file isn't one that its tables name.
-- Parsing, names and types, putting a statement's clauses together, CSV, sorting, `LIMIT`, what each
-  comparison and function means, and what the operators do with NULL are tested. test/model.py
-  compares random queries' answers with those of a model that shares no code with the program.
+- Parsing, names and types, putting a statement's clauses together, CSV, sorting, `LIMIT`, what the
+  other comparisons and functions mean, and what the operators do with NULL are tested.
+  test/model.py compares random queries' answers with those of a model that shares no code with the
+  program.
+- That an old database has the answers, bounds and plans of a fresh one is tested on the files in
+  test/old_database. That an exponent's size doesn't slow its reading is tested too.
 - The plan's wording is tested by reading it back, and trying each guard and range on the rows.
 - That a commit is whole and lasts is tested with a kill, a power cut and a failing disk at each file
   operation, with commands that run at the same time, and with a folder that's swapped for another.
