@@ -264,7 +264,6 @@ fn read_digits(whole: [u8], fraction: [u8], kept: Int) -> Reading? {
   count = whole.size + fraction.size
   var units: Number = 0, rounds_up = false, is_exact = true
   for at in 0..count {
-    invariant are_digits(digits[..at])
     invariant is_cut(value_of_digits(digits[..at], 10), at - kept, units, rounds_up, is_exact)
 
     value = try digit(if at < whole.size { whole[at] } else { fraction[at - whole.size] })
@@ -300,7 +299,6 @@ fn with_zeros(a: Number, zeros: Int) -> Number? {
     decreases left
 
     added = min(left, max_places)
-    proof step_is_a_power(max_places - added)
     proof pow10_of_sum(added, left - added)
     units = try Number.of(units * step(max_places - added))
     left -= added

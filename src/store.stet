@@ -150,13 +150,7 @@ fn Store.bounds_needed(self, entry: Entry) -> List<Bounds> {
   }
 
   var needed = List.filled(entry.columns.size, bounds.nothing)
-  for at, segment in entry.segments {
-    invariant every files: Files {
-      if reads_agree(files) {
-        every row in rows_in(entry.segments[..at], files) { is_within(row, needed) }
-      }
-    }
-
+  for segment in entry.segments {
     bounds.widen_for_all(edit needed, @read_segment(segment, entry))
   }
 

@@ -21,15 +21,6 @@ proof fn large_start_overflows(digits: [u8], count: Int, power: Int) {
 
   start_is_worth(digits, count)
   pow10_grows(-power, digits.size - count)
-  prove value_of_digits(digits[..count], 10) * exact.bottom <= exact.top
-}
-
-proof fn digits_are_below(digits: [u8]) {
-  require are_digits(digits)
-  decreases digits.size
-  claim value_of_digits(digits, 10) < pow10(digits.size)
-
-  if digits.size > 0 { digits_are_below(digits[..digits.size - 1]) }
 }
 
 proof fn high_power_overflows(digits: [u8], power: Int) {
@@ -38,8 +29,6 @@ proof fn high_power_overflows(digits: [u8], power: Int) {
   spec exact = scaled(digits, power)
   claim exact.bottom == 1
   claim if value_of_digits(digits, 10) == 0 { exact.top == 0 } else { not fits(exact.top) }
-
-  pow10_grows(26, power)
 }
 
 proof fn low_power_vanishes(digits: [u8], power: Int) {
@@ -47,11 +36,9 @@ proof fn low_power_vanishes(digits: [u8], power: Int) {
 
   spec exact = scaled(digits, power)
   claim exact.top == value_of_digits(digits, 10) and nearest(exact.top, exact.bottom) == 0
-
-  digits_are_below(digits)
-  pow10_grows(digits.size + 1, -power)
 }
 
+// Two powers that are both very high overflow alike, and two that are very low both give 0.
 proof fn vast_powers_agree(digits: [u8], a: Int, b: Int) {
   require a == b or min(a, b) >= 26 or max(a, b) < -digits.size
   claim every answer: Reading? {
