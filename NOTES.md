@@ -16,6 +16,9 @@ None.
    a NUMBER column is kept exactly or refused, and a damaged file is reported.
 7. A text that passes `IS NUMBER` always converts, to the nearest number that skid can hold, and a
    text that converts always passes.
+8. Each row that passes `WHERE` is in exactly one group, and a summary is the exact answer for its
+   group's values, rounded at most once, in whatever order the rows were added.
+9. Rules 1 to 3 hold for groups too, with `HAVING` as a guard.
 
 ## Other rules
 - A number has up to 14 digits before its point and 12 after it. Sums and differences are exact. A
@@ -35,8 +38,29 @@ None.
 - `ORDER BY` puts NULL last in either direction. A lone name means a heading if there is one, and a
   lone number means a position. A heading that two different values have is refused. Text is
   compared by its bytes.
-- A sort key that's only a text in single quotes is refused, in parentheses or not. Any other
-  formula may have a text in it.
+- A key of `GROUP BY` is read as a sort key is. Either is refused if it's only a text in single
+  quotes, in parentheses or not. Any other formula may have a text in it.
+- Rows with equal keys form a group, and there NULL equals NULL. Groups come in the order of their
+  first rows, and `ORDER BY` and `LIMIT` apply to the groups.
+- With a summary or `HAVING` but no `GROUP BY`, there's exactly one group, even if it has no rows.
+  With `GROUP BY`, no rows give no groups.
+- `COUNT(*)` counts a group's rows, and the other summaries skip NULLs. With no values, a count is 0
+  and the rest are NULL. `STDDEV` of one value is NULL too. `MIN` and `MAX` compare as sorting does.
+- `SUM` is exact, and `AVG` is the exact total over the count. `STDDEV` is the sample standard
+  deviation, with n - 1, from the exact mean. Those two are rounded once, as a quotient is. `SUM` and
+  `STDDEV` overflow only if their result is too large, and `AVG` never does.
+- As written, the keys run on each row that passes `WHERE`, then `HAVING` on each group, and then the
+  selected values and sort keys if the group passes. A summary, with the formula inside it, is only
+  worked out for a group when that order reaches it.
+- A failure inside a summary or a key names the formula and its row. Any other failure in a group
+  names the formula and the group's keys.
+- In a query with groups, a column in the selected values, `HAVING` or `ORDER BY` is refused unless
+  it's inside a summary or a whole key. `*` means every column. A name in `HAVING` is a column, and
+  never a heading.
+- A summary is refused inside another, in a key, in `ON` or `WHERE`, and outside a `SELECT`. So are
+  `SUM`, `AVG` and `STDDEV` of text. A summary's name is still free for a column.
+- The plan judges each risky step inside a summary or on its result, and the overflow of `SUM` and
+  `STDDEV`. It supposes that a group may have every joined row.
 - `LIMIT` applies last, so it doesn't guard a formula.
 - Arithmetic on NULL gives NULL, so `NULL / 0` isn't an error. `NULL IS NUMBER` is false.
 - Text reads as a number if it's digits with an optional sign, point and exponent, and any spaces
