@@ -49,7 +49,7 @@ pub spec fn is_exactly(answer: Number?, exact: Int) -> Bool {
   if answer is some(units) { units == exact } else { not fits(exact) }
 }
 
-fn divide_rounding(top: i128, bottom: Number) -> i128 {
+pub fn divide_rounding(top: i128, bottom: Number) -> i128 {
   require bottom > 0
   claim result == nearest(top, bottom)
 
