@@ -1,0 +1,140 @@
+// GROUP BY and HAVING. These follow a query that gives a line for each row that passes WHERE, with
+// the row's cells and then its keys. They always run as they're written.
+import ./expr { Condition, Expr, Fault }
+import ./group { FailedSummary, Group, outcomes, truth_in, value_in }
+import ./plan { Step }
+import ./summary { Summary }
+import ./value { Row, Value }
+
+pub data Grouping {
+  width: Size,       // How many columns a joined row has.
+  keys: List<Expr>,  // These and the summaries use those columns.
+  summaries: List<Summary>,
+  having: List<Condition> = [],  // These and the outputs use a group's slots.
+  outputs: List<Expr> = [],
+}
+
+// What each of a group's slots holds. The summaries count as columns after the query's own.
+pub fn Grouping.held(self) -> List<Expr> {
+  @keys + List.filled_by(@summaries.size, at => Expr.column(@width + at))
+}
+
+spec fn key_of(line: [Value], width: Int) -> [Value] {
+  if 0 <= width <= line.size { line[width..] } else { [] }
+}
+
+spec fn cells_of(line: [Value], width: Int) -> [Value] {
+  if 0 <= width <= line.size { line[..width] } else { line }
+}
+
+// The rows that have this key, in order.
+spec fn rows_with(key: [Value], lines: [Row], width: Int) -> [List<Value>] {
+  lines.filter(line => key_of(line, width) == key).map(line => cells_of(line, width))
+}
+
+// The groups' keys, in the order of their first rows.
+spec fn keys_in(grouping: Grouping, lines: [Row]) -> [List<Value>] {
+  last = lines.last() else return if grouping.keys.size == 0 { [[]] } else { [] }
+  earlier = keys_in(grouping, lines[..lines.size - 1])
+  key = key_of(last, grouping.width)
+  if earlier.has(key) { earlier } else { earlier + [key] }
+}
+
+fn Grouping.split(self, take lines: List<Row>) -> Map<Row, List<Row>> {
+  claim result.keys() == keys_in(self, old lines)
+  claim every key: Row {
+    (result.get(key) else []) == rows_with(key, old lines, @width)
+  }
+
+  var groups = Map<Row, List<Row>>()
+  if @keys.is_empty() { groups[[]] = [] }
+  for at, line in take lines {
+    invariant groups.keys() == keys_in(self, (old lines)[..at])
+    invariant every key: Row {
+      (groups.get(key) else []) == rows_with(key, (old lines)[..at], @width)
+    }
+
+    var row = line
+    edit rows = groups.get_or_insert(row[@width..], [])
+    row.truncate(@width)
+    rows.push(row)
+  }
+
+  groups
+}
+
+// Whether a group passes each part of HAVING in turn, or none if one that it reaches fails.
+pub spec fn passes_all(having: [Condition], slots: [Value?]) -> Bool? {
+  first = having.find_where(condition => truth_in(condition, slots) != true) else return true
+  truth_in(having[first], slots)
+}
+
+pub spec fn fails_on(grouping: Grouping, slots: [Value?]) -> Bool {
+  passed = passes_all(grouping.having, slots) else return true
+  passed and any output in grouping.outputs { value_in(output, slots) is none }
+}
+
+spec fn lines_for(grouping: Grouping, slots: [Value?]) -> [List<Value>] {
+  if passes_all(grouping.having, slots) != true { return [] }
+  [grouping.outputs.map(output => value_in(output, slots) else :null)]
+}
+
+spec fn slots_of(grouping: Grouping, key: [Value], lines: [Row]) -> [Value?] {
+  outcomes(key, grouping.summaries, rows_with(key, lines, grouping.width))
+}
+
+// What failed, on the group's slots. It has a row if that was the formula inside a summary.
+pub data Stopped { fault: Fault, step: Step, key: Row, row: Row? = none }
+
+// A line for each group that passes HAVING.
+pub fn Grouping.answer(self, take lines: List<Row>) -> List<Row> {
+  claim fails
+    == any key in keys_in(self, old lines) { fails_on(self, slots_of(self, key, old lines)) }
+
+  claim if succeeds {
+    result
+      == keys_in(self, old lines).flat_map(key => lines_for(self, slots_of(self, key, old lines)))
+  }
+
+  var results = List<Row>()
+  for key, rows in @split(lines) {
+    var one = group.of(key, @summaries, rows)
+    line = @line_for(edit one) catch FailedSummary { slot, failure } {
+      fail Stopped { fault: failure.fault, step: :compute(:column(slot)), key, row: failure.row }
+    }
+
+    if line is some(values) { results.push(values) }
+  }
+
+  results
+}
+
+fn Grouping.line_for(self, edit one: Group) -> Row? {
+  claim fails == fails_on(self, (old one).slots())
+  claim if succeeds {
+    lines_for(self, (old one).slots()) == if result is some(line) { [line] } else { [] }
+  }
+
+  spec slots = one.slots()
+  for at, condition in @having {
+    invariant one.slots() == slots and every i in 0..at { truth_in(@having[i], slots) == true }
+
+    has_passed = one.passes(condition) catch Fault(fault) {
+      fail Stopped { fault, step: :keep(condition), key: copy one.key }
+    }
+
+    if not has_passed { return none }
+  }
+
+  var line = Row()
+  for at, output in @outputs {
+    invariant one.slots() == slots and line.size == at
+    invariant every i in 0..at { value_in(@outputs[i], slots) == line[i] }
+
+    line.push(one.evaluate(output) catch Fault(fault) {
+      fail Stopped { fault, step: :compute(output), key: copy one.key }
+    })
+  }
+
+  line
+}
