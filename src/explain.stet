@@ -32,7 +32,12 @@ pub fn text_of(plan: Plan, selection: Selection) -> Text {
   for step in staged.opening { explanation.add_step(step) }
   for at, stage in staged.joins { explanation.add_stage(stage, is_first: at == 0) }
 
-  outputs = plan.outputs.map(output => spelling.of_expr(output, explanation.slot_labels))
+  var outputs = plan.outputs.map(output => spelling.of_expr(output, explanation.slot_labels))
+  if selection.grouping is not none {
+    outputs = selection.outputs.map(output => spelling.of_expr(output.expr, selection.labels))
+    explanation.add_line("group all rows as one")
+  }
+
   explanation.add_line("output {outputs.join(", ")}")
   explanation.add_verdicts()
 

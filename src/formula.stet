@@ -1,6 +1,7 @@
 // Parses formulas, whose names and types haven't been checked yet.
 import ./expr { Binary, Comparison, Form, Unary }
 import ./number { Places }
+import ./summary { Function }
 import ./tokens { Mistake, Name, Tokens }
 import ./value { Value }
 
@@ -21,6 +22,7 @@ pub type Shape =
   | both(Formula, Formula)
   | either(Formula, Formula)
   | opposite(Formula)
+  | summary(Function, Formula)
 
 // How tightly each operator binds.
 pub const or_level = 1
@@ -41,7 +43,7 @@ fn too_deep(at: Size) -> Mistake { Mistake { at, message: "this formula is neste
 fn make(at: Size, take shape: Shape) -> Formula {
   below = match shape {
     :constant(_) | :column(_, _) => 0
-    :unary(_, a) | :has_form(_, a) | :opposite(a) => a.height
+    :unary(_, a) | :has_form(_, a) | :opposite(a) | :summary(_, a) => a.height
     :binary(_, a, b) | :compare(_, a, b) => max(a.height, b.height)
     :fallback(a, b) | :both(a, b) | :either(a, b) => max(a.height, b.height)
     :choice(when, a, b) => max(when.height, max(a.height, b.height))
@@ -49,6 +51,18 @@ fn make(at: Size, take shape: Shape) -> Formula {
 
   if below >= max_height { fail too_deep(at) }
   Formula { at, shape, height: below + 1 }
+}
+
+// The summaries in a formula, without any that are inside another.
+pub fn Formula.summaries(self) -> List<(Function, Formula)> {
+  match @shape {
+    :constant(_) | :column(_, _) => []
+    :summary(function, operand) => [(function, operand)]
+    :unary(_, a) | :has_form(_, a) | :opposite(a) => a.summaries()
+    :binary(_, a, b) | :compare(_, a, b) => a.summaries() + b.summaries()
+    :fallback(a, b) | :both(a, b) | :either(a, b) => a.summaries() + b.summaries()
+    :choice(when, a, b) => when.summaries() + a.summaries() + b.summaries()
+  }
 }
 
 // Parses a formula whose operators bind at least as tightly as `level`.
@@ -198,8 +212,21 @@ fn parse_arguments(edit input: Tokens, function: Name) -> Shape {
 
       choices.shape
     }
-    else => fail Mistake { at: function.at, message: "there's no function {function.text}" }
+    else => parse_summary(edit input, function)
   }
+}
+
+fn parse_summary(edit input: Tokens, name: Name) -> Shape {
+  if name.text == "count" and input.eat("*") {
+    return :summary(:count_rows, make(name.at, :constant(:null)))
+  }
+
+  function = Function.from_name(name.text)
+  if function is some(known) and known is not :count_rows {
+    return :summary(known, parse_from(edit input, or_level))
+  }
+
+  fail Mistake { at: name.at, message: "there's no function {name.text}" }
 }
 
 fn parse_places(edit input: Tokens) -> Places {

@@ -17,6 +17,7 @@ fn outline_of(formula: Formula) -> Text {
     :both(a, b) => "({outline_of(a)} and {outline_of(b)})"
     :either(a, b) => "({outline_of(a)} or {outline_of(b)})"
     :opposite(a) => "(not {outline_of(a)})"
+    :summary(function, a) => "({function.name} of {outline_of(a)})"
   }
 }
 
@@ -28,11 +29,14 @@ test outline {
   "a not between 1 and 2 and b"          => "((not ((a vs 1) and (a vs 2))) and b)"
   "case when a then 1 when b then 2 end" => "(a ? 1 : (b ? 2 : NULL))"
   "coalesce(nullif(a, 0), b, 'c')"       => "(((a unless 0) else b) else 'c')"
+  "Sum(sum) / count(*) - count(count)"   => "(((sum of sum) divide (count_rows of NULL)) subtract (count of count))"
 }
 
 test "mistakes" {
   expect read("1 +") fails Mistake { at: 3, message: "expected a value, but found the end" }
-  expect read("sum(a)") fails Mistake { at: 0, message: "there's no function sum" }
+  expect read("median(a)") fails Mistake { at: 0, message: "there's no function median" }
+  expect read("count_rows(a)") fails Mistake { at: 0, message: "there's no function count_rows" }
+  expect read("sum(*)") fails Mistake { at: 4, message: "expected a value, but found *" }
   expect read("round(a, 13)") fails Mistake { at: 9, .. }
   expect read("round(a, 1.5)") fails Mistake { at: 9, .. }
 }

@@ -617,3 +617,95 @@ test "whenever two databases swap names, a command acts on one and leaves the ot
     expect contents_of(first) == contents_of("db2") and contents_of(second) == contents_of("other2")
   })
 }
+
+const measured = """
+  CREATE TABLE tests (surface TEXT, f NUMBER);
+  INSERT INTO tests VALUES
+    ('wet', 0.52), ('dry', 0.71), (NULL, 0.3), ('dry', 0.74), ('ice', NULL), ('wet', 0.47),
+    ('dry', NULL), ('dry', 0.78), (NULL, 0.3), ('gravel', 0.6);
+  CREATE TABLE samples (run NUMBER, dist NUMBER, dt NUMBER, radar TEXT);
+  INSERT INTO samples VALUES
+    (2, 30, 1.5, '20.1'), (1, 12, 0, 'n/a'), (2, 10, 3, '9.5'), (3, 45.5, 3.25, '1.4e1'),
+    (1, 8, 0.5, '16'), (4, 5, 0, NULL);
+  CREATE TABLE edge (k NUMBER, x NUMBER);
+  INSERT INTO edge VALUES
+    (1, 9e13), (1, 9e13), (1, -9e13), (2, 9e13), (2, 8e13), (3, -1e-12), (3, 0),
+    (4, 50000000000000.000000000001), (4, 50000000000000.000000000003),
+    (4, 50000000000000.000000000005);
+  CREATE TABLE blank (n NUMBER, sum NUMBER, word TEXT)
+  """
+
+fn with_measurements(scene: fn()) {
+  with_database(() => {
+    expect sql(measured).exit_code == 0
+    scene()
+  })
+}
+
+// Each line of the answer is followed by a space.
+fn expect_answers(cases: [(Str, Str)]) {
+  with_measurements(() => {
+    for (query, answer) in cases {
+      expect csv_of(query).replace("\n", " ") == answer
+      expect sql(query, "--csv --as-written").stdout == csv_of(query)
+    }
+  })
+}
+
+test "a summary without GROUP BY has exactly one group" with scenarios {
+  expect_answers([
+    (
+      "SELECT COUNT(*) AS n, SUM(f) AS total, MAX(surface) AS last FROM tests WHERE f > 1",
+      "n,total,last 0,, ",
+    ),
+    ("SELECT SUM(x) AS total FROM edge WHERE k = 1", "total 90000000000000 "),
+    (
+      "select count(*), avg(dist / dt) from samples where dt > 0",
+      "COUNT(*),AVG(dist / dt) 4,13.333333333333 ",
+    ),
+    ("select count(sum) + 1 as count, sum(sum) from blank order by count", "count,SUM(sum) 1, "),
+    ("select 7 from tests order by min(f)", "7 7 "),
+    (
+      "select count(*), count(null), min(null), sum(2)",
+      "COUNT(*),COUNT(NULL),MIN(NULL),SUM(2) 1,0,,2 ",
+    ),
+    ("select count(*) from tests limit 0", "COUNT(*) "),
+  ])
+}
+
+fn expect_refusals(cases: [(Str, Str)]) {
+  with_measurements(() => {
+    for (query, message) in cases {
+      expect sql(query) == refusal("line 1, {message}")
+      if query.starts_with("select") {
+        expect sql("explain\n{query}") == refusal("line 2, {message}")
+      }
+    }
+  })
+}
+
+const ungrouped = "has to be inside a summary, or inside a whole key of GROUP BY"
+const misplaced = "is a summary, so it can't be in ON, WHERE or a key, or outside a SELECT"
+
+test "a summary is refused where it has no meaning, even on an empty table" with scenarios {
+  of_text = "takes numbers, but this is text. To convert it, use CAST(… AS NUMBER)"
+  expect_refusals([
+    ("select max(n), 1 + n from blank", "column 16: n {ungrouped}"),
+    ("select *, count(*) from blank", "column 1: n {ungrouped}"),
+    ("select count(*) from blank order by word", "column 37: word {ungrouped}"),
+    ("select *, count(*)", "column 1: SELECT * needs a FROM"),
+    ("select max(1 + min(n)) from blank", "column 12: MIN is a summary, so it can't be inside MAX"),
+    ("select sum(n) from blank where sum(n) > 0", "column 32: SUM {misplaced}"),
+    ("select 1 from blank join edge on count(*) > 0", "column 34: COUNT {misplaced}"),
+    ("update blank set n = max(n)", "column 22: MAX {misplaced}"),
+    ("delete from blank where n < avg(n)", "column 29: AVG {misplaced}"),
+    ("insert into edge values (count(*), 1)", "column 26: COUNT {misplaced}"),
+    ("select sum(word) from blank", "column 12: SUM {of_text}"),
+    ("select avg('1') from blank", "column 12: AVG {of_text}"),
+    ("select stddev(word) from blank", "column 15: STDDEV {of_text}"),
+    (
+      "select min(word) + 1 from blank",
+      "column 8: expected a number, but this is text. To convert it, use CAST(… AS NUMBER)",
+    ),
+  ])
+}

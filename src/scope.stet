@@ -1,14 +1,19 @@
 // Checks a formula's names and types, and turns it into an expression or a condition.
 import ./expr { Condition, Expr, Form, condition_is_in_scope, is_in_scope }
 import ./formula { Formula }
+import ./spelling
+import ./summary { Function, Summary }
 import ./tables { Column }
 import ./tokens { Mistake, Name, spell }
 import ./value { Kind }
 
 pub data Field { table: Text, column: Column }
 
-// The columns that a formula may use, in the order that a joined row has them.
-pub type Scope { pub readonly fields: List<Field> = [] }
+// The columns that a formula may use, in the order that a joined row has them. Any summaries that
+// it may use count as further columns.
+pub type Scope { pub readonly fields: List<Field> = [], pub readonly summaries: List<Summary> = [] }
+
+pub spec fn Scope.width(self) -> Int { @fields.size + @summaries.size }
 
 // Only NULL has no kind.
 pub data Typed { expr: Expr, kind: Kind? }
@@ -25,9 +30,40 @@ pub fn Scope.add_table(edit self, alias: Name, columns: [Column]) {
   for column in columns { @fields.push(Field { table: alias.text, column }) }
 }
 
+// The scope for formulas that may have summaries in them.
+pub fn Scope.with_summaries_in(self, formulas: [Formula]) -> Scope {
+  claim if succeeds { result.fields == @fields }
+
+  var summaries = List<Summary>()
+  for (function, operand) in formulas.flat_map(formula => formula.summaries()) {
+    summaries.push_unique(@summary(function, operand).0)
+  }
+
+  Scope { fields: @fields, summaries }
+}
+
+fn Scope.summary(self, function: Function, operand: Formula) -> (Summary, Kind?) {
+  if operand.summaries().first() is some((inner, _)) {
+    message = "{inner.word} is a summary, so it can't be inside {function.word}"
+    fail Mistake { at: operand.at, message }
+  }
+
+  typed = @value(operand)
+  if function is :sum | :avg | :stddev and typed.kind == :text {
+    message =
+      "{function.word} takes numbers, but this is text. To convert it, use CAST(… AS NUMBER)"
+    fail Mistake { at: operand.at, message }
+  }
+
+  (
+    Summary { function, operand: typed.expr },
+    if function is :min | :max { typed.kind } else { :number },
+  )
+}
+
 // The shortest name that tells each column from the others.
 pub fn Scope.labels(self) -> List<Text> {
-  @fields.map(field => {
+  columns = @fields.map(field => {
     is_shared = @fields.count(other => other.column.name == field.column.name) > 1
     if is_shared {
       "{spell(field.table)}.{spell(field.column.name)}"
@@ -35,6 +71,8 @@ pub fn Scope.labels(self) -> List<Text> {
       spell(field.column.name)
     }
   })
+
+  columns + @summaries.map(summary => spelling.of_summary(summary, columns))
 }
 
 fn Scope.find(self, at: Size, table: Text?, name: Str) -> Size {
@@ -50,7 +88,7 @@ fn Scope.find(self, at: Size, table: Text?, name: Str) -> Size {
 }
 
 pub fn Scope.value(self, formula: Formula) -> Typed {
-  claim if succeeds { is_in_scope(result.expr, @fields.size) }
+  claim if succeeds { is_in_scope(result.expr, @width()) }
 
   match formula.shape {
     :constant(value) => Typed { expr: :constant(value), kind: value.kind() }
@@ -80,14 +118,24 @@ pub fn Scope.value(self, formula: Formula) -> Typed {
       (first, second, kind) = @alike(a, b)
       Typed { expr: :fallback(first, second), kind }
     }
+    :summary(function, operand) => {
+      (summary, kind) = @summary(function, operand)
+      index = @summaries.find(summary) else fail misplaced(formula.at, function.word)
+      Typed { expr: :column(@fields.size + index), kind }
+    }
     :compare(_, _, _) | :has_form(_, _) | :both(_, _) | :either(_, _) | :opposite(_) => {
       fail Mistake { at: formula.at, message: "expected a value, but this is a condition" }
     }
   }
 }
 
+fn misplaced(at: Size, summary: Str) -> Mistake {
+  message = "{summary} is a summary, so it can't be in ON, WHERE or a key, or outside a SELECT"
+  Mistake { at, message }
+}
+
 pub fn Scope.value_of_kind(self, formula: Formula, kind: Kind) -> Expr {
-  claim if succeeds { is_in_scope(result, @fields.size) }
+  claim if succeeds { is_in_scope(result, @width()) }
 
   typed = @value(formula)
   check_kind(formula.at, typed.kind, kind)
@@ -97,7 +145,7 @@ pub fn Scope.value_of_kind(self, formula: Formula, kind: Kind) -> Expr {
 // Two values that have to be of one kind.
 fn Scope.alike(self, a: Formula, b: Formula) -> (Expr, Expr, Kind?) {
   claim if succeeds {
-    is_in_scope(result.0, @fields.size) and is_in_scope(result.1, @fields.size)
+    is_in_scope(result.0, @width()) and is_in_scope(result.1, @width())
   }
 
   (left, right) = (@value(a), @value(b))
@@ -116,7 +164,7 @@ fn check_kind(at: Size, found: Kind?, wanted: Kind) {
 }
 
 pub fn Scope.condition(self, formula: Formula) -> Condition {
-  claim if succeeds { condition_is_in_scope(result, @fields.size) }
+  claim if succeeds { condition_is_in_scope(result, @width()) }
 
   match formula.shape {
     :opposite(a) => @condition(a).negated()

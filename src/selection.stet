@@ -2,8 +2,9 @@
 import ./execute { Stopped }
 import ./expr { Expr, is_in_scope }
 import ./formula { Formula }
+import ./grouping { Grouping }
 import ./number
-import ./plan { Plan, is_faithful }
+import ./plan { Plan, Step, is_faithful }
 import ./query { Query }
 import ./report
 import ./scope { Scope }
@@ -18,12 +19,16 @@ import ./value { Row }
 pub data Selection {
   at: Size,
   query: Query = query.empty(),
-  tables: List<Size> = [],    // Where the store has each source.
-  labels: List<Text> = [],    // The name of each column of a joined row.
-  headings: List<Text> = [],  // Any outputs after these are only for sorting.
+  tables: List<Size> = [],  // Where the store has each source.
+  labels: List<Text> = [],  // The name of each column of a joined row, and then of each summary.
+  outputs: List<Output> = [],
+  headings: List<Text> = [],   // Any outputs after these are only for sorting.
+  grouping: Grouping? = none,  // With one, it's what gives the outputs, from the query's lines.
   order: List<SortKey> = [],
   limit: Size?,
 }
+
+pub data Output { at: Size, expr: Expr }
 
 pub data SortKey { output: Size, is_descending: Bool }
 
@@ -40,7 +45,7 @@ pub fn check(db: Store, select: Select) -> Selection {
 
   var selection = Selection { at: select.at, limit: select.limit }, scope = scope.empty()
   for join in select.joins {
-    invariant scope.fields.size == selection.query.columns.size
+    invariant scope.fields.size == selection.query.columns.size and scope.summaries.is_empty()
 
     index = db.find(join.table)
     entry = db.tables[index].entry
@@ -52,11 +57,18 @@ pub fn check(db: Store, select: Select) -> Selection {
   }
 
   if select.filter is some(filter) { selection.query.add_filter(scope.condition(filter)) }
-  selection.labels = scope.labels()
-  for item in select.items { selection.add_item(scope, item) }
+  final = scope.with_summaries_in(select.final_formulas())
+  selection.labels = final.labels()
+  for item in select.items { selection.add_item(final, item) }
   for ordering in select.order {
-    output = selection.output_to_sort_by(scope, ordering.by)
+    output = selection.output_to_sort_by(final, ordering.by)
     selection.order.push(SortKey { output, is_descending: ordering.is_descending })
+  }
+
+  if final.summaries.is_empty() {
+    for output in selection.outputs { selection.query.add_output(output.expr) }
+  } else {
+    selection.add_grouping(final)
   }
 
   selection
@@ -64,18 +76,16 @@ pub fn check(db: Store, select: Select) -> Selection {
 
 // A heading or a position stands for that output. Any other formula becomes one more.
 fn Selection.output_to_sort_by(edit self, scope: Scope, key: Formula) -> Size {
-  proved require scope.fields.size == @query.columns.size
-
   // Whichever value with that heading the user had in mind, the rows are sorted by it.
   claim every at, heading in @headings {
     if succeeds and key.shape is :column(none, name) and heading == name {
-      @query.outputs.get(result) == @query.outputs.get(at)
+      @outputs.get(result)?.expr == @outputs.get(at)?.expr
     }
   }
 
   if key.shape is :column(none, name) and @headings.find(name) is some(output) {
     for at, heading in @headings {
-      if heading == name and @query.outputs[at] != @query.outputs[output] {
+      if heading == name and @outputs[at].expr != @outputs[output].expr {
         fail Mistake { at: key.at, message: "more than one selected value is called {spell(name)}" }
       }
     }
@@ -91,48 +101,79 @@ fn Selection.output_to_sort_by(edit self, scope: Scope, key: Formula) -> Size {
     return Size(position / number.one - 1)
   }
 
-  @query.add_output(scope.value(key).expr)
-  @query.outputs.size - 1
+  @outputs.push(Output { at: key.at, expr: scope.value(key).expr })
+  @outputs.size - 1
 }
 
 fn Selection.add_item(edit self, scope: Scope, item: Item) {
-  proved require scope.fields.size == @query.columns.size
-
   match item {
     :all => {
-      if @labels.is_empty() { fail Mistake { at: @at, message: "SELECT * needs a FROM" } }
-      for at in 0..scope.fields.size { @add_output(scope, :column(at), none) }
+      if scope.fields.is_empty() { fail Mistake { at: @at, message: "SELECT * needs a FROM" } }
+      for at in 0..scope.fields.size {
+        @add_output(scope, Output { at: @at, expr: :column(at) }, none)
+      }
     }
-    :formula(formula, heading) => @add_output(scope, scope.value(formula).expr, heading)
+    :formula(formula, heading) => {
+      @add_output(scope, Output { at: formula.at, expr: scope.value(formula).expr }, heading)
+    }
   }
 }
 
 // A column's heading has no quotes, so that CSV output can be loaded again.
-fn Selection.add_output(edit self, scope: Scope, expr: Expr, heading: Text?) {
-  proved require is_in_scope(expr, @query.columns.size)
-
-  spelled = spelling.of_expr(expr, @labels)
-  if expr is :column(at) and spelled == spell(scope.fields[at].column.name) {
-    @headings.push(heading else scope.fields[at].column.name)
+fn Selection.add_output(edit self, scope: Scope, output: Output, heading: Text?) {
+  spelled = spelling.of_expr(output.expr, @labels)
+  if output.expr is :column(at)
+      and scope.fields.get(at) is some(field)
+      and spelled == spell(field.column.name) {
+    @headings.push(heading else field.column.name)
   } else {
     @headings.push(heading else spelled)
   }
 
-  @query.add_output(expr)
+  @outputs.push(output)
+}
+
+// The query gives whole rows, so that a failure in a summary can name its row.
+fn Selection.add_grouping(edit self, scope: Scope) {
+  var grouping = Grouping { width: @query.columns.size, keys: [], summaries: scope.summaries }
+  for at in 0..grouping.width { @query.add_output(:column(at)) }
+
+  held = grouping.held()
+  for Output { at, expr } in @outputs {
+    grouping.outputs.push(slots.of_expr(expr, held) else fail @ungrouped(at, [expr], held))
+  }
+
+  @grouping = grouping
+}
+
+fn Selection.ungrouped(self, at: Size, exprs: [Expr], held: [Expr]) -> Mistake {
+  column = @labels[slots.missing_column(exprs, held)]
+  Mistake { at, message: "{column} has to be inside a summary, or inside a whole key of GROUP BY" }
 }
 
 pub fn Selection.answer(self, db: Store, plan: Plan) -> List<Row> {
   proved require reads_from(@query, @tables, db.tables) and is_faithful(plan, @query)
 
-  tables = @tables.map(index => db.rows(db.tables[index]))
-  var rows = execute.run_query(@query, plan, tables) catch stopped {
-    fail Mistake { at: @at, message: @describe_failure(plan, stopped) }
+  var rows = @run_query(db, plan)
+  if @grouping is some(grouping) {
+    rows = grouping.answer(rows) catch stopped {
+      fail Mistake { at: @at, message: @describe_group_failure(grouping, stopped) }
+    }
   }
 
   if not @order.is_empty() { rows.sort_with((a, b) => @sorts_before(a, b)) }
   if @limit is some(limit) { rows.truncate(limit) }
   for edit row in rows { row.truncate(@headings.size) }
   rows
+}
+
+fn Selection.run_query(self, db: Store, plan: Plan) -> List<Row> {
+  proved require reads_from(@query, @tables, db.tables) and is_faithful(plan, @query)
+
+  tables = @tables.map(index => db.rows(db.tables[index]))
+  execute.run_query(@query, plan, tables) catch stopped {
+    fail Mistake { at: @at, message: @describe_failure(plan, stopped) }
+  }
 }
 
 // NULL comes last, in either direction.
@@ -164,11 +205,18 @@ fn Selection.describe_failure(self, plan: Plan, stopped: Stopped) -> Text {
     }
   }
 
-  formula = match stopped.step {
+  "{stopped.fault.message} in {@spell_step(stopped.step, held)}{report.on_row(@labels, cells)}"
+}
+
+fn Selection.describe_group_failure(self, groups: Grouping, stopped: grouping.Stopped) -> Text {
+  place = if stopped.row is some(row) { report.on_row(@labels, row) } else { "" }
+  "{stopped.fault.message} in {@spell_step(stopped.step, groups.held())}{place}"
+}
+
+fn Selection.spell_step(self, step: Step, held: [Expr]) -> Text {
+  match step {
     :join(_) => panic("a join can't fail")
     :keep(condition) => spelling.of_condition(slots.expanded_condition(condition, held), @labels)
     :compute(expr) => spelling.of_expr(slots.expanded_expr(expr, held), @labels)
   }
-
-  "{stopped.fault.message} in {formula}{report.on_row(@labels, cells)}"
 }

@@ -63,6 +63,12 @@ pub fn of_condition(condition: Condition, held: [Expr]) -> Condition? {
   }
 }
 
+// The first column that keeps these expressions from being rewritten.
+pub fn missing_column(exprs: [Expr], held: [Expr]) -> Size {
+  stuck = exprs.first_where(expr => of_expr(expr, held) is none) else panic("a column is missing")
+  if stuck is :column(at) { at } else { missing_column(stuck.parts(), held) }
+}
+
 // Turns a formula on slots back into one on the query's columns.
 pub fn expanded_expr(expr: Expr, held: [Expr]) -> Expr {
   claim every slots: Row, row: Row {

@@ -1,6 +1,7 @@
 // Writes expressions and conditions as a query would spell them. `labels` names the columns.
 import ./expr { Arithmetic, Comparison, Condition, Expr, Form }
 import ./formula { and_level, or_level, product_level, sum_level }
+import ./summary { Summary }
 
 // The text gets parentheses if its operator binds less tightly than `level`.
 pub fn of_expr(expr: Expr, labels: [Text], level: Int = or_level) -> Text {
@@ -21,6 +22,11 @@ pub fn of_expr(expr: Expr, labels: [Text], level: Int = or_level) -> Text {
     :choice(_, _, _) => "CASE {branches(expr, labels)}END"
     :fallback(a, b) => "COALESCE({of_expr(a, labels)}, {of_expr(b, labels)})"
   }
+}
+
+pub fn of_summary(summary: Summary, labels: [Text]) -> Text {
+  operand = if summary.function is :count_rows { "*" } else { of_expr(summary.operand, labels) }
+  "{summary.function.word}({operand})"
 }
 
 fn branches(expr: Expr, labels: [Text]) -> Text {

@@ -29,6 +29,13 @@ pub type Item = all | formula(Formula, heading: Text?)
 // A table in the FROM clause. Its alias is its own name unless it's given another.
 pub data Join { table: Name, alias: Name, on: Formula? = none }
 
+// The formulas that may have summaries in them.
+pub fn Select.final_formulas(self) -> List<Formula> {
+  selected =
+    @items.filter_map(item => if item is :formula(formula, _) { copy formula } else { none })
+  selected + @order.map(ordering => ordering.by)
+}
+
 pub fn Statement.writes(self) -> Bool {
   match self {
     :create(_, _) | :drop(_) | :insert(_, _) | :update(_, _, _) | :delete(_, _) => true
