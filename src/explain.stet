@@ -3,6 +3,7 @@
 import printf
 import ./expr { Expr, Fault }
 import ./formula { and_level }
+import ./grouping { Grouping }
 import ./guards { Guard }
 import ./number
 import ./plan { Plan, Step }
@@ -33,13 +34,14 @@ pub fn text_of(plan: Plan, selection: Selection) -> Text {
   for at, stage in staged.joins { explanation.add_stage(stage, is_first: at == 0) }
 
   var outputs = plan.outputs.map(output => spelling.of_expr(output, explanation.slot_labels))
-  if selection.grouping is not none {
+  if selection.grouping is some(grouping) {
+    explanation.add_grouping(grouping, outputs[grouping.width..])
     outputs = selection.outputs.map(output => spelling.of_expr(output.expr, selection.labels))
-    explanation.add_line("group all rows as one")
+    explanation.add_line("output {outputs.join(", ")}")
+  } else {
+    explanation.add_line("output {outputs.join(", ")}")
+    explanation.add_verdicts()
   }
-
-  explanation.add_line("output {outputs.join(", ")}")
-  explanation.add_verdicts()
 
   if not selection.order.is_empty() {
     keys =
@@ -91,6 +93,16 @@ fn Explanation.add_step(edit self, step: Step) {
       @held.push(slots.expanded_expr(computed, @held))
       @slot_labels.push(label)
     }
+  }
+}
+
+// The keys are the only outputs of the plan that can fail, so its last verdicts are theirs.
+fn Explanation.add_grouping(edit self, grouping: Grouping, keys: [Text]) {
+  @add_line(if keys.is_empty() { "group all rows as one" } else { "group by {keys.join(", ")}" })
+  @add_verdicts()
+  for kept in grouping.having {
+    condition = slots.expanded_condition(kept, grouping.held())
+    @add_line("keep groups with {spelling.of_condition(condition, @column_labels)}")
   }
 }
 

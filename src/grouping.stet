@@ -19,6 +19,16 @@ pub fn Grouping.held(self) -> List<Expr> {
   @keys + List.filled_by(@summaries.size, at => Expr.column(@width + at))
 }
 
+// The parts that AND joins are kept apart, so that a plan can name just those that guard a step.
+pub fn Grouping.add_having(edit self, condition: Condition) {
+  if condition is :both(a, b) {
+    @add_having(a)
+    @add_having(b)
+  } else {
+    @having.push(condition)
+  }
+}
+
 spec fn key_of(line: [Value], width: Int) -> [Value] {
   if 0 <= width <= line.size { line[width..] } else { [] }
 }

@@ -709,3 +709,133 @@ test "a summary is refused where it has no meaning, even on an empty table" with
     ),
   ])
 }
+
+test "each surface's runs are summarized" with scenarios {
+  expect_answers([
+    (
+      """
+        SELECT surface, COUNT(*) AS runs, COUNT(f) AS n, SUM(f) AS total, AVG(f) AS mean,
+          STDDEV(f) AS sd, MIN(f) AS min, MAX(f) AS max
+        FROM tests GROUP BY surface
+        """,
+      "surface,runs,n,total,mean,sd,min,max wet,2,2,0.99,0.495,0.035355339059,0.47,0.52 "
+        + "dry,4,3,2.23,0.743333333333,0.035118845843,0.71,0.78 ,2,2,0.6,0.3,0,0.3,0.3 "
+        + "ice,1,0,,,,, gravel,1,1,0.6,0.6,,0.6,0.6 ",
+    ),
+    (
+      """
+        SELECT surface, ROUND(STDDEV(f) / SQRT(COUNT(f)), 4) AS se FROM tests
+        GROUP BY 1 HAVING COUNT(f) > 1 ORDER BY AVG(f) DESC LIMIT 2
+        """,
+      "surface,se dry,0.0203 wet,0.025 ",
+    ),
+    ("SELECT surface, COUNT(*) AS n FROM tests WHERE f > 1 GROUP BY surface", "surface,n "),
+    ("SELECT COUNT(*) AS n FROM tests HAVING MIN(f) > 1", "n "),
+    ("select 7 from blank having 1 = 1", "7 7 "),
+    (
+      """
+        SELECT a.run AS run, COUNT(*) AS pairs, MAX(CAST(b.radar AS NUMBER)) AS peak
+        FROM samples a JOIN samples b ON b.run = a.run WHERE b.radar IS NUMBER GROUP BY a.run
+        """,
+      "run,pairs,peak 2,4,20.1 1,2,16 3,1,14 ",
+    ),
+    (
+      "SELECT k, AVG(x) AS mean, STDDEV(x) AS sd FROM edge GROUP BY k HAVING k > 1",
+      "k,mean,sd 2,85000000000000,7071067811865.475244008444 3,-0.000000000001,0.000000000001 "
+        + "4,50000000000000.000000000003,0.000000000002 ",
+    ),
+  ])
+}
+
+test "a key is a heading, a position or a formula, and may be used whole" with scenarios {
+  expect_answers([
+    (
+      """
+        SELECT ROUND(f, 1) AS f, COUNT(*) AS n, MIN(surface) AS first FROM tests
+        GROUP BY f ORDER BY n DESC, f
+        """,
+      "f,n,first 0.3,2, 0.5,2,wet 0.7,2,dry ,2,dry 0.6,1,gravel 0.8,1,dry ",
+    ),
+    ("select round(dt) + 1 from samples s group by round(s.dt)", "\"ROUND(dt, 0) + 1\" 3 1 4 2 "),
+    ("select (run + 1) * 2 from samples group by run + 1 limit 1", "(run + 1) * 2 6 "),
+    ("select * from edge where k = 1 group by 2, k", "k,x 1,90000000000000 1,-90000000000000 "),
+    ("select count(*) from edge group by null, coalesce('k')", "COUNT(*) 10 "),
+    ("select count(*) from edge where 'k' is number", "COUNT(*) 0 "),
+  ])
+}
+
+test "HAVING and CASE guard a summary and the formula inside it" with scenarios {
+  expect_answers([
+    (
+      "SELECT run, AVG(dist / dt) AS speed FROM samples GROUP BY run HAVING MIN(dt) > 0",
+      "run,speed 2,11.666666666667 3,14 ",
+    ),
+    (
+      "SELECT run, CASE WHEN MIN(dt) > 0 THEN MAX(dist / dt) END AS peak FROM samples GROUP BY run",
+      "run,peak 2,20 1, 3,14 4, ",
+    ),
+    (
+      "SELECT run, SUM(dist) / SUM(dt) AS speed FROM samples GROUP BY run HAVING SUM(dt) > 0",
+      "run,speed 2,8.888888888889 1,40 3,14 ",
+    ),
+    (
+      "SELECT run FROM samples GROUP BY run HAVING run <> 1 AND run <> 4 AND AVG(dist / dt) > 12",
+      "run 3 ",
+    ),
+    ("select run from samples group by run having min(dt) > 0 order by -max(1 / dt)", "run 2 3 "),
+  ])
+}
+
+test "a failure names the formula, and its row or its group's keys" with scenarios {
+  row = "on the row with run = 1, dist = 12, dt = 0, radar = 'n/a'"
+  (query, message) = each(
+    (
+      "SELECT run, AVG(dist / dt) AS speed FROM samples GROUP BY run HAVING SUM(dt) > 0",
+      "division by zero in AVG(dist / dt), {row}",
+    ),
+    ("select 1 from samples group by 1 / dt having 1 > 2", "division by zero in 1 / dt, {row}"),
+    (
+      "SELECT k, SUM(x) AS total FROM edge WHERE k < 3 GROUP BY k",
+      "overflow in SUM(x), in the group with k = 2",
+    ),
+    ("select stddev(x) from edge where k = 1 limit 0", "overflow in STDDEV(x)"),
+    (
+      "select 1 from samples group by -run, radar having -run is null or 1 / sum(dt) > 0",
+      "division by zero in -run IS NULL OR 1 / SUM(dt) > 0, in the group with -run = -1, radar = 'n/a'",
+    ),
+  )
+
+  with_measurements(() => {
+    expect sql(query, each("", "--as-written")) == refusal("line 1, column 1: {message}")
+  })
+}
+
+test "a column outside the keys is refused, and so is a key that can't group" with scenarios {
+  expect_refusals([
+    (
+      "SELECT run, radar, MAX(dist) AS far FROM samples GROUP BY run",
+      "column 13: radar {ungrouped}",
+    ),
+    ("select round(n), n from blank group by round(n)", "column 18: n {ungrouped}"),
+    ("select * from blank group by n, sum", "column 1: word {ungrouped}"),
+    ("select 1 from blank group by n having n > sum", "column 39: sum {ungrouped}"),
+    ("select 1 from blank group by n order by word", "column 41: word {ungrouped}"),
+    ("select n from blank having 1 = 1", "column 8: n {ungrouped}"),
+    ("select count(*) as c from blank having c > 1", "column 40: there's no column c"),
+    ("select 1 from blank group by max(n)", "column 30: MAX {misplaced}"),
+    ("select 1 + max(n) from blank group by 1", "column 39: MAX(n) {misplaced}"),
+    ("select max(n) as n from blank group by n", "column 40: MAX(n) {misplaced}"),
+    (
+      "select 1 from blank group by 2 order by 1 + 1",
+      "column 30: no selected value has this position",
+    ),
+    (
+      "select n, sum as n from blank group by n",
+      "column 40: more than one selected value is called n",
+    ),
+    (
+      "select 1 from blank group by n, ('word')",
+      "column 34: a text in single quotes groups nothing. A name takes double quotes or none",
+    ),
+  ])
+}

@@ -8,9 +8,15 @@ pub fn counted(rows: Int) -> Text { rows.with_noun("row", "rows") }
 
 // The end of a message about a failure, which lets the user find the row.
 pub fn on_row(labels: [Text], cells: [Value]) -> Text {
-  if cells.is_empty() { return "" }
-  named = List.filled_by(cells.size, at => "{labels[at]} = {cells[at].literal()}")
-  ", on the row with {named.join(", ")}"
+  if cells.is_empty() { "" } else { ", on the row with {named(labels, cells)}" }
+}
+
+pub fn in_group(labels: [Text], key: [Value]) -> Text {
+  if key.is_empty() { "" } else { ", in the group with {named(labels, key)}" }
+}
+
+fn named(labels: [Text], cells: [Value]) -> Text {
+  List.filled_by(cells.size, at => "{labels[at]} = {cells[at].literal()}").join(", ")
 }
 
 pub fn aligned(headings: [Text], rows: [Row]) -> Text {

@@ -129,7 +129,7 @@ pub fn Scope.value(self, formula: Formula) -> Typed {
   }
 }
 
-fn misplaced(at: Size, summary: Str) -> Mistake {
+pub fn misplaced(at: Size, summary: Str) -> Mistake {
   message = "{summary} is a summary, so it can't be in ON, WHERE or a key, or outside a SELECT"
   Mistake { at, message }
 }

@@ -60,26 +60,27 @@ pub fn check(db: Store, select: Select) -> Selection {
   final = scope.with_summaries_in(select.final_formulas())
   selection.labels = final.labels()
   for item in select.items { selection.add_item(final, item) }
+  keys = select.keys.map(key => selection.group_key(scope, key))
   for ordering in select.order {
     output = selection.output_to_sort_by(final, ordering.by)
     selection.order.push(SortKey { output, is_descending: ordering.is_descending })
   }
 
-  if final.summaries.is_empty() {
+  if keys.is_empty() and select.having is none and final.summaries.is_empty() {
     for output in selection.outputs { selection.query.add_output(output.expr) }
   } else {
-    selection.add_grouping(final)
+    selection.add_grouping(final, keys, select.having)
   }
 
   selection
 }
 
-// A heading or a position stands for that output. Any other formula becomes one more.
-fn Selection.output_to_sort_by(edit self, scope: Scope, key: Formula) -> Size {
-  // Whichever value with that heading the user had in mind, the rows are sorted by it.
+// A key that's a heading or a position stands for that output.
+fn Selection.output_named(self, key: Formula) -> Size? {
+  // Whichever value with that heading the user had in mind, the key stands for it.
   claim every at, heading in @headings {
     if succeeds and key.shape is :column(none, name) and heading == name {
-      @outputs.get(result)?.expr == @outputs.get(at)?.expr
+      result is some(output) and @outputs.get(output)?.expr == @outputs.get(at)?.expr
     }
   }
 
@@ -101,8 +102,32 @@ fn Selection.output_to_sort_by(edit self, scope: Scope, key: Formula) -> Size {
     return Size(position / number.one - 1)
   }
 
+  none
+}
+
+// A formula that names no output becomes one more.
+fn Selection.output_to_sort_by(edit self, scope: Scope, key: Formula) -> Size {
+  // Whichever value with that heading the user had in mind, the rows are sorted by it.
+  claim every at, heading in @headings {
+    if succeeds and key.shape is :column(none, name) and heading == name {
+      @outputs.get(result)?.expr == @outputs.get(at)?.expr
+    }
+  }
+
+  if @output_named(key) is some(output) { return output }
   @outputs.push(Output { at: key.at, expr: scope.value(key).expr })
   @outputs.size - 1
+}
+
+fn Selection.group_key(self, of_rows: Scope, key: Formula) -> Expr {
+  output = @output_named(key) else return of_rows.value(key).expr
+  expr = @outputs[output].expr
+  columns = List.filled_by(of_rows.fields.size, at => Expr.column(at))
+  if slots.of_expr(expr, columns) is none {
+    fail scope.misplaced(key.at, @labels[slots.missing_column([expr], columns)])
+  }
+
+  expr
 }
 
 fn Selection.add_item(edit self, scope: Scope, item: Item) {
@@ -134,13 +159,27 @@ fn Selection.add_output(edit self, scope: Scope, output: Output, heading: Text?)
 }
 
 // The query gives whole rows, so that a failure in a summary can name its row.
-fn Selection.add_grouping(edit self, scope: Scope) {
-  var grouping = Grouping { width: @query.columns.size, keys: [], summaries: scope.summaries }
+fn Selection.add_grouping(edit self, scope: Scope, keys: [Expr], having: Formula?) {
+  var grouping = Grouping {
+    width: @query.columns.size,
+    keys: copy keys,
+    summaries: scope.summaries,
+  }
+
   for at in 0..grouping.width { @query.add_output(:column(at)) }
+  for key in keys { @query.add_output(key) }
 
   held = grouping.held()
   for Output { at, expr } in @outputs {
     grouping.outputs.push(slots.of_expr(expr, held) else fail @ungrouped(at, [expr], held))
+  }
+
+  if having is some(formula) {
+    condition = scope.condition(formula)
+    grouping.add_having(
+      slots.of_condition(condition, held)
+        else fail @ungrouped(formula.at, condition.operands(), held)
+    )
   }
 
   @grouping = grouping
@@ -209,7 +248,11 @@ fn Selection.describe_failure(self, plan: Plan, stopped: Stopped) -> Text {
 }
 
 fn Selection.describe_group_failure(self, groups: Grouping, stopped: grouping.Stopped) -> Text {
-  place = if stopped.row is some(row) { report.on_row(@labels, row) } else { "" }
+  place = match stopped.row {
+    some(row) => report.on_row(@labels, row)
+    none => report.in_group(groups.keys.map(key => spelling.of_expr(key, @labels)), stopped.key)
+  }
+
   "{stopped.fault.message} in {@spell_step(stopped.step, groups.held())}{place}"
 }
 

@@ -18,6 +18,8 @@ pub data Select {
   items: List<Item>,
   joins: List<Join>,
   filter: Formula?,
+  keys: List<Formula>,
+  having: Formula?,
   order: List<Ordering>,
   limit: Size?,
 }
@@ -33,7 +35,8 @@ pub data Join { table: Name, alias: Name, on: Formula? = none }
 pub fn Select.final_formulas(self) -> List<Formula> {
   selected =
     @items.filter_map(item => if item is :formula(formula, _) { copy formula } else { none })
-  selected + @order.map(ordering => ordering.by)
+  having: List<Formula> = if @having is some(condition) { [condition] } else { [] }
+  selected + having + @order.map(ordering => ordering.by)
 }
 
 pub fn Statement.writes(self) -> Bool {
@@ -135,25 +138,36 @@ fn parse_select(edit input: Tokens) -> Select {
   items = parse_list(edit input, (edit rest) => parse_item(edit rest))
   joins: List<Join> = if input.eat("from") { parse_joins(edit input) } else { [] }
   filter = parse_where(edit input)
-  var order = List<Ordering>()
+  var keys = List<Formula>(), order = List<Ordering>()
+  if input.eat("group") {
+    input.need("by")
+    keys = parse_list(edit input, (edit rest) => parse_key(edit rest, "groups"))
+  }
+
+  having: Formula? = if input.eat("having") { formula.parse(edit input) } else { none }
   if input.eat("order") {
     input.need("by")
     order = parse_list(edit input, (edit rest) => parse_ordering(edit rest))
   }
 
   limit: Size? = if input.eat("limit") { input.whole_number() } else { none }
-  Select { at, items, joins, filter, order, limit }
+  Select { at, items, joins, filter, keys, having, order, limit }
 }
 
-fn parse_ordering(edit input: Tokens) -> Ordering {
+fn parse_key(edit input: Tokens, verb: Str) -> Formula {
   // The shape alone can't tell 'a' from COALESCE('a').
   starts_with_text = input.peek_inside() is :text(_)
   key = formula.parse(edit input)
   if starts_with_text and key.shape is :constant(_) {
-    message = "a text in single quotes sorts nothing. A name takes double quotes or none"
+    message = "a text in single quotes {verb} nothing. A name takes double quotes or none"
     fail tokens.Mistake { at: key.at, message }
   }
 
+  key
+}
+
+fn parse_ordering(edit input: Tokens) -> Ordering {
+  key = parse_key(edit input, "sorts")
   is_descending = not input.eat("asc") and input.eat("desc")
   Ordering { by: key, is_descending }
 }
