@@ -111,8 +111,8 @@ pub spec fn covers(estimate: Estimate, exact: Int) -> Bool {
   if fits(exact) { estimate.range.has(exact) } else { estimate.may_overflow }
 }
 
-const no_result = Estimate { range: empty, may_overflow: false }
-const any_result = Estimate { range: all, may_overflow: true }
+pub const no_result = Estimate { range: empty, may_overflow: false }
+pub const any_result = Estimate { range: all, may_overflow: true }
 
 pub fn Range.plus(self, other: Range) -> Estimate {
   claim every a: Number, b: Number {

@@ -28,3 +28,49 @@ proof fn half_is_nearest(doubled: Int, fourfold: Int, top: Int, bottom: Int) {
     lower_root_is_not_nearest(min(root, other), max(root, other), top, bottom)
   }
 }
+
+proof fn distance_is_bounded(numbers: [Number], at: Int, low: Int, high: Int) {
+  require 0 <= at < numbers.size, every a in numbers { low <= a <= high }
+
+  spec farthest = (numbers.size - 1) * (high - low)
+  claim square(numbers.size * numbers[at] - numbers.sum()) <= square(farthest)
+
+  others = numbers.without(at)
+  sum_bounds(others, a => a, low, high)
+  prove others.sum() == numbers.sum() - numbers[at]
+  distance = numbers.size * numbers[at] - numbers.sum()
+  prove distance == others.size * numbers[at] - others.sum()
+  prove others.size * low <= others.size * numbers[at] <= others.size * high
+  prove -farthest <= distance <= farthest
+  squares_keep_order(max(distance, -distance), farthest, 1)
+}
+
+pub proof fn spread_is_bounded(numbers: [Number], low: Int, high: Int) {
+  require numbers.size > 1, every a in numbers { low <= a <= high }
+  claim 0 <= spread(numbers) <= high - low
+
+  (count, width) = (numbers.size, high - low)
+  prove low <= numbers[0] <= high
+  prove every at, a in numbers {
+    0 <= square(numbers.size * a - numbers.sum()) <= square((count - 1) * width)
+  } by {
+    distance_is_bounded(numbers, at, low, high)
+  }
+
+  sum_bounds(numbers, a => square(numbers.size * a - numbers.sum()), 0, square((count - 1) * width))
+  root_is_bounded(scatter(numbers), count, width)
+}
+
+proof fn root_is_bounded(top: Int, count: Int, width: Int) {
+  require count > 1, width >= 0, top <= square((count - 1) * width) * count
+  claim 0 <= rounded_root(top, square(count) * (count - 1)) <= width
+
+  bottom = square(count) * (count - 1)
+  prove bottom > 0
+  prove square(width) * bottom
+    == square((count - 1) * width) * count + square(width) * count * (count - 1)
+  prove square(width) * count * (count - 1) >= 0
+  prove square(2 * width + 1) * bottom > 4 * square(width) * bottom
+  root = rounded_root(top, bottom)
+  if root > width { squares_keep_order(2 * width + 1, 2 * root - 1, bottom) }
+}
