@@ -3,6 +3,7 @@
 import printf
 import ./expr { Expr, Fault }
 import ./formula { and_level }
+import ./group_risks
 import ./grouping { Grouping }
 import ./guards { Guard }
 import ./number
@@ -35,9 +36,9 @@ pub fn text_of(plan: Plan, selection: Selection) -> Text {
 
   var outputs = plan.outputs.map(output => spelling.of_expr(output, explanation.slot_labels))
   if selection.grouping is some(grouping) {
-    explanation.add_grouping(grouping, outputs[grouping.width..])
+    explanation.add_keys(outputs[grouping.width..])
     outputs = selection.outputs.map(output => spelling.of_expr(output.expr, selection.labels))
-    explanation.add_line("output {outputs.join(", ")}")
+    explanation.add_groups(grouping, selection, outputs)
   } else {
     explanation.add_line("output {outputs.join(", ")}")
     explanation.add_verdicts()
@@ -97,21 +98,38 @@ fn Explanation.add_step(edit self, step: Step) {
 }
 
 // The keys are the only outputs of the plan that can fail, so its last verdicts are theirs.
-fn Explanation.add_grouping(edit self, grouping: Grouping, keys: [Text]) {
+fn Explanation.add_keys(edit self, keys: [Text]) {
   @add_line(if keys.is_empty() { "group all rows as one" } else { "group by {keys.join(", ")}" })
   @add_verdicts()
-  for kept in grouping.having {
-    condition = slots.expanded_condition(kept, grouping.held())
-    @add_line("keep groups with {spelling.of_condition(condition, @column_labels)}")
+
+  // What was computed for a row isn't kept for its group.
+  @held = List.filled_by(@column_labels.size, at => Expr.column(at))
+  @slot_labels = copy @column_labels
+}
+
+fn Explanation.add_groups(edit self, grouping: Grouping, selection: Selection, outputs: [Text]) {
+  held = grouping.held()
+  lines = grouping.having.map(kept => {
+    "keep groups with {spelling.of_condition(slots.expanded_condition(kept, held), @column_labels)}"
+  }) + ["output {outputs.join(", ")}"]
+
+  for at, rulings in group_risks.of(grouping, selection.query, selection.most_rows) {
+    @add_line(lines[at])
+
+    // A summary is worked out once, however often it's used.
+    for text in Set.of(rulings.map(ruling => @spell_verdict(ruling.expanded(held)))) {
+      @add_detail(text)
+    }
   }
+}
+
+fn Explanation.add_detail(edit self, detail: Str) {
+  @text.add("       {printf.replace_control_chars(detail)}\n")
 }
 
 // Writes the next step's verdicts. It's called once for each step, even one that has none.
 fn Explanation.add_verdicts(edit self) {
-  for verdict in @verdicts[0] {
-    @text.add("       {printf.replace_control_chars(@spell_verdict(verdict))}\n")
-  }
-
+  for verdict in @verdicts[0] { @add_detail(@spell_verdict(verdict)) }
   @verdicts = @verdicts[1..]
 }
 

@@ -31,7 +31,7 @@ spec fn suffice(guards: [Guard], stored: Facts, expr: Expr, fault: Fault) -> Boo
   }
 }
 
-fn rule_out(guards: [Guard], stored: Facts, expr: Expr, fault: Fault) -> Bool {
+pub fn rule_out(guards: [Guard], stored: Facts, expr: Expr, fault: Fault) -> Bool {
   claim if result { suffice(guards, stored, expr, fault) }
 
   not facts_behind(guards, stored).outlook(expr).risks.has(fault)
@@ -46,8 +46,18 @@ pub fn needed(guards: [Guard], stored: Facts, expr: Expr, fault: Fault) -> List<
     every guard in enough { guards.has(guard) }
   }
 
-  if rule_out([], stored, expr, fault) { return some([]) }
-  if not rule_out(guards, stored, expr, fault) { return none }
+  fewest(guards, tried => rule_out(tried, stored, expr, fault))
+}
+
+// Returns guards that are enough, without any that could be left out, or none if all of them
+// aren't.
+pub fn fewest(guards: [Guard], are_enough: fn([Guard]) -> Bool) -> List<Guard>? {
+  claim if result is some(enough) {
+    are_enough(enough) and every guard in enough { guards.has(guard) }
+  }
+
+  if are_enough([]) { return some([]) }
+  if not are_enough(guards) { return none }
 
   // Most guards don't matter, so it tries dropping long runs of them before single ones.
   var enough = copy guards, run = guards.size
@@ -56,7 +66,7 @@ pub fn needed(guards: [Guard], stored: Facts, expr: Expr, fault: Fault) -> List<
     var start = 0
     while start < enough.size {
       fewer = enough[..start] + enough[min(start + run, enough.size)..]
-      if rule_out(fewer, stored, expr, fault) { enough = fewer } else { start += run }
+      if are_enough(fewer) { enough = fewer } else { start += run }
     }
   }
 

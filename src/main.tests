@@ -839,3 +839,102 @@ test "a column outside the keys is refused, and so is a key that can't group" wi
     ),
   ])
 }
+
+test "the plan shows the grouping, and judges the keys, the summaries and their results"
+    with scenarios {
+  with_measurements(() => {
+    expect sql("""
+      explain select round(dist / dt), avg(dist / dt), sum(dist) / sum(dt) from samples
+      where dt >= 0 and dt <> 0 and dist / dt > 1 group by 1
+      having count(*) < 9 and sum(dist) > 10 order by sum(dt) desc limit 2
+      """)
+      == printed("""
+        plan:
+          1. read samples
+          2. keep dt >= 0
+          3. keep dt <> 0
+          4. compute #1 = dist / dt
+               dist / dt can't divide by zero, as dt is 0.01 to 3.25 in steps of 0.01. Guard: dt <> 0
+               dist / dt can't overflow, as it's within 1.538461538462 to 4550
+          5. keep #1 > 1
+          6. group by ROUND(#1, 0)
+               ROUND(#1, 0) can't overflow, as it's within 2 to 4550
+          7. keep groups with COUNT(*) < 9
+          8. keep groups with SUM(dist) > 10
+               SUM(dist) can't overflow, as it's within 5 to 273
+          9. output ROUND(dist / dt, 0), AVG(dist / dt), SUM(dist) / SUM(dt), SUM(dt)
+               dist / dt can't divide by zero, as dt is 0.01 to 3.25 in steps of 0.01. Guard: dt <> 0
+               dist / dt can't overflow, as it's within 1.538461538462 to 4550
+               SUM(dist) can't overflow, as it's within 5 to 273
+               SUM(dt) can't overflow, as it's within 0 to 19.5
+               SUM(dist) / SUM(dt) can't divide by zero, as SUM(dt) is 0.01 to 19.5 in steps of 0.01, or NULL. Guard: dt <> 0
+               SUM(dist) / SUM(dt) can't overflow, as it's within 0.25641025641 to 27300
+         10. sort by SUM(dt) DESC
+         11. limit to 2 rows
+        """)
+  })
+}
+
+test "the everyday guards on groups leave no MAY, and are named" with scenarios {
+  (query, guard) = each(
+    ("select avg(dist / dt) from samples where dt > 0 KEYS", "dt > 0"),
+    ("select sum(dist) / sum(dt) from samples KEYS having sum(dt) > 0", "SUM(dt) > 0"),
+    ("select stddev(dt) / sqrt(count(dt)) from samples KEYS having count(dt) > 1", "COUNT(dt) > 1"),
+    ("select case when count(dt) > 0 then 1 / count(dt) end from samples KEYS", "COUNT(dt) > 0"),
+    (
+      "select 1 / (max(dt) - min(dt)) from samples KEYS having max(dt) > min(dt)",
+      "MAX(dt) > MIN(dt)",
+    ),
+    ("select sum(x) from edge where x between 0 and 9 having 1 = 1", "x >= 0 AND x <= 9"),
+    ("select 1 / dt from samples where dt > 0 group by dt", "dt > 0"),
+    (
+      "select 1 / sum(x) from edge where x between 0 and 9 having count(*) > 1 and sum(x) > 1",
+      "x >= 0 AND x <= 9",
+    ),
+  )
+
+  with_measurements(() => {
+    text = "explain {query.replace("KEYS", each("", "group by run"))}"
+    shown = sql(text, each("", "--as-written")).stdout
+    expect shown.contains(". Guard: {guard}\n") and not shown.contains("MAY")
+  })
+}
+
+test "a step on groups that might fail is marked, with just the guards that it's behind"
+    with scenarios {
+  (query, line) = each(
+    ("select sum(x) from edge where k < 3", "SUM(x) MAY overflow. It stays behind k < 3"),
+    (
+      "select stddev(x) from edge where k < 3 group by k having k > 1",
+      "STDDEV(x) MAY overflow. It stays behind k < 3 AND k > 1",
+    ),
+    (
+      "select avg(dist / dt) from samples group by run having sum(dt) > 0",
+      "dist / dt MAY divide by zero. It stays behind SUM(dt) > 0",
+    ),
+    (
+      "select 1 / avg(dt - 1) from samples where dt - 1 <> 0 group by run",
+      "1 / AVG(dt - 1) MAY divide by zero. It stays behind dt - 1 <> 0",
+    ),
+    (
+      "select 1 / count(*) from edge where k > 9",
+      "1 / COUNT(*) MAY divide by zero. Nothing guards it",
+    ),
+    ("select 1 / 0, count(*) from edge where 0 > 1", "1 / 0 MAY divide by zero. Nothing guards it"),
+    // Each table alone has too few rows for this to overflow.
+    (
+      "select sum(f * 1e13) from tests, samples",
+      "SUM(f * 10000000000000) MAY overflow. Nothing guards it",
+    ),
+  )
+
+  with_measurements(() => { expect plan_has(query, line) })
+}
+
+test "a SUM is judged by the rows that the table has now, even unsaved ones" with scenarios {
+  with_measurements(() => {
+    add = "insert into blank values (5e13, 0, ''); explain select sum(n) from blank"
+    expect not sql(add).stdout.contains("MAY")
+    expect sql(add).stdout.contains("SUM(n) MAY overflow")
+  })
+}

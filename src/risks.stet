@@ -76,6 +76,11 @@ pub fn of_plan(plan: Plan, query: Query) -> List<List<Verdict>> {
   found
 }
 
+// Judges a formula that shares nothing with a plan's steps.
+pub fn of_formula(expr: Expr, behind: [Guard], stored: Facts) -> List<Verdict> {
+  Place { stored }.of_expr(expr, behind)
+}
+
 // A point between two steps.
 data Place { held: List<Expr> = [], stored: Facts, guards: List<Guard> = [] }
 
@@ -201,7 +206,7 @@ fn Place.of_condition(self, condition: Condition, behind: [Guard]) -> List<Verdi
   }
 }
 
-fn of_operator(expr: Expr, behind: [Guard], stored: Facts) -> List<Verdict> {
+pub fn of_operator(expr: Expr, behind: [Guard], stored: Facts) -> List<Verdict> {
   claim every row: Row {
     if hold(stored, row) { are_true(result, row) }
   }
@@ -238,7 +243,13 @@ spec fn has_own_fault(expr: Expr, row: [Value]) -> Bool {
     or raises(expr, :negative_root, row)
 }
 
-fn verdict_on(expr: Expr, fault: Fault, subject: Expr, behind: [Guard], stored: Facts) -> Verdict {
+pub fn verdict_on(
+  expr: Expr,
+  fault: Fault,
+  subject: Expr,
+  behind: [Guard],
+  stored: Facts,
+) -> Verdict {
   claim result.expr == expr and result.fault == fault
   claim every row: Row {
     if let_through(behind, row) { let_through(result.guards, row) }

@@ -12,6 +12,7 @@ import ./slots
 import ./spelling
 import ./statement { Item, Select }
 import ./store { Store }
+import ./summary_effect { Count }
 import ./tables { Table }
 import ./tokens { Mistake, spell }
 import ./value { Row }
@@ -24,6 +25,7 @@ pub data Selection {
   outputs: List<Output> = [],
   headings: List<Text> = [],   // Any outputs after these are only for sorting.
   grouping: Grouping? = none,  // With one, it's what gives the outputs, from the query's lines.
+  most_rows: Count = 0,        // The most that a group could have.
   order: List<SortKey> = [],
   limit: Size?,
 }
@@ -70,6 +72,8 @@ pub fn check(db: Store, select: Select) -> Selection {
     for output in selection.outputs { selection.query.add_output(output.expr) }
   } else {
     selection.add_grouping(final, keys, select.having)
+    row_counts = selection.tables.map(index => db.tables[index].row_count())
+    selection.most_rows = summary_effect.most_joined(row_counts)
   }
 
   selection
