@@ -10,6 +10,7 @@ import operator
 import os
 import random
 import re
+import statistics
 import subprocess
 import sys
 from fractions import Fraction
@@ -22,6 +23,9 @@ READINGS = ["13.916666666666666", "1e-05", "-1.5E+2 ", "4e-13", "-5e-13", "9.9e1
 COMPARISONS = {"<": operator.lt, "<=": operator.le, "=": operator.eq,
                "<>": operator.ne, ">": operator.gt, ">=": operator.ge}
 ARITHMETIC = {"+": operator.add, "-": operator.sub, "*": operator.mul, "/": operator.truediv}
+WARNINGS = {"division by zero": "MAY divide by zero", "overflow": "MAY overflow",
+            "failed conversion": "MAY fail to convert",
+            "square root of a negative number": "MAY meet a negative number"}
 
 
 def rounded(x, unit=UNIT):
@@ -46,6 +50,16 @@ def is_number(text):
         return text is not None and cast(text) is not None
     except (OverflowError, ValueError):
         return False
+
+
+SUMMARIES = {
+    "COUNT": lambda values: Fraction(len(values)),
+    "MIN": lambda values: min(values, default=None),
+    "MAX": lambda values: max(values, default=None),
+    "SUM": lambda values: rounded(sum(values)) if values else None,
+    "AVG": lambda values: rounded(statistics.mean(values)) if values else None,
+    "STDDEV": lambda values: root(statistics.variance(values)) if len(values) > 1 else None,
+}
 
 
 def strict(function, *operands):
@@ -134,25 +148,79 @@ class Generator:
         return sql, lambda row: all(test(row, True) for _, test in parts)
 
 
-def random_query(rng, tables):
-    """Returns a query, and its rows, or None if it fails as written."""
-    generator, sql, stages = Generator(rng), "", []
-    for alias in "abc"[:rng.randint(1, 3)]:
+class GroupGenerator(Generator):
+    """Its functions take a group's rows, and it has keys and summaries in place of columns."""
+
+    def __init__(self, of_rows, keys):
+        super().__init__(of_rows.rng)
+        self.of_rows = of_rows
+        self.keys = keys
+
+    def column(self, names):
+        if names == ["raw"]:
+            return self.summary(self.rng.choice(["MIN", "MAX"]), *self.of_rows.column(names))
+        if self.keys and self.rng.random() < 0.2:
+            sql, key = self.rng.choice(self.keys)
+            return sql, lambda rows: key(rows[0])
+        if self.rng.random() < 0.1:
+            return "COUNT(*)", lambda rows: Fraction(len(rows))
+        return self.summary(self.rng.choice(list(SUMMARIES)), *self.of_rows.value(self.rng.randrange(3)))
+
+    def summary(self, name, sql, operand):
+        return f"{name}({sql})", lambda rows: SUMMARIES[name]([x for x in map(operand, rows) if x is not None])
+
+
+def random_source(generator, tables, most_tables):
+    """Returns a FROM and a WHERE, and a function that gives their rows."""
+    rng, sql, stages = generator.rng, "", []
+    for alias in "abc"[:rng.randint(1, most_tables)]:
         generator.aliases.append(alias)
         table = rng.choice(list(tables))
         on, test = generator.conditions() if sql else (None, lambda row: True)
         sql += f" JOIN {table} {alias} ON {on}" if on else f"{table} {alias}"
         stages.append(([{f"{alias}.{k}": v for k, v in row.items()} for row in tables[table]], test))
     where, is_selected = generator.conditions()
-    outputs = [generator.value(rng.randrange(4)) for _ in range(2)]
-    sql = f"SELECT {outputs[0][0]} AS p, {outputs[1][0]} AS q FROM {sql} WHERE {where}"
-    try:
+
+    def selected():
         rows = [{}]
         for table, test in stages:
             rows = [row for outer in rows for inner in table if test(row := outer | inner)]
-        return sql, [[output(row) for _, output in outputs] for row in rows if is_selected(row)]
+        return [row for row in rows if is_selected(row)]
+    return f"FROM {sql} WHERE {where}", selected
+
+
+def selecting(generator, source, selected):
+    """Returns a query, and its rows, or None if it fails as written."""
+    outputs = [generator.value(generator.rng.randrange(4)) for _ in range(2)]
+    sql = f"SELECT {outputs[0][0]} AS p, {outputs[1][0]} AS q {source}"
+    try:
+        return sql, [[output(row) for _, output in outputs] for row in selected()]
     except (ArithmeticError, ValueError):
         return sql, None
+
+
+def random_query(rng, tables):
+    generator = Generator(rng)
+    return selecting(generator, *random_source(generator, tables, 3))
+
+
+def random_grouped_query(rng, tables):
+    of_rows = Generator(rng)
+    source, selected = random_source(of_rows, tables, 2)
+    # A lone number would be a position.
+    keys = [key for _ in range(rng.randrange(3)) if re.search(r"[ab]\.", (key := of_rows.value(1))[0])]
+    generator = GroupGenerator(of_rows, list(keys))
+    if rng.random() < 0.2:
+        keys.append(of_rows.column(["raw"]))
+    having, passes = generator.conditions()
+
+    def groups():
+        found = {} if keys else {(): []}
+        for row in selected():
+            found.setdefault(tuple(key(row) for _, key in keys), []).append(row)
+        return [rows for rows in found.values() if passes(rows)]
+    group_by = " GROUP BY " + ", ".join(sql for sql, _ in keys) if keys else ""
+    return selecting(generator, f"{source}{group_by} HAVING {having}", groups)
 
 
 def skid(*arguments):
@@ -183,8 +251,12 @@ def check(folder, sql, expected, seen):
     assert plan.startswith("plan:"), context
     assert not re.search(r"compute .*\n( {7}.*\n)* {7}.* MAY ", plan), context
     assert optimized.returncode == 0 or (optimized.returncode == 1 and " MAY " in plan), context
+    if optimized.returncode == 1:
+        assert WARNINGS[re.search(r"column 1: (.*?) in ", optimized.stderr)[1]] in plan, context
     if expected is None:
-        assert written.returncode == 1 and "on the row with" in written.stderr, context
+        place = "on the row with" if " HAVING " not in sql else (
+            "on the row with|in the group with" if " GROUP BY " in sql else "column 1: .* in ")
+        assert written.returncode == 1 and re.search(place, written.stderr), context
     else:
         assert written.returncode == optimized.returncode == 0 and written.stdout == optimized.stdout, context
         lines = optimized.stdout.splitlines()[1:]
@@ -195,14 +267,17 @@ def check(folder, sql, expected, seen):
 
 
 def main():
-    seen = collections.Counter()
+    seen, seen_in_groups = collections.Counter(), collections.Counter()
     for seed in range(int(sys.argv[1]) if len(sys.argv) > 1 else 60):
         rng = random.Random(seed)
         tables = make_database(rng, f"db{seed}")
         for _ in range(50):
             check(f"db{seed}", *random_query(rng, tables), seen)
-    print(dict(seen))
-    assert min(seen.values()) >= 10, "some kind of plan was hardly tried"
+        for _ in range(50):
+            check(f"db{seed}", *random_grouped_query(rng, tables), seen_in_groups)
+    for counts in [seen, seen_in_groups]:
+        print(dict(counts))
+        assert min(counts.values()) >= 10, "some kind of plan was hardly tried"
 
 
 main()
