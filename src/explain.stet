@@ -103,7 +103,7 @@ fn Explanation.add_keys(edit self, keys: [Text]) {
   @add_verdicts()
 
   // What was computed for a row isn't kept for its group.
-  @held = List.filled_by(@column_labels.size, at => Expr.column(at))
+  @held = slots.first_columns(@column_labels.size)
   @slot_labels = copy @column_labels
 }
 

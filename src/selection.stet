@@ -42,6 +42,10 @@ pub spec fn reads_from(query: Query, indexes: [Size], stored: [Table]) -> Bool {
   }
 }
 
+spec fn are_in_scope(outputs: [Output], scope: Scope) -> Bool {
+  every output in outputs { is_in_scope(output.expr, scope.width()) }
+}
+
 pub fn check(db: Store, select: Select) -> Selection {
   claim if succeeds { reads_from(result.query, result.tables, db.tables) }
 
@@ -61,9 +65,16 @@ pub fn check(db: Store, select: Select) -> Selection {
   if select.filter is some(filter) { selection.query.add_filter(scope.condition(filter)) }
   final = scope.with_summaries_in(select.final_formulas())
   selection.labels = final.labels()
-  for item in select.items { selection.add_item(final, item) }
+  for item in select.items {
+    invariant are_in_scope(selection.outputs, final)
+
+    selection.add_item(final, item)
+  }
+
   keys = select.keys.map(key => selection.group_key(scope, key))
   for ordering in select.order {
+    invariant are_in_scope(selection.outputs, final)
+
     output = selection.output_to_sort_by(final, ordering.by)
     selection.order.push(SortKey { output, is_descending: ordering.is_descending })
   }
@@ -124,9 +135,12 @@ fn Selection.output_to_sort_by(edit self, scope: Scope, key: Formula) -> Size {
 }
 
 fn Selection.group_key(self, of_rows: Scope, key: Formula) -> Expr {
+  proved require of_rows.summaries.is_empty()
+  claim if succeeds { is_in_scope(result, of_rows.fields.size) }
+
   output = @output_named(key) else return of_rows.value(key).expr
   expr = @outputs[output].expr
-  columns = List.filled_by(of_rows.fields.size, at => Expr.column(at))
+  columns = slots.first_columns(of_rows.fields.size)
   if slots.of_expr(expr, columns) is none {
     fail scope.misplaced(key.at, @labels[slots.missing_column([expr], columns)])
   }
@@ -164,6 +178,8 @@ fn Selection.add_output(edit self, scope: Scope, output: Output, heading: Text?)
 
 // The query gives whole rows, so that a failure in a summary can name its row.
 fn Selection.add_grouping(edit self, scope: Scope, keys: [Expr], having: Formula?) {
+  proved require every key in keys { is_in_scope(key, @query.columns.size) }
+
   var grouping = Grouping {
     width: @query.columns.size,
     keys: copy keys,

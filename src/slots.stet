@@ -16,6 +16,15 @@ pub spec fn hold_columns(held: [Expr], width: Size) -> Bool {
     and every expr in held { is_in_scope(expr, width) }
 }
 
+// Slots that hold the first few columns, in order.
+pub fn first_columns(width: Size) -> List<Expr> {
+  claim hold_columns(result, width)
+
+  held = List.filled_by(width, at => Expr.column(at))
+  prove every at in 0..width { has_column(held, at) } by { prove held[at] == :column(at) }
+  held
+}
+
 // Returns none if it needs a column that no slot has yet.
 pub fn of_expr(expr: Expr, held: [Expr]) -> Expr? {
   claim every slots: Row, row: Row {
