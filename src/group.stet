@@ -1,7 +1,9 @@
 // Formulas on one group. A column in them means one of the group's slots, which are its keys and
 // then its summaries. A summary may fail, so it's only worked out when a formula reaches it.
-import ./expr { Condition, Expr, Fault }
-import ./summary { Summary, outcome }
+part proofs/group
+
+import ./expr { Condition, Expr, Fault, truth_of, value_of }
+import ./summary { Summary, exact_answer, operands, outcome }
 import ./value { Row, Value }
 
 // What each slot would give if it were reached, or none if it would fail.

@@ -78,6 +78,13 @@ pub fn of_plan(plan: Plan, query: Query) -> List<List<Verdict>> {
 
 // Judges a formula that shares nothing with a plan's steps.
 pub fn of_formula(expr: Expr, behind: [Guard], stored: Facts) -> List<Verdict> {
+  claim every row: Row {
+    if hold(stored, row) {
+      are_true(result, row)
+        and if let_through(behind, row) and value_of(expr, row) is none { warn_of(result, row) }
+    }
+  }
+
   Place { stored }.of_expr(expr, behind)
 }
 
@@ -236,7 +243,7 @@ pub fn of_operator(expr: Expr, behind: [Guard], stored: Facts) -> List<Verdict> 
   verdicts + [verdict_on(expr, :not_a_number, expr, behind, stored)]
 }
 
-spec fn has_own_fault(expr: Expr, row: [Value]) -> Bool {
+pub spec fn has_own_fault(expr: Expr, row: [Value]) -> Bool {
   raises(expr, :division_by_zero, row)
     or raises(expr, :overflow, row)
     or raises(expr, :not_a_number, row)

@@ -51,6 +51,14 @@ pub spec fn exact_answer(function: Function, values: [Value]) -> Value? {
   }
 }
 
+// Only SUM and STDDEV can overflow, in any group that's small enough to count.
+pub proof fn others_never_overflow(function: Function, values: [Value]) {
+  require function is not :sum | :stddev, fits(values.size * one)
+  claim exact_answer(function, values) is not none
+
+  sum_bounds(numbers_in(values), a => a, -number.largest, number.largest)
+}
+
 // Returns none for an overflow.
 pub fn Function.apply(self, values: [Value]) -> Value? {
   claim result == exact_answer(self, values)
