@@ -21,6 +21,14 @@ pub fn Grouping.held(self) -> List<Expr> {
 
 // The parts that AND joins are kept apart, so that a plan can name just those that guard a step.
 pub fn Grouping.add_having(edit self, condition: Condition) {
+  claim identical(self, Grouping { ..old self, having: @having })
+
+  // Splitting it changes neither the groups that pass nor those that it fails on.
+  claim every slots: List<Value?> {
+    earlier = passes_all(old @having, slots)
+    passes_all(@having, slots) == if earlier == true { truth_in(condition, slots) } else { earlier }
+  }
+
   if condition is :both(a, b) {
     @add_having(a)
     @add_having(b)
@@ -48,6 +56,17 @@ spec fn keys_in(grouping: Grouping, lines: [Row]) -> [List<Value>] {
   earlier = keys_in(grouping, lines[..lines.size - 1])
   key = key_of(last, grouping.width)
   if earlier.has(key) { earlier } else { earlier + [key] }
+}
+
+// Each row is in exactly one group, and there's no group without a row unless there are no keys.
+pub proof fn no_row_is_lost(grouping: Grouping, lines: [Row]) {
+  claim every line in lines {
+    keys_in(grouping, lines).count_of(key_of(line, grouping.width)) == 1
+  }
+
+  claim every key in keys_in(grouping, lines) {
+    grouping.keys.size == 0 or any line in lines { key_of(line, grouping.width) == key }
+  }
 }
 
 fn Grouping.split(self, take lines: List<Row>) -> Map<Row, List<Row>> {
@@ -82,6 +101,13 @@ pub spec fn passes_all(having: [Condition], slots: [Value?]) -> Bool? {
 pub spec fn fails_on(grouping: Grouping, slots: [Value?]) -> Bool {
   passed = passes_all(grouping.having, slots) else return true
   passed and any output in grouping.outputs { value_in(output, slots) is none }
+}
+
+// Once HAVING has excluded a group, nothing that's written after that guard can fail on it.
+pub proof fn guards_hold(grouping: Grouping, slots: [Value?], guard: Size) {
+  require guard < grouping.having.size, truth_in(grouping.having[guard], slots) == false
+  require every i in 0..guard { truth_in(grouping.having[i], slots) == true }
+  claim not fails_on(grouping, slots) and lines_for(grouping, slots).size == 0
 }
 
 spec fn lines_for(grouping: Grouping, slots: [Value?]) -> [List<Value>] {

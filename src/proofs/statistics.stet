@@ -74,3 +74,12 @@ proof fn root_is_bounded(top: Int, count: Int, width: Int) {
   root = rounded_root(top, bottom)
   if root > width { squares_keep_order(2 * width + 1, 2 * root - 1, bottom) }
 }
+
+pub proof fn order_is_ignored(a: [Number], b: [Number]) {
+  require is_permutation(a, b)
+  claim a.size == b.size and a.sum() == b.sum() and spread(a) == spread(b)
+
+  permutation_size(a, b)
+  permutation_sum(a, b, x => x)
+  permutation_sum(a, b, x => square(a.size * x - a.sum()))
+}
