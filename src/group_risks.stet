@@ -116,16 +116,6 @@ pub fn of(grouping: Grouping, query: Query, most_rows: Count) -> List<List<Rulin
     filters: query.filters.map(filter => Guard { condition: filter.condition, has_passed: true }),
   }
 
-  prove every key: Row, rows: List<Row> {
-    if is_group(grouping, most_rows, key, rows) and are_stored(query, rows) {
-      review.covers(key, rows)
-    }
-  }
-
-  prove every rows: List<Row> {
-    if every row in rows { is_selected(query, row) } { all_pass(review.filters, rows) }
-  }
-
   review.of_all()
 }
 
@@ -137,19 +127,10 @@ fn Review.of_all(self) -> List<List<Ruling>> {
 
   var behind = List<Guard>(), found = List<List<Ruling>>()
   for done, condition in @grouping.having {
-    invariant found.size == done
     invariant every key: Row, rows: List<Row> {
       passed = passes_all(@grouping.having[..done], @slots(key, rows))
       @judge_all(found, key, rows, passed is none)
         and if passed == true { let_through(behind, @cells(key, rows)) }
-    }
-
-    prove every key: Row, rows: List<Row> {
-      passed = passes_all(@grouping.having[..done], @slots(key, rows))
-      passes_all(@grouping.having[..done + 1], @slots(key, rows))
-        == if passed == true { truth_in(condition, @slots(key, rows)) } else { passed }
-    } by {
-      one_more_part(@grouping.having, done, @slots(key, rows))
     }
 
     proof @agrees_on_condition(condition)
@@ -167,20 +148,7 @@ fn Review.of_outputs(self, behind: [Guard]) -> List<Ruling> {
   }
 
   var rulings = List<Ruling>()
-  for done, output in @grouping.outputs {
-    invariant every key: Row, rows: List<Row> {
-      @judge(
-        rulings,
-        behind,
-        key,
-        rows,
-        any_output_fails(@grouping.outputs[..done], @slots(key, rows)),
-      )
-    }
-
-    rulings.append(@of_expr(output, behind))
-  }
-
+  for output in @grouping.outputs { rulings.append(@of_expr(output, behind)) }
   rulings
 }
 
@@ -343,10 +311,6 @@ fn Review.of_slots(self, row_guards: [Guard]) -> Facts {
   }
 
   for at, summary in @grouping.summaries {
-    invariant every key: Row, rows: List<Row> {
-      if @covers(key, rows) and all_hold(of_rows, rows) { hold(known, @cells(key, rows)) }
-    }
-
     known.add(:column(@grouping.keys.size + at), @effect_of(summary, of_rows).bounds)
   }
 

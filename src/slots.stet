@@ -20,9 +20,7 @@ pub spec fn hold_columns(held: [Expr], width: Size) -> Bool {
 pub fn first_columns(width: Size) -> List<Expr> {
   claim hold_columns(result, width)
 
-  held = List.filled_by(width, at => Expr.column(at))
-  prove every at in 0..width { has_column(held, at) } by { prove held[at] == :column(at) }
-  held
+  List.filled_by(width, at => Expr.column(at))
 }
 
 // Returns none if it needs a column that no slot has yet.

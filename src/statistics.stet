@@ -64,7 +64,6 @@ pub fn deviation(numbers: [Number]) -> Number? {
   var squares = Integer.from_int(0)
   for at, a in numbers {
     invariant squares.value() == numbers[..at].sum(b => square(numbers.size * b - numbers.sum()))
-    invariant squares.value() >= 0
 
     distance = Integer.from_i128(a * count - sum)
     squares = squares.add(distance.mul(distance))

@@ -1,4 +1,6 @@
 // What a summary makes of a group's rows.
+part proofs/summary
+
 import ./expr { Expr, Fault, any_fails, value_of }
 import ./number { Number, fits, nearest, one }
 import ./statistics { spread }
@@ -123,41 +125,7 @@ pub proof fn order_is_ignored(summary: Summary, a: [Row], b: [Row]) {
   require is_permutation(a, b)
   claim outcome(summary, a) == outcome(summary, b)
 
-  permutation_has_same_items(a, b)
-  permutation_map(a, b, row => value_of(summary.operand, row) else :null)
   same_answer(summary.function, operands(summary, a), operands(summary, b))
-}
-
-proof fn same_answer(function: Function, a: [Value], b: [Value]) {
-  require is_permutation(a, b)
-  claim exact_answer(function, a) == exact_answer(function, b)
-
-  permutation_size(a, b)
-  permutation_has_same_items(a, b)
-  prove extreme_of(a, :less) == extreme_of(b, :less)
-  prove extreme_of(a, :greater) == extreme_of(b, :greater)
-  prove a.count(value => value is not :null) == b.count(value => value is not :null)
-  prove is_permutation(numbers_in(a), numbers_in(b)) by {
-    permutation_filter(a, b, value => value is :number(_))
-    permutation_map(
-      a.filter(value => value is :number(_)),
-      b.filter(value => value is :number(_)),
-      value => units_of(value),
-    )
-    numbers_are_filtered(a)
-    numbers_are_filtered(b)
-  }
-
-  statistics.order_is_ignored(numbers_in(a), numbers_in(b))
-}
-
-spec fn units_of(value: Value) -> Number {
-  if value is :number(a) { a } else { 0 }
-}
-
-proof fn numbers_are_filtered(values: [Value]) {
-  claim numbers_in(values)
-    == values.filter(value => value is :number(_)).map(value => units_of(value))
 }
 
 // `row` is the one that the operand failed on. It's none if the summary itself overflowed.

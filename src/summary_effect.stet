@@ -70,7 +70,6 @@ fn of_total(members: Range, most: Count) -> Estimate {
   if members.is_empty() { return no_result }
   low = number.multiply(members.low, most * one) else return any_result
   high = number.multiply(members.high, most * one) else return any_result
-  prove low == members.low * most and high == members.high * most
   prove every numbers: List<Number> {
     if 0 < numbers.size <= most and are_in(numbers, members) {
       min(low, members.low) <= numbers.sum() <= max(high, members.high)
@@ -104,7 +103,7 @@ fn of_mean(members: Range) -> Estimate {
   }
 }
 
-// Some numbers never deviate by more than the distance from the least to the greatest.
+// A deviation is never more than the distance from the least number to the greatest.
 fn of_deviation(members: Range) -> Estimate {
   claim every numbers: List<Number> {
     if numbers.size > 1 and are_in(numbers, members) { covers(result, spread(numbers)) }

@@ -6,12 +6,8 @@ pub spec fn as_row(key: [Value], summaries: [Summary], rows: [Row]) -> [Value] {
   key + summaries.map(summary => exact_answer(summary.function, operands(summary, rows)) else :null)
 }
 
-pub spec fn agree(slots: [Value?], cells: [Value]) -> Bool {
+spec fn agree(slots: [Value?], cells: [Value]) -> Bool {
   slots.size == cells.size and every at, slot in slots { slot is none or slot == cells[at] }
-}
-
-pub proof fn row_agrees(key: [Value], summaries: [Summary], rows: [Row]) {
-  claim agree(outcomes(key, summaries, rows), as_row(key, summaries, rows))
 }
 
 // A formula that succeeds on a group gives the same on that row.
@@ -40,6 +36,7 @@ pub proof fn same_truth(condition: Condition, slots: [Value?], cells: [Value]) {
 
   match condition {
     :compare(_, a, b) => {
+      // Each side gives the same on the group and on the row.
       same_value(a, slots, cells)
       same_value(b, slots, cells)
     }

@@ -53,21 +53,12 @@ spec fn any_output_fails(outputs: [Expr], slots: [Value?]) -> Bool {
   any output in outputs { value_in(output, slots) is none }
 }
 
-proof fn one_more_part(having: [Condition], done: Int, slots: [Value?]) {
-  require 0 <= done < having.size
-
-  spec passed = passes_all(having[..done], slots)
-  claim passes_all(having[..done + 1], slots)
-    == if passed == true { truth_in(having[done], slots) } else { passed }
-}
-
 proof fn Review.agrees_on(self, expr: Expr) {
   claim every key: Row, rows: List<Row> {
     if value_in(expr, @slots(key, rows)) is some(value) {
       value_of(expr, @cells(key, rows)) == value
     }
   } by {
-    group.row_agrees(key, @grouping.summaries, rows)
     group.same_value(expr, @slots(key, rows), @cells(key, rows))
   }
 }
@@ -78,7 +69,6 @@ proof fn Review.agrees_on_condition(self, condition: Condition) {
       truth_of(condition, @cells(key, rows)) == truth
     }
   } by {
-    group.row_agrees(key, @grouping.summaries, rows)
     group.same_truth(condition, @slots(key, rows), @cells(key, rows))
   }
 }

@@ -5,7 +5,7 @@ proof fn finer_step(a: Int, coarse: Places, fine: Places) {
   claim a % step(fine) == 0
 }
 
-pub proof fn places_of_sum(a: Int, a_places: Places, b: Int, b_places: Places) {
+proof fn places_of_sum(a: Int, a_places: Places, b: Int, b_places: Places) {
   require a % step(a_places) == 0, b % step(b_places) == 0
   claim (a + b) % step(max(a_places, b_places)) == 0
 

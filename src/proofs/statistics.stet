@@ -8,8 +8,6 @@ proof fn squares_keep_order(a: Int, b: Int, scale: Int) {
 proof fn lower_root_is_not_nearest(low: Int, root: Int, top: Int, bottom: Int) {
   require bottom > 0, low < root, is_nearest_root(root, top, bottom)
   claim not is_nearest_root(low, top, bottom)
-
-  if low >= 0 { squares_keep_order(2 * low + 1, 2 * root - 1, bottom) }
 }
 
 proof fn half_is_nearest(doubled: Int, fourfold: Int, top: Int, bottom: Int) {
@@ -18,11 +16,7 @@ proof fn half_is_nearest(doubled: Int, fourfold: Int, top: Int, bottom: Int) {
   claim rounded_root(top, bottom) == (doubled + 1) / 2
 
   root = (doubled + 1) / 2
-  if root > 0 { squares_keep_order(2 * root - 1, doubled, bottom) }
   squares_keep_order(doubled + 1, 2 * root + 1, bottom)
-  prove square(doubled) * bottom <= fourfold * bottom
-  prove (fourfold + 1) * bottom <= square(doubled + 1) * bottom
-  prove is_nearest_root(root, top, bottom)
   other = rounded_root(top, bottom)
   if other != root {
     lower_root_is_not_nearest(min(root, other), max(root, other), top, bottom)
@@ -37,11 +31,7 @@ proof fn distance_is_bounded(numbers: [Number], at: Int, low: Int, high: Int) {
 
   others = numbers.without(at)
   sum_bounds(others, a => a, low, high)
-  prove others.sum() == numbers.sum() - numbers[at]
   distance = numbers.size * numbers[at] - numbers.sum()
-  prove distance == others.size * numbers[at] - others.sum()
-  prove others.size * low <= others.size * numbers[at] <= others.size * high
-  prove -farthest <= distance <= farthest
   squares_keep_order(max(distance, -distance), farthest, 1)
 }
 
@@ -50,14 +40,12 @@ pub proof fn spread_is_bounded(numbers: [Number], low: Int, high: Int) {
   claim 0 <= spread(numbers) <= high - low
 
   (count, width) = (numbers.size, high - low)
-  prove low <= numbers[0] <= high
   prove every at, a in numbers {
     0 <= square(numbers.size * a - numbers.sum()) <= square((count - 1) * width)
   } by {
     distance_is_bounded(numbers, at, low, high)
   }
 
-  sum_bounds(numbers, a => square(numbers.size * a - numbers.sum()), 0, square((count - 1) * width))
   root_is_bounded(scatter(numbers), count, width)
 }
 
@@ -67,19 +55,10 @@ proof fn root_is_bounded(top: Int, count: Int, width: Int) {
 
   bottom = square(count) * (count - 1)
   prove bottom > 0
-  prove square(width) * bottom
-    == square((count - 1) * width) * count + square(width) * count * (count - 1)
-  prove square(width) * count * (count - 1) >= 0
   prove square(2 * width + 1) * bottom > 4 * square(width) * bottom
-  root = rounded_root(top, bottom)
-  if root > width { squares_keep_order(2 * width + 1, 2 * root - 1, bottom) }
 }
 
 pub proof fn order_is_ignored(a: [Number], b: [Number]) {
   require is_permutation(a, b)
   claim a.size == b.size and a.sum() == b.sum() and spread(a) == spread(b)
-
-  permutation_size(a, b)
-  permutation_sum(a, b, x => x)
-  permutation_sum(a, b, x => square(a.size * x - a.sum()))
 }
