@@ -47,13 +47,14 @@ None.
 - `COUNT(*)` counts a group's rows, and the other summaries skip NULLs. With no values, a count is 0
   and the rest are NULL. `STDDEV` of one value is NULL too. `MIN` and `MAX` compare as sorting does.
 - `SUM` is exact, and `AVG` is the exact total over the count. `STDDEV` is the sample standard
-  deviation, with n - 1, from the exact mean. Those two are rounded once, as a quotient is. `SUM` and
-  `STDDEV` overflow only if their result is too large, and `AVG` never does.
-- As written, the keys run on each row that passes `WHERE`, then `HAVING` on each group, and then the
-  selected values and sort keys if the group passes. A summary, with the formula inside it, is only
-  worked out for a group when that order reaches it.
+  deviation, with n - 1, from the exact mean. Those two are rounded once, as a quotient is. `SUM`
+  and `STDDEV` overflow only if their result is too large, and `AVG` never does.
+- As written, the keys run on each row that passes `WHERE`, then `HAVING` on each group, and then
+  the selected values and sort keys if the group passes. A summary, with the formula inside it, is
+  only worked out for a group when that order reaches it.
 - A failure inside a summary or a key names the formula and its row. Any other failure in a group
-  names the formula and the group's keys.
+  names the formula and the group's keys. Each group is finished before the next, so if several
+  would fail, the first is named.
 - In a query with groups, a column in the selected values, `HAVING` or `ORDER BY` is refused unless
   it's inside a summary or a whole key. `*` means every column. A name in `HAVING` is a column, and
   never a heading.

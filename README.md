@@ -47,12 +47,19 @@ INSERT INTO t VALUES (value, …), …            DESCRIBE [t]     -- shows the 
 UPDATE t SET name = value, … [WHERE cond]     DELETE FROM t [WHERE cond]
 [EXPLAIN] SELECT * | value [AS name], …
   [FROM t [alias] {JOIN u [alias] ON cond | CROSS JOIN u [alias] | , u [alias]}]
-  [WHERE cond] [ORDER BY value [ASC | DESC], …] [LIMIT n]
+  [WHERE cond] [GROUP BY value, …] [HAVING cond]
+  [ORDER BY value [ASC | DESC], …] [LIMIT n]
 ```
 - **Values:** numbers, `'text'`, `NULL`, columns, `+ - * /`, `ABS(x)`, `SQRT(x)`, `ROUND(x[, places])`,
   `CAST(x AS NUMBER)`, `NULLIF(x, y)`, `COALESCE(x, …)` and `CASE WHEN … THEN … [ELSE …] END`.
 - **Conditions:** `= <> < <= > >=`, `[NOT] BETWEEN`, `IS [NOT] NULL`, `IS [NOT] NUMBER`, `AND`, `OR`
   and `NOT`. `radar IS NUMBER` is the guard for `CAST(radar AS NUMBER)`.
+- **Summaries:** `COUNT(*)`, `COUNT(x)`, `MIN(x)`, `MAX(x)`, `SUM(x)`, `AVG(x)` and `STDDEV(x)`, in
+  the selected values, `HAVING` or `ORDER BY`. All but the first skip NULLs. `STDDEV` is the sample
+  standard deviation. A summary is only worked out when it's reached, and then once for each group.
+  So `HAVING MIN(dt) > 0` guards a selected `AVG(dist / dt)`.
+- **Keys** of `GROUP BY` and `ORDER BY` are headings, positions or formulas. In a query with groups,
+  a column has to be inside a summary or a whole key.
 - **Numbers** are decimals with up to 14 digits before the point and 12 after it. A product, a
   quotient, a root or a `CAST` that needs more places is rounded, with halves going away from zero.
   A number may have an exponent, as in `1.5e-3`. One that you type, or load into a NUMBER column, is
@@ -64,6 +71,11 @@ UPDATE t SET name = value, … [WHERE cond]     DELETE FROM t [WHERE cond]
   leave the database damaged. Replacing the whole folder is safe.
 - A query holds its tables and its answer in memory. A million rows of five columns take about 200
   MB to read, and up to 600 MB to load, update or print.
+- A query with groups also holds every joined row that passes `WHERE`, even to count them. Two
+  million rows of six columns take about 1 GB, and 3 s whether in ten groups or a million.
+- `HAVING` always runs in the order that it's written. The plan doesn't work out what it says about
+  single rows, so `AVG(dist / dt)` behind `HAVING MIN(dt) > 0` is marked `MAY`, though it's guarded.
+  A `SUM` is judged as if one group had every pairing of the tables' rows.
 - A join is quick if it has an `=` between the new table and the earlier ones, whose sides can't
   fail. Any other join tries every pair of rows, which takes over half a minute for 30,000 on each
   side.
@@ -75,8 +87,8 @@ UPDATE t SET name = value, … [WHERE cond]     DELETE FROM t [WHERE cond]
 
 ## What's proved
 **Queries.** These proofs start once a query has been parsed and its names have been looked up, and
-stop before `ORDER BY`, `LIMIT` and printing. They take the program's word for what each comparison
-and function means.
+stop before grouping, `ORDER BY`, `LIMIT` and printing. They take the program's word for what each
+comparison and function means.
 - **A query that succeeds as written succeeds when optimized,** with the same rows in the same order
   and the same digits. That's proved of the code that runs, on whole tables, with its join loops and
   its lookups by key. If a query only succeeds when optimized, it gives just the rows that pass
@@ -89,10 +101,24 @@ and function means.
 - **The optimizer never refuses a query or panics,** given enough stack and memory, and unless its
   estimate of a formula's cost overflows 64 bits. That it comes to an end is only tested.
 
-**The printed plan.** These proofs stop before its wording.
+**Groups.** These proofs start from the rows that pass `WHERE`, each with its keys. Those are the
+query's answer above, and what follows is the same code with and without the optimizer.
+- **Each row is in exactly one group,** the one with its keys, and groups come in the order of their
+  first rows. Without `GROUP BY` there's one group, even of no rows.
+- **A summary is the exact answer for its group's values, rounded at most once,** in whatever order
+  the rows came. Only `SUM` and `STDDEV` overflow, and just when their result is too large. The
+  square root in `STDDEV` comes from a library, and is checked on every call.
+- **The answer has a line for just the groups that pass `HAVING`,** and fails just if a formula or a
+  summary that's reached as written does. So a group that a guard excludes is dropped without an
+  error, whatever is written after the guard.
+
+**The printed plan.** These proofs stop before its wording. They cover steps inside a summary and on
+its result too, given the most rows that a group can have. Working that number out is only tested.
 - **When a risk is ruled out, it can't happen** on any row that's within the stored bounds and passes
-  the guards that are named. On such a row, the range that's given as the reason is right too.
-- **A plan only fails where it says `MAY`,** and on a row that passes the guards that it lists there.
+  the guards that are named, or on any group of such rows that passes them. There, the range that's
+  given as the reason is right too.
+- **A plan only fails where it says `MAY`,** and on a row or a group that passes the guards that it
+  lists there.
 
 **Numbers.**
 - **Sums and differences are exact,** and products, quotients, roots and `ROUND` give the nearest
@@ -125,11 +151,13 @@ All the proofs take Stet's libraries at their word.
   Each commit checks that the catalog's next file isn't one that its tables name.
 - Parsing, names and types, putting a statement's clauses together, CSV, sorting, `LIMIT`, what the
   other comparisons and functions mean, and what the operators do with NULL are tested.
-  test/model.py compares random queries' answers with those of a model that shares no code with the
-  program.
+  So are the refusals in a query with groups, and matching its formulas to its keys and summaries.
+  test/model.py compares random queries' answers, with and without groups, with those of a model
+  that shares no code with the program.
 - That an old database has the answers, bounds and plans of a fresh one is tested on the files in
   test/old_database. That an exponent's size doesn't slow its reading is tested too.
-- The plan's wording is tested by reading it back, and trying each guard and range on the rows.
+- The plan's wording is tested by reading it back, and trying each guard and range on the rows. Its
+  lines about groups are tested on examples.
 - That a commit is whole and lasts is tested with a kill, a power cut and a failing disk at each file
   operation, with commands that run at the same time, and with a folder that's swapped for another.
 - That the optimizer finds the usual guards, that running and printing a plan don't panic, and that
@@ -139,4 +167,6 @@ All the proofs take Stet's libraries at their word.
 In src/, `facts` tracks ranges and forms, `draft` says which steps are safe, and `optimize` picks
 among them. `stages` splits them at the joins, and `execute` runs them. `risks` judges each risky
 step, and `explain` prints that. `query` and `plan` state what agreeing means, and
-`execute.run_query` has the main claim. `store` has the files. Longer lemmas are in src/proofs/.
+`execute.run_query` has the main claim. `grouping` splits that answer into groups, `group` works out
+formulas on one, `summary` and `statistics` give the summaries, and `summary_effect` and
+`group_risks` judge them. `store` has the files. Longer lemmas are in src/proofs/.
