@@ -95,6 +95,8 @@ fn of_mean(members: Range) -> Estimate {
     if numbers.size > 0 and are_in(numbers, members) {
       covers(result, nearest(numbers.sum(), numbers.size))
     }
+  } by {
+    statistics.mean_is_bounded(numbers, members.low, members.high)
   }
 
   Estimate {

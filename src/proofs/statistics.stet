@@ -62,3 +62,11 @@ pub proof fn order_is_ignored(a: [Number], b: [Number]) {
   require is_permutation(a, b)
   claim a.size == b.size and a.sum() == b.sum() and spread(a) == spread(b)
 }
+
+pub proof fn mean_is_bounded(numbers: [Number], low: Int, high: Int) {
+  require numbers.size > 0, every a in numbers { low <= a <= high }
+  claim low <= nearest(numbers.sum(), numbers.size) <= high
+
+  // The total is between the count's multiples of the two ends.
+  sum_bounds(numbers, a => a, low, high)
+}
