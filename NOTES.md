@@ -19,6 +19,10 @@ None.
 8. Each row that passes `WHERE` is in exactly one group, and a summary is the exact answer for its
    group's values, rounded at most once, in whatever order the rows were added.
 9. Rules 1 to 3 hold for groups too, with `HAVING` as a guard.
+10. If a query succeeds without a `LIMIT`, then with `LIMIT n` it gives the first n of those rows, or
+    all of them if there are fewer.
+11. Unless a query sorts or has groups, I don't wait for the pairs of rows that come after the last
+    row I asked for.
 
 ## Other rules
 - A number has up to 14 digits before its point and 12 after it. Sums and differences are exact. A
@@ -62,7 +66,15 @@ None.
   `SUM`, `AVG` and `STDDEV` of text. A summary's name is still free for a column.
 - The plan judges each risky step inside a summary or on its result, and the overflow of `SUM` and
   `STDDEV`. It supposes that a group may have every joined row.
-- `LIMIT` applies last, so it doesn't guard a formula.
+- A query with `LIMIT n` and no `ORDER BY`, `GROUP BY`, `HAVING` or summary stops when it has the nth
+  row's selected values, with or without `--as-written`. Rows that `ON` or `WHERE` drops don't count.
+  Its plan ends with `stop after 5 rows`, and its other steps are those of the query with no `LIMIT`.
+- Such a query reports the first failure that it meets before then, in the order of its rows. A
+  formula that would only fail later isn't an error, even if it only uses a joined table's columns.
+  The plan still marks it `MAY`.
+- With `LIMIT 0`, such a query gives just the headings, and works out no formula. It still refuses
+  mistakes in names and types, and reads its tables whole, so a damaged file is reported.
+- With sorting or groups, `LIMIT` applies last, so it doesn't guard a formula, even if it's 0.
 - Arithmetic on NULL gives NULL, so `NULL / 0` isn't an error. `NULL IS NUMBER` is false.
 - Text reads as a number if it's digits with an optional sign, point and exponent, and any spaces
   around them. An exponent is `e` or `E`, an optional sign and digits, and may be of any size. So
