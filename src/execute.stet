@@ -19,7 +19,13 @@ pub data Stopped { fault: Fault, step: Step, slots: Row }
 // A joined table's rows that passed its own steps, with the slots that those added, by their keys.
 type Index = Map<Row, List<Row>>
 
-type Run { joins: [Stage], outputs: [Expr], tables: [List<Row>], constants: ProofOnly<Row> }
+type Run {
+  joins: [Stage],
+  outputs: [Expr],
+  tables: [List<Row>],
+  limit: Size?,
+  constants: ProofOnly<Row>,
+}
   claim @tables.size == @joins.size
   claim every at, stage in @joins {
     is_separated(stage)
@@ -28,7 +34,7 @@ type Run { joins: [Stage], outputs: [Expr], tables: [List<Row>], constants: Proo
   }
   claim every at in 1..@joins.size { @joins[at].outer.size == stages.slots_after(@joins[at - 1]) }
 
-pub fn run_query(query: Query, plan: Plan, tables: [List<Row>]) -> List<Row> {
+pub fn run_query(query: Query, plan: Plan, tables: [List<Row>], limit: Size?) -> List<Row> {
   proved require is_faithful(plan, query) and are_stored(query, tables)
 
   // A query that succeeds as written succeeds, with the same lines in the same order.
@@ -36,12 +42,12 @@ pub fn run_query(query: Query, plan: Plan, tables: [List<Row>]) -> List<Row> {
   claim if succeeds { result == answer_as_written(query, tables, []) }
 
   proof agrees_on_tables(plan, query, tables, 0, [])
-  run(plan, tables)
+  run(plan, tables, limit)
 }
 
 // `tables` has the rows for each join, in order. The results are in the order of the first table's
-// rows, and then the second's, and so on.
-pub fn run(plan: Plan, tables: [List<Row>]) -> List<Row> {
+// rows, and then the second's, and so on. With a limit, it stops once it has that many.
+pub fn run(plan: Plan, tables: [List<Row>], limit: Size? = none) -> List<Row> {
   proved require fit(tables, joins_in(plan.steps))
 
   // The stages and the indexes only save time. They add no error, and hide none.
@@ -54,11 +60,12 @@ pub fn run(plan: Plan, tables: [List<Row>]) -> List<Row> {
   proof nothing_follows(plan, staged, tables, 0, [])
   var slots = Row(), results = List<Row>()
   var indexes = List<Index?>.filled(tables.size, none)
-  if run_steps(staged.opening, edit slots) {
+  if limit != 0 and run_steps(staged.opening, edit slots) {
     joining = Run {
       joins: staged.joins,
       outputs: plan.outputs,
       tables,
+      limit,
       constants: proof_only(slots),
     }
 
@@ -123,6 +130,7 @@ fn Run.join_rows(
     slots.extend(row)
     if run_steps(stage.on_pairs, edit slots) { @join(at + 1, edit later, edit slots, edit results) }
     slots.truncate(stage.outer.size)
+    if results.size == @limit { return }
   }
 }
 

@@ -50,7 +50,11 @@ pub fn text_of(plan: Plan, selection: Selection) -> Text {
     explanation.add_line("sort by {keys.join(", ")}")
   }
 
-  if selection.limit is some(limit) { explanation.add_line("limit to {report.counted(limit)}") }
+  if selection.limit is some(limit) {
+    verb = if selection.stops_after() is none { "limit to" } else { "stop after" }
+    explanation.add_line("{verb} {report.counted(limit)}")
+  }
+
   explanation.text
 }
 

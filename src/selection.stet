@@ -210,6 +210,11 @@ fn Selection.ungrouped(self, at: Size, exprs: [Expr], held: [Expr]) -> Mistake {
   Mistake { at, message: "{column} has to be inside a summary, or inside a whole key of GROUP BY" }
 }
 
+// How many rows the query can stop after. Sorting and groups need every row.
+pub fn Selection.stops_after(self) -> Size? {
+  if @order.is_empty() and @grouping is none { @limit } else { none }
+}
+
 pub fn Selection.answer(self, db: Store, plan: Plan) -> List<Row> {
   proved require reads_from(@query, @tables, db.tables) and is_faithful(plan, @query)
 
@@ -230,7 +235,7 @@ fn Selection.run_query(self, db: Store, plan: Plan) -> List<Row> {
   proved require reads_from(@query, @tables, db.tables) and is_faithful(plan, @query)
 
   tables = @tables.map(index => db.rows(db.tables[index]))
-  execute.run_query(@query, plan, tables) catch stopped {
+  execute.run_query(@query, plan, tables, @stops_after()) catch stopped {
     fail Mistake { at: @at, message: @describe_failure(plan, stopped) }
   }
 }
