@@ -93,6 +93,11 @@ fn Run.join(self, at: Size, edit indexes: [Index?], edit slots: Row, edit result
   // The index waits for a row to get this far. If none does, the query as written wouldn't run the
   // table's own steps either, and they may be ones that fail.
   if indexes[0] is none {
+    if @limit is not none {
+      indexes[0] = @join_and_index(at, edit indexes[1..], edit slots, edit results)
+      return
+    }
+
     index = make_index(stage, @tables[at], edit slots)
     proof serves_all(self, at, index, slots)
     indexes[0] = index
@@ -134,6 +139,31 @@ fn Run.join_rows(
   }
 }
 
+// Joins each of the table's rows as it goes into the index, so that its own steps don't run past
+// the limit. Returns none if it stops there.
+fn Run.join_and_index(
+  self,
+  at: Size,
+  edit later: [Index?],
+  edit slots: Row,
+  edit results: List<Row>,
+) -> Index? {
+  stage = @joins[at]
+  wanted = stage.keys.map(key => slots[key.outer])
+  var index = Index()
+  for row in @tables[at] {
+    (values, cells) = entry_for(stage, row, edit slots) else continue
+    if values == wanted {
+      @join_rows(at, [cells], edit later, edit slots, edit results)
+    }
+
+    if results.size == @limit { return none }
+    index.get_or_insert(values, []).push(cells)
+  }
+
+  index
+}
+
 spec fn is_index(index: Index, stage: Stage, rows: [Row], slots: [Value]) -> Bool {
   not fails_on_table(stage, rows, slots) and every values: Row {
     (index.get(values) else []) == entries(stage, rows, slots, values)
@@ -149,21 +179,26 @@ fn make_index(stage: Stage, rows: [Row], edit slots: Row) -> Index {
   for at, row in rows {
     invariant slots == old slots and is_index(index, stage, rows[..at], slots)
 
-    slots.extend(row)
-    if run_steps(stage.on_table, edit slots) {
-      values = stage.keys.map(key => slots[key.inner])
-      prove values == inner_values(stage.keys, slots)
-
-      // NULL is equal to nothing, not even NULL.
-      if not values.has(:null) {
-        index.get_or_insert(values, []).push(slots.split_off(stage.outer.size))
-      }
-    }
-
-    slots.truncate(stage.outer.size)
+    (values, cells) = entry_for(stage, row, edit slots) else continue
+    index.get_or_insert(values, []).push(cells)
   }
 
   index
+}
+
+// Runs a table's own steps on one of its rows. If the row could match another, returns the values
+// of its keys, and its cells with the slots that those steps added.
+fn entry_for(stage: Stage, row: Row, edit slots: Row) -> (Row, Row)? {
+  slots.extend(row)
+  if run_steps(stage.on_table, edit slots) {
+    values = stage.keys.map(key => slots[key.inner])
+
+    // NULL is equal to nothing, not even NULL.
+    if not values.has(:null) { return (values, slots.split_off(stage.outer.size)) }
+  }
+
+  slots.truncate(stage.outer.size)
+  none
 }
 
 // Returns whether the row gets through all the steps.

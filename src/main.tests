@@ -963,6 +963,31 @@ test "a query stops at its LIMIT, and a formula that would only fail later isn't
   ])
 }
 
+test "a joined table's own formulas don't fail past the LIMIT either" with scenarios {
+  expect_answers([
+    ("select n, id from d join log on dist / dt > 10 limit 2", "n,id 0,1 0,3 "),
+    ("select n, id from d, log where cast(radar as number) > 0 limit 3", "n,id 0,1 0,2 0,3 "),
+    ("select n, id from d join log on dist / dt > 10 and id = n + 3 limit 1", "n,id 0,3 "),
+  ])
+}
+
+test "the rows that follow the first are looked up in an index of the whole table" with scenarios {
+  expect_answers([
+    ("select n, dist from d join samples on run = n limit 3", "n,dist 1,12 1,8 2,30 "),
+    ("select n, id from d join log on id > 3 limit 5", "n,id 0,4 0,5 1,4 1,5 2,4 "),
+    ("select n, run from d join samples on run = nullif(n, 0) + 2 limit 9", "n,run 1,3 2,4 "),
+  ])
+}
+
+test "of two failures, a query that can stop reports the one on the earlier row" with scenarios {
+  with_measurements(() => {
+    query = "select 1 / (id - 2) from d join log on cast(radar as number) > 0"
+    flags = each("", "--as-written")
+    expect sql("{query} limit 9", flags).stderr.contains("division by zero in 1 / (id - 2)")
+    expect sql(query, flags).stderr.contains("failed conversion in CAST(radar AS NUMBER)")
+  })
+}
+
 test "LIMIT 0 gives just the headings, and works out no formula" with scenarios {
   expect_answers([
     ("SELECT id, 1 / 0 AS never FROM log LIMIT 0", "id,never "),
@@ -1001,6 +1026,8 @@ test "a mistake, or a failure before the last row, is reported as with no LIMIT"
     ("SELECT id FROM log WHERE CAST(radar AS NUMBER) > 10 LIMIT 3", "n/a"),
     ("SELECT dist / dt FROM log LIMIT 4", "zero"),
     ("SELECT id FROM log WHERE dist / dt > 99 LIMIT 1", "zero"),
+    ("SELECT n FROM d JOIN log ON dist / dt > 10 LIMIT 3", "zero"),
+    ("SELECT n FROM d JOIN log ON dist / dt > 10 AND id = n LIMIT 1", "zero"),
     ("SELECT speed FROM log LIMIT 0", "speed"),
     ("SELECT radar + 1 FROM log LIMIT 0", "text"),
   ])
