@@ -5,6 +5,7 @@ The model shares no code with the program. It uses fractions, SQL's three truth 
 loops. To try more queries, pass a number of databases.
 """
 import collections
+import itertools
 import math
 import operator
 import os
@@ -171,7 +172,7 @@ class GroupGenerator(Generator):
 
 
 def random_source(generator, tables, most_tables):
-    """Returns a FROM and a WHERE, and a function that gives their rows."""
+    """Returns a FROM and a WHERE, and a function that finds their rows, one at a time."""
     rng, sql, stages = generator.rng, "", []
     for alias in "abc"[:rng.randint(1, most_tables)]:
         generator.aliases.append(alias)
@@ -181,11 +182,14 @@ def random_source(generator, tables, most_tables):
         stages.append(([{f"{alias}.{k}": v for k, v in row.items()} for row in tables[table]], test))
     where, is_selected = generator.conditions()
 
+    def join(rows, table, test):
+        return (row for outer in rows for inner in table if test(row := outer | inner))
+
     def selected():
         rows = [{}]
         for table, test in stages:
-            rows = [row for outer in rows for inner in table if test(row := outer | inner)]
-        return [row for row in rows if is_selected(row)]
+            rows = join(rows, table, test)
+        return filter(is_selected, rows)
     return f"FROM {sql} WHERE {where}", selected
 
 
@@ -202,6 +206,12 @@ def selecting(generator, source, selected):
 def random_query(rng, tables):
     generator = Generator(rng)
     return selecting(generator, *random_source(generator, tables, 3))
+
+
+def random_limited_query(rng, tables):
+    generator, limit = Generator(rng), rng.choice([0, 1, 1, 1, 2, 2, 3, 5, 9, 30])
+    source, selected = random_source(generator, tables, 3)
+    return selecting(generator, f"{source} LIMIT {limit}", lambda: itertools.islice(selected(), limit))
 
 
 def random_grouped_query(rng, tables):
@@ -266,8 +276,20 @@ def check(folder, sql, expected, seen):
         seen[word] += bool(expected) and word in plan
 
 
+def check_against_no_limit(folder, sql, expected, seen):
+    whole, limit = sql.split(" LIMIT ")
+    *steps, last = skid("sql", folder, f"EXPLAIN {sql}").stdout.splitlines()
+    assert steps == skid("sql", folder, f"EXPLAIN {whole}").stdout.splitlines(), sql
+    assert last.endswith(f". stop after {limit} row" + "s" * (limit != "1")), sql
+    unlimited = skid("sql", folder, whole, "--csv")
+    if unlimited.returncode == 0:
+        limited = skid("sql", folder, sql, "--csv")
+        assert limited.stdout.splitlines() == unlimited.stdout.splitlines()[:int(limit) + 1], sql
+    seen["stopped before a failure"] += bool(expected) and unlimited.returncode != 0
+
+
 def main():
-    seen, seen_in_groups = collections.Counter(), collections.Counter()
+    seen, seen_in_groups, seen_with_limits = (collections.Counter() for _ in range(3))
     for seed in range(int(sys.argv[1]) if len(sys.argv) > 1 else 60):
         rng = random.Random(seed)
         tables = make_database(rng, f"db{seed}")
@@ -275,7 +297,11 @@ def main():
             check(f"db{seed}", *random_query(rng, tables), seen)
         for _ in range(50):
             check(f"db{seed}", *random_grouped_query(rng, tables), seen_in_groups)
-    for counts in [seen, seen_in_groups]:
+        for _ in range(50):
+            query = random_limited_query(rng, tables)
+            check(f"db{seed}", *query, seen_with_limits)
+            check_against_no_limit(f"db{seed}", *query, seen_with_limits)
+    for counts in [seen, seen_in_groups, seen_with_limits]:
         print(dict(counts))
         assert min(counts.values()) >= 10, "some kind of plan was hardly tried"
 
