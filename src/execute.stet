@@ -2,14 +2,19 @@
 part proofs/execute
 
 import ./expr { Expr, Fault, any_fails, values_of }
-import ./plan {
-  Plan, Progress, Step, agrees_on_tables, answer, fails_somewhere, is_faithful, joins_in,
-  progress_by, slots_in,
+import ./outcome {
+  Outcome, are_enough, fails_within, failure, first_lines, followed_by, giving, in_turn,
 }
-import ./query { Query, answer_as_written, are_stored, fails_somewhere_as_written, fit, width_of }
+import ./plan {
+  Plan, Progress, Step, agrees_on_tables, is_faithful, joins_in, outcome_of, progress_by, slots_in,
+}
+import ./query {
+  Query, answer_as_written, are_stored, fails_somewhere_as_written, fit, outcome_as_written,
+  width_of,
+}
 import ./stages {
-  Stage, Stages, after, entries, fails_on_table, inner_values, is_separated, outer_values, reached,
-  sources_of, steps_of,
+  Stage, Stages, after, entries, fails_on_table, inner_values, is_found_by, is_separated,
+  outer_values, reached, sources_of, steps_of,
 }
 import ./value { Row, Value }
 
@@ -39,7 +44,12 @@ pub fn run_query(query: Query, plan: Plan, tables: [List<Row>], limit: Size?) ->
 
   // A query that succeeds as written succeeds, with the same lines in the same order.
   claim if not fails_somewhere_as_written(query, tables, []) { succeeds }
-  claim if succeeds { result == answer_as_written(query, tables, []) }
+  claim if succeeds {
+    result == first_lines(answer_as_written(query, tables, []), limit)
+  }
+
+  // So does one that would only fail after the last line that was asked for.
+  claim if not fails_within(outcome_as_written(query, tables, []), limit) { succeeds }
 
   proof agrees_on_tables(plan, query, tables, 0, [])
   run(plan, tables, limit)
@@ -51,8 +61,10 @@ pub fn run(plan: Plan, tables: [List<Row>], limit: Size? = none) -> List<Row> {
   proved require fit(tables, joins_in(plan.steps))
 
   // The stages and the indexes only save time. They add no error, and hide none.
-  claim fails == fails_somewhere(plan, tables, [])
-  claim if succeeds { result == answer(plan, tables, []) }
+  claim fails == fails_within(outcome_of(plan, tables, []), limit)
+  claim if succeeds {
+    result == first_lines(outcome_of(plan, tables, []).lines, limit)
+  }
 
   staged = stages.of(plan)
   proof stages.each_is_sound(staged.opening, staged.joins)
@@ -79,11 +91,15 @@ pub fn run(plan: Plan, tables: [List<Row>], limit: Size? = none) -> List<Row> {
 // `indexes` starts with this join's.
 fn Run.join(self, at: Size, edit indexes: [Index?], edit slots: Row, edit results: List<Row>) {
   proved require reach(self, at, slots) and are_current(self, at, indexes)
-  claim fails == fails_from(self, at, old slots)
-  claim if succeeds { results == old results + lines_from(self, at, old slots) }
+  proved require not are_enough(results, @limit)
+
+  spec so_far = followed_by(giving(old results), outcome_from(self, at, old slots))
+  claim fails == fails_within(so_far, @limit)
+  claim if succeeds { results == first_lines(so_far.lines, @limit) }
   claim if succeeds { slots == old slots and are_current(self, at, indexes) }
 
   stage = @joins.get(at) else return results.push(evaluate_all(@outputs, slots))
+  proof joins_whole_table(self, at, slots)
   if stage.on_table.is_empty() and stage.keys.is_empty() {
     return @join_rows(at, @tables[at], edit indexes[1..], edit slots, edit results)
   }
@@ -118,20 +134,22 @@ fn Run.join_rows(
   edit results: List<Row>,
 ) {
   proved require at < @joins.size and reach(self, at, slots) and fill(self, at, rows)
-  proved require are_current(self, at + 1, later)
-  claim fails == fails_with(self, at, rows, old slots)
-  claim if succeeds {
-    results == old results + lines_with(self, at, rows, old slots)
-  }
+  proved require are_current(self, at + 1, later) and not are_enough(results, @limit)
 
+  spec steps = @joins[at].on_pairs
+  spec so_far = followed_by(giving(old results), outcome_with(self, at, steps, rows, old slots))
+  claim fails == fails_within(so_far, @limit)
+  claim if succeeds { results == first_lines(so_far.lines, @limit) }
   claim if succeeds { slots == old slots and are_current(self, at + 1, later) }
 
   stage = @joins[at]
   for done, row in rows {
     invariant slots == old slots and are_current(self, at + 1, later)
-    invariant results == old results + lines_with(self, at, rows[..done], slots)
-    invariant not fails_with(self, at, rows[..done], slots)
+    invariant not are_enough(results, @limit)
+    invariant giving(results)
+      == followed_by(giving(old results), outcome_with(self, at, steps, rows[..done], slots))
 
+    proof starts_with_rows(self, at, steps, rows, slots, done + 1)
     slots.extend(row)
     if run_steps(stage.on_pairs, edit slots) { @join(at + 1, edit later, edit slots, edit results) }
     slots.truncate(stage.outer.size)
@@ -148,10 +166,29 @@ fn Run.join_and_index(
   edit slots: Row,
   edit results: List<Row>,
 ) -> Index? {
+  proved require at < @joins.size and reach(self, at, slots)
+  proved require are_current(self, at + 1, later) and not are_enough(results, @limit)
+
+  spec steps = steps_of(@joins[at])
+  spec so_far =
+    followed_by(giving(old results), outcome_with(self, at, steps, @tables[at], old slots))
+  claim fails == fails_within(so_far, @limit)
+  claim if succeeds { results == first_lines(so_far.lines, @limit) }
+  claim if succeeds { slots == old slots and are_current(self, at + 1, later) }
+  claim if succeeds and result is some(made) { serves(self, at, made) }
+
   stage = @joins[at]
   wanted = stage.keys.map(key => slots[key.outer])
   var index = Index()
-  for row in @tables[at] {
+  for done, row in @tables[at] {
+    invariant slots == old slots and are_current(self, at + 1, later)
+    invariant is_index(index, stage, @tables[at][..done], slots)
+    invariant not are_enough(results, @limit)
+    invariant giving(results)
+      == followed_by(giving(old results), outcome_with(self, at, steps, @tables[at][..done], slots))
+
+    proof starts_with_rows(self, at, steps, @tables[at], slots, done + 1)
+    proof stages.lookup_is_faithful(stage, slots, row)
     (values, cells) = entry_for(stage, row, edit slots) else continue
     if values == wanted {
       @join_rows(at, [cells], edit later, edit slots, edit results)
@@ -161,6 +198,7 @@ fn Run.join_and_index(
     index.get_or_insert(values, []).push(cells)
   }
 
+  proof serves_all(self, at, index, slots)
   index
 }
 
@@ -189,9 +227,23 @@ fn make_index(stage: Stage, rows: [Row], edit slots: Row) -> Index {
 // Runs a table's own steps on one of its rows. If the row could match another, returns the values
 // of its keys, and its cells with the slots that those steps added.
 fn entry_for(stage: Stage, row: Row, edit slots: Row) -> (Row, Row)? {
+  require slots.size == stage.outer.size
+  claim if succeeds { slots == old slots }
+  claim match after(stage.on_table, old slots + row) {
+    :running(next) => succeeds
+      and if result is some((values, cells)) {
+        is_found_by(values, stage.keys, next) and cells == next[stage.outer.size..]
+      } else {
+        inner_values(stage.keys, next).has(:null)
+      }
+    :dropped => succeeds and result is none
+    :failed => fails
+  }
+
   slots.extend(row)
   if run_steps(stage.on_table, edit slots) {
     values = stage.keys.map(key => slots[key.inner])
+    prove values == inner_values(stage.keys, slots)
 
     // NULL is equal to nothing, not even NULL.
     if not values.has(:null) { return (values, slots.split_off(stage.outer.size)) }

@@ -7,9 +7,10 @@ import ./expr {
   Condition, Expr, all_avoid, any_fails, avoids, condition_avoids, same_truth, truth_of, value_of,
   values_of,
 }
+import ./outcome { Outcome, failure, giving, in_turn, is_matched_by }
 import ./query {
-  Query, Source, answer_as_written, are_stored, fails_as_written, fails_somewhere_as_written,
-  is_selected, is_stored, passes_first, width_of,
+  Query, Source, answer_as_written, are_stored, fails_as_written, outcome_as_written, is_selected,
+  is_stored, passes_first, width_of,
 }
 import ./value { Row, Value }
 
@@ -95,20 +96,16 @@ pub spec fn fails_on(plan: Plan, row: [Value]) -> Bool {
   }
 }
 
-// Whether the plan fails on `row`, or on any that comes of joining these tables to it in turn.
-pub spec fn fails_somewhere(plan: Plan, tables: [List<Row>], row: [Value]) -> Bool {
-  if fails_on(plan, row) { return true }
-  next = tables.first() else return false
-  any cells in next { fails_somewhere(plan, tables[1..], row + cells) }
-}
-
-// The lines that the plan gives if it's tried on every way of joining these tables to `row`.
-pub spec fn answer(plan: Plan, tables: [List<Row>], row: [Value]) -> [List<Value>] {
+// What comes of trying the plan on `row`, and then on every way of joining these tables to it, in
+// order.
+pub spec fn outcome_of(plan: Plan, tables: [List<Row>], row: [Value]) -> Outcome {
+  if fails_on(plan, row) { return failure() }
   if tables.first() is some(next) {
-    return next.flat_map(cells => answer(plan, tables[1..], row + cells))
+    return in_turn(next.map(cells => outcome_of(plan, tables[1..], row + cells)))
   }
 
-  if progress(plan.steps, row) is :running(slots) { [values_of(plan.outputs, slots)] } else { [] }
+  :running(slots) = progress(plan.steps, row) else return giving([])
+  giving([values_of(plan.outputs, slots)])
 }
 
 // On this row, the plan fails only if the query as written does. Otherwise it selects the row just
@@ -142,11 +139,11 @@ pub proof fn agrees_on_tables(
 ) {
   require is_faithful(plan, query), are_stored(query, tables)
   require 0 <= at <= tables.size, row.size == width_of(query.sources, at), is_stored(query, row)
-  claim if fails_somewhere(plan, tables[at..], row) {
-    fails_somewhere_as_written(query, tables[at..], row)
-  } else {
-    answer(plan, tables[at..], row) == answer_as_written(query, tables[at..], row)
-  }
+
+  // It gets at least as far as the query as written, and only finds the lines of the answer.
+  spec planned = outcome_of(plan, tables[at..], row)
+  claim is_matched_by(outcome_as_written(query, tables[at..], row), planned)
+  claim is_matched_by(planned, giving(answer_as_written(query, tables[at..], row)))
 
   decreases tables.size - at
 
@@ -154,16 +151,32 @@ pub proof fn agrees_on_tables(
     later = tables[at..][1..]
     prove later == tables[at + 1..]
     prove every cells in tables[at] {
-      if fails_somewhere(plan, later, row + cells) {
-        fails_somewhere_as_written(query, later, row + cells)
-      } else {
-        answer(plan, later, row + cells) == answer_as_written(query, later, row + cells)
-      }
+      part = outcome_of(plan, later, row + cells)
+      is_matched_by(outcome_as_written(query, later, row + cells), part)
+        and is_matched_by(part, giving(answer_as_written(query, later, row + cells)))
     } by {
       prove is_within(cells, query.columns[query.sources[at].start..query.sources[at].end])
       agrees_on_tables(plan, query, tables, at + 1, row + cells)
     }
+
+    parts = tables[at].map(cells => outcome_of(plan, later, row + cells))
+    outcome.matched_in_turn(
+      tables[at].map(cells => outcome_as_written(query, later, row + cells)),
+      parts,
+    )
+    outcome.matched_in_turn(
+      parts,
+      tables[at].map(cells => giving(answer_as_written(query, later, row + cells))),
+    )
+    answers_in_turn(query, tables[at], later, row)
   }
+}
+
+proof fn answers_in_turn(query: Query, rows: [Row], later: [List<Row>], row: [Value]) {
+  claim in_turn(rows.map(cells => giving(answer_as_written(query, later, row + cells))))
+    == giving(rows.flat_map(cells => answer_as_written(query, later, row + cells)))
+
+  if rows.size > 0 { answers_in_turn(query, rows[..rows.size - 1], later, row) }
 }
 
 // Once a guard has excluded a row, nothing that's written after the guard can make a plan fail on

@@ -8,6 +8,7 @@ import ./expr {
   Condition, Expr, any_fails, condition_is_in_scope, is_in_scope, stays_in_scope, truth_of,
   values_of,
 }
+import ./outcome { Outcome, failure, giving, in_turn }
 import ./value { Row, Value }
 
 // A table in the FROM clause, which has the columns from `start` to `end` of a joined row.
@@ -109,6 +110,15 @@ pub spec fn answer_as_written(query: Query, tables: [List<Row>], row: [Value]) -
   }
 
   if is_selected(query, row) { [values_of(query.outputs, row)] } else { [] }
+}
+
+// What comes of trying those rows in order, until one fails.
+pub spec fn outcome_as_written(query: Query, tables: [List<Row>], row: [Value]) -> Outcome {
+  claim result.has_failed == fails_somewhere_as_written(query, tables, row)
+
+  if fails_as_written(query, row) { return failure() }
+  next = tables.first() else return giving(answer_as_written(query, tables, row))
+  in_turn(next.map(cells => outcome_as_written(query, tables[1..], row + cells)))
 }
 
 // Adds a condition on the tables that have been joined so far.

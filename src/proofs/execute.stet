@@ -1,51 +1,80 @@
 // Says what a run would do with no indexes, and shows that they make no difference.
 part of execute
 
-// The lines of the answer that come from a row with these slots, once it has reached a join.
-spec fn lines_from(run: Run, at: Int, slots: [Value]) -> [List<Value>] {
+// What comes of a row with these slots, once it has reached a join.
+spec fn outcome_from(run: Run, at: Int, slots: [Value]) -> Outcome {
   decreases run.joins.size - at
 
-  stage = run.joins.get(at) else return [values_of(run.outputs, slots)]
-  run.tables[at].flat_map(cells => {
-    if after(steps_of(stage), slots + cells) is :running(next) {
-      lines_from(run, at + 1, next)
+  stage = run.joins.get(at) else {
+    return if any_fails(run.outputs, slots) {
+      failure()
     } else {
-      []
-    }
-  })
-}
-
-spec fn fails_from(run: Run, at: Int, slots: [Value]) -> Bool {
-  decreases run.joins.size - at
-
-  stage = run.joins.get(at) else return any_fails(run.outputs, slots)
-  any cells in run.tables[at] {
-    match after(steps_of(stage), slots + cells) {
-      :running(next) => fails_from(run, at + 1, next)
-      :dropped => false
-      :failed => true
+      giving([values_of(run.outputs, slots)])
     }
   }
+
+  in_turn(run.tables[at].map(cells => match after(steps_of(stage), slots + cells) {
+    :running(next) => outcome_from(run, at + 1, next)
+    :dropped => giving([])
+    :failed => failure()
+  }))
 }
 
 // The same, for a row that has been through that join's steps.
-spec fn lines_after(run: Run, at: Int, so_far: Progress) -> [List<Value>] {
-  if so_far is :running(slots) { lines_from(run, at + 1, slots) } else { [] }
+spec fn outcome_after(run: Run, at: Int, so_far: Progress) -> Outcome {
+  match so_far {
+    :running(slots) => outcome_from(run, at + 1, slots)
+    :dropped => giving([])
+    :failed => failure()
+  }
 }
 
-spec fn fails_after(run: Run, at: Int, so_far: Progress) -> Bool {
-  so_far is :failed or (so_far is :running(slots) and fails_from(run, at + 1, slots))
+// The same, if just these rows are joined, and just these steps are left to run.
+spec fn outcome_with(
+  run: Run,
+  at: Int,
+  steps: [Step],
+  rows: [List<Value>],
+  slots: [Value],
+) -> Outcome {
+  last = rows.last() else return giving([])
+  earlier = outcome_with(run, at, steps, rows[..rows.size - 1], slots)
+  followed_by(earlier, outcome_after(run, at, after(steps, slots + last)))
 }
 
-// The same, if just these rows are joined, and just the steps on pairs are left to run.
-spec fn lines_with(run: Run, at: Int, rows: [List<Value>], slots: [Value]) -> [List<Value>] {
-  stage = run.joins.get(at) else return []
-  rows.flat_map(cells => lines_after(run, at, after(stage.on_pairs, slots + cells)))
+proof fn is_in_turn(run: Run, at: Int, steps: [Step], rows: [List<Value>], slots: [Value]) {
+  claim outcome_with(run, at, steps, rows, slots)
+    == in_turn(rows.map(cells => outcome_after(run, at, after(steps, slots + cells))))
+
+  if rows.size > 0 { is_in_turn(run, at, steps, rows[..rows.size - 1], slots) }
 }
 
-spec fn fails_with(run: Run, at: Int, rows: [List<Value>], slots: [Value]) -> Bool {
-  stage = run.joins.get(at) else return false
-  any cells in rows { fails_after(run, at, after(stage.on_pairs, slots + cells)) }
+proof fn joins_whole_table(run: Run, at: Size, slots: [Value]) {
+  require at < run.joins.size
+  claim outcome_from(run, at, slots)
+    == outcome_with(run, at, steps_of(run.joins[at]), run.tables[at], slots)
+
+  is_in_turn(run, at, steps_of(run.joins[at]), run.tables[at], slots)
+}
+
+// Later rows take no line away, and add none after a failure.
+proof fn starts_with_rows(
+  run: Run,
+  at: Int,
+  steps: [Step],
+  rows: [List<Value>],
+  slots: [Value],
+  count: Int,
+) {
+  require 0 <= count <= rows.size
+
+  spec start = outcome_with(run, at, steps, rows[..count], slots)
+  spec whole = outcome_with(run, at, steps, rows, slots)
+  claim start.lines.is_prefix_of(whole.lines) and if start.has_failed { whole == start }
+
+  if count < rows.size {
+    starts_with_rows(run, at, steps, rows[..rows.size - 1], slots, count)
+  }
 }
 
 // Whether these could be the slots of a row that reaches a join.
@@ -99,10 +128,13 @@ proof fn lookup_loses_nothing(run: Run, at: Size, rows: [Row], slots: [Value]) {
 
   spec stage = run.joins[at]
   spec found = entries(stage, rows, slots, outer_values(stage.keys, slots))
-  claim lines_with(run, at, found, slots)
-    == rows.flat_map(cells => lines_after(run, at, after(steps_of(stage), slots + cells)))
-  claim (fails_on_table(stage, rows, slots) or fails_with(run, at, found, slots))
-    == any cells in rows { fails_after(run, at, after(steps_of(stage), slots + cells)) }
+  spec whole = outcome_with(run, at, steps_of(stage), rows, slots)
+  claim if fails_on_table(stage, rows, slots) {
+    whole.has_failed
+  } else {
+    outcome_with(run, at, stage.on_pairs, found, slots) == whole
+  }
+
   claim if (every cells in rows { cells.size == stage.source.end - stage.source.start }) {
     fill(run, at, found)
   }
@@ -119,9 +151,8 @@ proof fn follows_plan(run: Run, chosen: Plan, split: Stages, at: Int, row: [Valu
   require stages.in_order(split.opening, split.joins) == chosen.steps
   require stages.are_sound(split.opening, split.joins), fit(run.tables, sources_of(split.joins))
   require 0 <= at <= run.joins.size, row.size == width_of(sources_of(split.joins), at)
-  claim answer(chosen, run.tables[at..], row) == lines_after(run, at - 1, reached(split, at, row))
-  claim fails_somewhere(chosen, run.tables[at..], row)
-    == fails_after(run, at - 1, reached(split, at, row))
+  claim outcome_of(chosen, run.tables[at..], row)
+    == outcome_after(run, at - 1, reached(split, at, row))
   decreases run.joins.size - at
 
   if at < run.joins.size {
@@ -132,8 +163,7 @@ proof fn follows_plan(run: Run, chosen: Plan, split: Stages, at: Int, row: [Valu
     if reached(split, at, row) is :running(slots) {
       prove every cells in run.tables[at] {
         next = after(steps_of(run.joins[at]), slots + cells)
-        answer(chosen, later, row + cells) == lines_after(run, at, next)
-          and fails_somewhere(chosen, later, row + cells) == fails_after(run, at, next)
+        outcome_of(chosen, later, row + cells) == outcome_after(run, at, next)
       } by {
         stages.carries_on(split, at, row, cells)
         follows_plan(run, chosen, split, at + 1, row + cells)
@@ -150,19 +180,16 @@ proof fn nothing_follows(chosen: Plan, split: Stages, tables: [List<Row>], at: I
   require stages.are_sound(split.opening, split.joins), fit(tables, sources_of(split.joins))
   require 0 <= at <= tables.size, row.size == width_of(sources_of(split.joins), at)
   claim if reached(split, at, row) is not :running(_) {
-    answer(chosen, tables[at..], row).is_empty()
-      and fails_somewhere(chosen, tables[at..], row) == (reached(split, at, row) is :failed)
+    outcome_of(chosen, tables[at..], row)
+      == if reached(split, at, row) is :failed { failure() } else { giving([]) }
   }
 
   decreases tables.size - at
 
-  if at < tables.size and reached(split, at, row) is not :running(_) {
-    stages.stops_short(split, at, row)
+  if at < tables.size { stages.stops_short(split, at, row) }
+  if at < tables.size and reached(split, at, row) is :dropped {
     later = tables[at..][1..]
-    prove every cells in tables[at] {
-      answer(chosen, later, row + cells).is_empty()
-        and fails_somewhere(chosen, later, row + cells) == (reached(split, at, row) is :failed)
-    } by {
+    prove every cells in tables[at] { outcome_of(chosen, later, row + cells) == giving([]) } by {
       stages.carries_on(split, at, row, cells)
       nothing_follows(chosen, split, tables, at + 1, row + cells)
     }
