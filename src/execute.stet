@@ -6,7 +6,8 @@ import ./outcome {
   Outcome, are_enough, fails_within, failure, first_lines, followed_by, giving, in_turn,
 }
 import ./plan {
-  Plan, Progress, Step, agrees_on_tables, is_faithful, joins_in, outcome_of, progress_by, slots_in,
+  Plan, Progress, Step, agrees_on_tables, fails_alike, is_faithful, joins_in, outcome_of,
+  progress_by, slots_in,
 }
 import ./query {
   Query, answer_as_written, are_stored, fails_somewhere_as_written, fit, outcome_as_written,
@@ -51,6 +52,11 @@ pub fn run_query(query: Query, plan: Plan, tables: [List<Row>], limit: Size?) ->
   // So does one that would only fail after the last line that was asked for.
   claim if not fails_within(outcome_as_written(query, tables, []), limit) { succeeds }
 
+  // With `--as-written`, no failure before that is hidden.
+  claim if fails_alike(plan, query) {
+    fails == fails_within(outcome_as_written(query, tables, []), limit)
+  }
+
   proof agrees_on_tables(plan, query, tables, 0, [])
   run(plan, tables, limit)
 }
@@ -86,6 +92,15 @@ pub fn run(plan: Plan, tables: [List<Row>], limit: Size? = none) -> List<Row> {
   }
 
   results
+}
+
+// If a plan succeeds with no limit, it succeeds with one, and gives the first of the same lines.
+pub fn limit_gives_first_lines(plan: Plan, tables: [List<Row>], count: Size) -> Bool {
+  proved require fit(tables, joins_in(plan.steps))
+  claim succeeds and result
+
+  whole = run(plan, tables) catch _ { return true }
+  run(plan, tables, count) == whole.first_items(count)
 }
 
 // `indexes` starts with this join's.

@@ -128,6 +128,12 @@ pub spec fn is_faithful(plan: Plan, query: Query) -> Bool {
   }
 }
 
+pub spec fn fails_alike(plan: Plan, query: Query) -> Bool {
+  every row: Row {
+    if is_stored(query, row) { fails_on(plan, row) == fails_as_written(query, row) }
+  }
+}
+
 // A plan that agrees with a query on each row agrees with it on whole tables. `row` has the cells
 // of the tables before `at`.
 pub proof fn agrees_on_tables(
@@ -145,6 +151,9 @@ pub proof fn agrees_on_tables(
   claim is_matched_by(outcome_as_written(query, tables[at..], row), planned)
   claim is_matched_by(planned, giving(answer_as_written(query, tables[at..], row)))
 
+  // The plan that `as_written` gives gets no further.
+  claim if fails_alike(plan, query) { planned == outcome_as_written(query, tables[at..], row) }
+
   decreases tables.size - at
 
   if at < tables.size {
@@ -154,6 +163,7 @@ pub proof fn agrees_on_tables(
       part = outcome_of(plan, later, row + cells)
       is_matched_by(outcome_as_written(query, later, row + cells), part)
         and is_matched_by(part, giving(answer_as_written(query, later, row + cells)))
+        and if fails_alike(plan, query) { part == outcome_as_written(query, later, row + cells) }
     } by {
       prove is_within(cells, query.columns[query.sources[at].start..query.sources[at].end])
       agrees_on_tables(plan, query, tables, at + 1, row + cells)
@@ -189,7 +199,7 @@ pub proof fn guards_hold(plan: Plan, query: Query, row: [Value], guard: Size) {
 
 // The plan that does everything in the order that it was written.
 pub fn as_written(query: Query) -> Plan {
-  claim joins_in(result.steps) == query.sources
+  claim joins_in(result.steps) == query.sources and fails_alike(result, query)
 
   // It fails on just the rows that excuse another plan's failing.
   claim every row: Row {
