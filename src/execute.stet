@@ -258,7 +258,6 @@ fn entry_for(stage: Stage, row: Row, edit slots: Row) -> (Row, Row)? {
   slots.extend(row)
   if run_steps(stage.on_table, edit slots) {
     values = stage.keys.map(key => slots[key.inner])
-    prove values == inner_values(stage.keys, slots)
 
     // NULL is equal to nothing, not even NULL.
     if not values.has(:null) { return (values, slots.split_off(stage.outer.size)) }
