@@ -60,6 +60,9 @@ UPDATE t SET name = value, … [WHERE cond]     DELETE FROM t [WHERE cond]
   So `HAVING MIN(dt) > 0` guards a selected `AVG(dist / dt)`.
 - **Keys** of `GROUP BY` and `ORDER BY` are headings, positions or formulas. In a query with groups,
   a column has to be inside a summary or a whole key.
+- **`LIMIT n`** stops a query once it has n rows, unless it has `ORDER BY`, `GROUP BY`, `HAVING` or a
+  summary. A formula that would only fail after that isn't an error, and the plan ends with `stop
+  after 5 rows`. A query with sorting or groups needs every row, and its plan says `limit to 5 rows`.
 - **Numbers** are decimals with up to 14 digits before the point and 12 after it. A product, a
   quotient, a root or a `CAST` that needs more places is rounded, with halves going away from zero.
   A number may have an exponent, as in `1.5e-3`. One that you type, or load into a NUMBER column, is
@@ -78,7 +81,9 @@ UPDATE t SET name = value, … [WHERE cond]     DELETE FROM t [WHERE cond]
   A `SUM` is judged as if one group had every pairing of the tables' rows.
 - A join is quick if it has an `=` between the new table and the earlier ones, whose sides can't
   fail. Any other join tries every pair of rows, which takes over half a minute for 30,000 on each
-  side.
+  side, unless it stops at a `LIMIT` first.
+- A query that stops at its `LIMIT` still reads its tables whole. A join by key goes through all of
+  the new table to find the first row's matches, unless those are already enough.
 - Only `--csv` tells NULL from the text `'NULL'`.
 - If a table was saved before skid read exponents, and has text that wasn't a number then, each
   command that uses it reads it once more to work out its bounds. That takes about 0.3 s for a
@@ -87,12 +92,16 @@ UPDATE t SET name = value, … [WHERE cond]     DELETE FROM t [WHERE cond]
 
 ## What's proved
 **Queries.** These proofs start once a query has been parsed and its names have been looked up, and
-stop before grouping, `ORDER BY`, `LIMIT` and printing. They take the program's word for what each
-comparison and function means.
+stop before grouping, `ORDER BY` and printing. They take the program's word for what each comparison
+and function means, and for which queries can stop at their `LIMIT`.
 - **A query that succeeds as written succeeds when optimized,** with the same rows in the same order
   and the same digits. That's proved of the code that runs, on whole tables, with its join loops and
   its lookups by key. If a query only succeeds when optimized, it gives just the rows that pass
-  every condition.
+  every condition. All that holds with a `LIMIT` too, of the first n rows.
+- **A query that stops at `LIMIT n` gives the first n rows** that it would with no `LIMIT`, or all of
+  them if there are fewer. It succeeds if it would with no `LIMIT`, or if the order as written has n
+  rows before any failure. With `--as-written`, it fails in every other case. That it spends no time
+  on the later rows is only tested.
 - **A row that a guard excludes is dropped without an error,** whatever is written after the guard.
   Here a guard is an `ON`, a `WHERE`, or one of the parts that `AND` joins at the top of either.
 - **`--as-written` fails on just the rows that the query does,** so those are the only rows that an
@@ -149,11 +158,12 @@ All the proofs take Stet's libraries at their word.
 ## What's only tested or checked as it runs
 - Every row is checked against the stored bounds when it's read, and every file against a checksum.
   Each commit checks that the catalog's next file isn't one that its tables name.
-- Parsing, names and types, putting a statement's clauses together, CSV, sorting, `LIMIT`, what the
-  other comparisons and functions mean, and what the operators do with NULL are tested.
+- Parsing, names and types, putting a statement's clauses together, CSV, sorting, `LIMIT` after
+  sorting or groups, which of several failures is named, what the other comparisons and functions
+  mean, and what the operators do with NULL are tested.
   So are the refusals in a query with groups, and matching its formulas to its keys and summaries.
-  test/model.py compares random queries' answers, with and without groups, with those of a model
-  that shares no code with the program.
+  test/model.py compares random queries' answers, with and without groups or a `LIMIT`, with those
+  of a model that shares no code with the program.
 - That an old database has the answers, bounds and plans of a fresh one is tested on the files in
   test/old_database. That an exponent's size doesn't slow its reading is tested too.
 - The plan's wording is tested by reading it back, and trying each guard and range on the rows. Its
@@ -166,7 +176,7 @@ All the proofs take Stet's libraries at their word.
 ## Where things are
 In src/, `facts` tracks ranges and forms, `draft` says which steps are safe, and `optimize` picks
 among them. `stages` splits them at the joins, and `execute` runs them. `risks` judges each risky
-step, and `explain` prints that. `query` and `plan` state what agreeing means, and
+step, and `explain` prints that. `query`, `plan` and `outcome` state what agreeing means, and
 `execute.run_query` has the main claim. `grouping` splits that answer into groups, `group` works out
 formulas on one, `summary` and `statistics` give the summaries, and `summary_effect` and
 `group_risks` judge them. `store` has the files. Longer lemmas are in src/proofs/.
