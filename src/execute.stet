@@ -140,7 +140,8 @@ fn Run.join(self, at: Size, edit indexes: [Index?], edit slots: Row, edit result
   }
 }
 
-fn Run.join_rows(
+// A join by key calls this for each row, often with one match, so the call would show.
+inline fn Run.join_rows(
   self,
   at: Size,
   rows: [Row],
