@@ -91,76 +91,82 @@ UPDATE t SET name = value, … [WHERE cond]     DELETE FROM t [WHERE cond]
 - Once this version has written to a database, earlier ones refuse it, and call its catalog damaged.
 
 ## What's proved
+All the proofs take Stet's libraries at their word, and the program's word for what each comparison
+and function means. Unless one says so, it doesn't rule out a panic, running out of memory or a long
+wait.
+
 **Queries.** These proofs start once a query has been parsed and its names have been looked up, and
-stop before grouping, `ORDER BY` and printing. They take the program's word for what each comparison
-and function means, and for which queries can stop at their `LIMIT`.
+stop before grouping, `ORDER BY` and printing. Choosing which queries can stop at their `LIMIT` is
+only tested.
 - **A query that succeeds as written succeeds when optimized,** with the same rows in the same order
-  and the same digits. That's proved of the code that runs, on whole tables, with its join loops and
-  its lookups by key. If a query only succeeds when optimized, it gives just the rows that pass
-  every condition. All that holds with a `LIMIT` too, of the first n rows.
+  and the same digits. That's proved of the code that runs, with its joins and its lookups by key. If
+  a query only succeeds when optimized, it gives just the rows that pass every condition. With a
+  `LIMIT`, all that holds of the first n rows.
 - **A query that stops at `LIMIT n` gives the first n rows** that it would with no `LIMIT`, or all of
-  them if there are fewer. It succeeds if it would with no `LIMIT`, or if the order as written has n
-  rows before any failure. With `--as-written`, it fails in every other case. That it spends no time
-  on the later rows is only tested.
+  them if there are fewer. It succeeds whenever it would with no `LIMIT`, and also if working from
+  left to right finds n rows before any failure. That it spends no time on the later rows is only
+  tested.
 - **A row that a guard excludes is dropped without an error,** whatever is written after the guard.
   Here a guard is an `ON`, a `WHERE`, or one of the parts that `AND` joins at the top of either.
-- **`--as-written` fails on just the rows that the query does,** so those are the only rows that an
-  optimized plan may fail on. Splitting a condition at its ANDs changes nothing, and `NOT` follows
-  SQL's three truth values.
-- **The optimizer never refuses a query or panics,** given enough stack and memory, and unless its
-  estimate of a formula's cost overflows 64 bits. That it comes to an end is only tested.
+- **`--as-written` hides no failure.** It fails just if working from left to right reaches a formula
+  that fails, before it has stopped at any `LIMIT`.
+- **`NOT` keeps the rows that it would in SQL,** NULLs included. But a guard inside it is weaker:
+  `NOT (a AND b)` still works out `b`, which may fail, if `a` meets a NULL.
+- **The optimizer never refuses a query or panics,** given enough stack and memory. That it comes to
+  an end is only tested.
 
-**Groups.** These proofs start from the rows that pass `WHERE`, each with its keys. Those are the
-query's answer above, and what follows is the same code with and without the optimizer.
+**Groups.** These proofs start from the rows that pass `WHERE`, each with its keys, and stop before
+`ORDER BY` and `LIMIT`. They hold with and without the optimizer.
 - **Each row is in exactly one group,** the one with its keys, and groups come in the order of their
   first rows. Without `GROUP BY` there's one group, even of no rows.
 - **A summary is the exact answer for its group's values, rounded at most once,** in whatever order
   the rows came. Only `SUM` and `STDDEV` overflow, and just when their result is too large. The
   square root in `STDDEV` comes from a library, and is checked on every call.
-- **The answer has a line for just the groups that pass `HAVING`,** and fails just if a formula or a
-  summary that's reached as written does. So a group that a guard excludes is dropped without an
-  error, whatever is written after the guard.
+- **The answer has a line for just the groups that pass `HAVING`.** It fails just if working from
+  left to right reaches a formula or a summary that fails. So a group that a guard excludes is
+  dropped without an error, whatever is written after the guard.
 
-**The printed plan.** These proofs stop before its wording. They cover steps inside a summary and on
-its result too, given the most rows that a group can have. Working that number out is only tested.
-- **When a risk is ruled out, it can't happen** on any row that's within the stored bounds and passes
-  the guards that are named, or on any group of such rows that passes them. There, the range that's
-  given as the reason is right too.
-- **A plan only fails where it says `MAY`,** and on a row or a group that passes the guards that it
-  lists there.
+**The printed plan.** These proofs cover what the plan finds, but not its wording. That each risky
+step gets a line, and that a plainly safe one isn't marked `MAY`, are only tested. So is working out
+the most rows that a group can have, which the findings about summaries rely on.
+- **When the plan says that a step can't fail in some way, it can't,** on any row that's within the
+  stored bounds and passes the guards that it names, or on any group of such rows that passes them.
+  For those, the range that it gives as the reason is right too.
+- **A query only fails on a row or a group that its plan warned of.** That is, it passes the
+  guards of some step that's marked `MAY`, and that step can't be worked out on it.
 
 **Numbers.**
 - **Sums and differences are exact,** and products, quotients, roots and `ROUND` give the nearest
   number. An overflow is reported just when the result is too large.
 - **A text passes `IS NUMBER` just when it converts,** and it converts to the number that's nearest
-  to its exact value, whatever its exponent. It fails just when it isn't a number or that's too
-  large.
-- **The reader of typed and loaded numbers is exact,** and refuses a text just when it isn't a
-  number or a digit would be lost. Finding that text in a script or a CSV file is only tested. A
-  number is written with every digit.
+  to its exact value, whatever its exponent. It fails just when it isn't a number, or is too large.
+- **A number that you type or load is read exactly,** and is refused just when it isn't a number or a
+  digit would be lost. Finding it in a script or a CSV file is only tested. A number is written with
+  every digit.
 
 **Files.** These proofs suppose that a file of rows reads back as what was written to it. They cover
-what's written and in what order, but not what a crash or another command does meanwhile.
+what's written and in what order, but not what a crash or another command does meanwhile. That a
+script runs every statement, and that `INSERT` and `load` add every row, are only tested.
 - **Adding a row widens its table's bounds** to cover it and all that they covered before.
-- **An old table's bounds cover the new readings.** When it's opened, a column that had text that
-  wasn't a number gets bounds that cover any text. When those are fitted to its rows, they cover
-  every row. That the texts that were numbers before still read the same is only tested.
-- **A commit saves one catalog, which has each table's bounds and names files with just its rows,** in
-  order, however they were merged. It writes over no file that its tables name, and only removes a
-  file of rows after saving a catalog that doesn't name it. The catalog reads back as it was saved.
-- **`UPDATE` and `DELETE` change just the rows that pass their condition.** An update's formulas read
-  the row as it was.
-- **A command commits at most once,** and only after all of it has run. One that changes a table
-  doesn't succeed without its commit.
-
-All the proofs take Stet's libraries at their word.
+- **A table from before skid read exponents gets bounds that cover its rows,** even where a text such
+  as `1e3` has since become a number. That the texts that were already numbers still read the same is
+  only tested.
+- **A commit saves each table's rows, in order, together with its bounds.** It does so by saving one
+  catalog, which names the files of rows, and reads back as it was saved.
+- **A commit spares the files that are in use.** It removes a file of rows only after saving a catalog
+  that doesn't name it, and it checks each time that it will write over none of its tables' files.
+  That check leaves out the old files of a table that the same command has updated, deleted from or
+  dropped, so sparing those is only tested.
+- **An `UPDATE` or a `DELETE` that succeeds changes just the rows that pass its condition.** An
+  update's formulas read the row as it was. That a formula which fails stops it is only tested.
+- **A command commits at most once,** and not if one of its statements has failed. No statement runs
+  after the commit, and a command that changes a table doesn't succeed without one.
 
 ## What's only tested or checked as it runs
 - Every row is checked against the stored bounds when it's read, and every file against a checksum.
-  Each commit checks that the catalog's next file isn't one that its tables name.
 - Parsing, names and types, putting a statement's clauses together, CSV, sorting, `LIMIT` after
-  sorting or groups, which of several failures is named, what the other comparisons and functions
-  mean, and what the operators do with NULL are tested.
+  sorting or groups, which of several failures is named, what the comparisons and functions mean,
+  and what the operators do with NULL are tested.
   So are the refusals in a query with groups, and matching its formulas to its keys and summaries.
   test/model.py compares random queries' answers, with and without groups or a `LIMIT`, with those
   of a model that shares no code with the program.
