@@ -1,8 +1,8 @@
 // These tests run the real main on a simulated machine.
 import sim
 import server/scenarios {
-  CommandResult, check_all_or_nothing, check_concurrent, main_host, read_file_bytes, run_command,
-  start_command, write_file,
+  CommandResult, check_all_or_nothing, check_concurrent, main_host, read_file, read_file_bytes,
+  run_command, start_command, write_file,
 }
 
 const setup = """
@@ -1078,5 +1078,17 @@ test "a plan's last line says whether it stops at the LIMIT" with scenarios {
           4. limit to 5 rows
         """)
     expect plan_has("select count(*) from log limit 1", "4. limit to 1 row")
+  })
+}
+
+test "a CSV file in the database's folder is still there after it's loaded" with scenarios {
+  // The first is the name that the next file of rows would have.
+  path = each("db/3.rows", "db/2024.rows")
+  with_database(() => {
+    text = "name,mass\nbus,12000\n"
+    write_file(path, text)
+    expect run_command("load db cars {path}") == printed("inserted 1 row")
+    expect read_file(path) == text
+    expect csv_of("select name from cars") == "name\ntruck\nsedan\nbus\n"
   })
 }
