@@ -1,3 +1,4 @@
+import file_details
 import system { FakeDisk }
 import ./number
 import ./tables { Column }
@@ -110,4 +111,103 @@ test "a commit goes to the database that was opened, even if another has taken i
   store.commit()
   expect saved_rows() == [row_of(8)]
   expect saved_rows("moved") == [row_of(7)]
+}
+
+// Most of these are names that skid gives, or look like them.
+table Named    | file: Str {
+  first        | "1.rows"
+  second       | "2.rows"
+  third        | "3.rows"
+  year         | "2024.rows"
+  padded       | "02.rows"
+  backup       | "2.rows.bak"
+  others_save  | ".runs.csv.f9928605e9a2ddd8.saving~"
+  backups_save | ".catalog.bak.f9928605e9a2ddd8.saving~"
+  others_tree  | ".partial-tree-of-site"
+}
+
+type Belonging = csv | empty | unreadable | folder | link_to_rows | broken_link | pipe
+
+type Event =
+  | keep(Named, Belonging)
+  | insert(u8)
+  | damage_and_replace(Belonging)
+  | crash_before_catalog
+  | crash_before_removing
+
+fn plant(name: Str, belonging: Belonging) {
+  path: Path = "db/{name}"
+  match belonging {
+    :csv => io.save(path, "n\n7\n")
+    :empty => io.save(path, "")
+    :unreadable => {
+      io.save(path, "n\n7\n")
+      file_details.chmod(path, 0)
+    }
+    :folder => io.make_folders(path)
+    :link_to_rows => {
+      io.save("copy.rows", bytes.encode(SavedRows { rows: [row_of(7)] }))
+      file_details.make_symlink("../copy.rows", path)
+    }
+    :broken_link => file_details.make_symlink("nowhere", path)
+    :pipe => file_details.make_pipe(path, 0o600)
+  }
+}
+
+fn stat_of(name: Str) -> io.Stat? { io.Folder.open_to_read("db").stat(name) }
+
+fn files_of_rows() -> List<Text> {
+  open("db", :read).tables[0].entry.segments.map(segment => name_of(segment.file))
+}
+
+fn empty_the_table() {
+  var store = open("db", :write)
+  store.tables[0] = tables.create("t", store.tables[0].entry.columns)
+  store.commit()
+}
+
+test "a commit leaves just the user's files, as they were, and those that hold the rows" (
+  events: List<Event>,
+) {
+  make_table()
+  var mine = Map<Text, io.Stat?>(), rows = List<Row>()
+  for event in events {
+    match event {
+      :keep(named, belonging) => if stat_of(named.file) is none {
+        plant(named.file, belonging)
+        mine[named.file] = stat_of(named.file)
+      }
+      :insert(n) => {
+        add([n])
+        rows.push(row_of(n))
+      }
+      :damage_and_replace(belonging) => {
+        for name in files_of_rows() {
+          io.remove("db/{name}")
+          plant(name, belonging)
+
+          // Any other file in that place can't be told from a damaged one.
+          if belonging is not :csv | :empty | :unreadable { mine[name] = stat_of(name) }
+        }
+
+        empty_the_table()
+        rows = []
+      }
+      :crash_before_catalog | :crash_before_removing => {
+        before = (files_of_rows() + ["catalog"]).map(name => (name, io.read("db/{name}")))
+        add([1])
+        if event is :crash_before_removing { rows.push(row_of(1)) }
+        for (name, contents) in before {
+          if name != "catalog" or event is :crash_before_catalog { io.save("db/{name}", contents) }
+        }
+
+        add([2])
+        rows.push(row_of(2))
+      }
+    }
+
+    for name, stat in mine { expect stat_of(name) == stat }
+    expect io.list_names("db") == (mine.keys() + files_of_rows() + ["catalog"]).sorted()
+    expect saved_rows() == rows
+  }
 }
