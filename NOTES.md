@@ -23,6 +23,8 @@ None.
     all of them if there are fewer.
 11. Unless a query sorts or has groups, I don't wait for the pairs of rows that come after the last
     row I asked for.
+12. skid never removes or changes a file of mine, short of the limit that README.md gives, and never
+    takes its contents for a table's rows.
 
 ## Other rules
 - A number has up to 14 digits before its point and 12 after it. Sums and differences are exact. A

@@ -72,6 +72,15 @@ UPDATE t SET name = value, … [WHERE cond]     DELETE FROM t [WHERE cond]
 ## Limits
 - **Don't copy files over a database while a command is running.** That isn't supported, and can
   leave the database damaged. Replacing the whole folder is safe.
+- **You can keep your own files in a database's folder, unless they pass for skid's.** A file passes
+  if it has one of skid's names, and skid could have left it there:
+  - under a name like `7.rows`, a file that begins as skid's files of rows do, such as a copy of one;
+  - in place of a file that the database is using, any file, since skid's may be damaged;
+  - under a hidden name like `.7.rows.….saving~` or `.catalog.….saving~`, any file, since a crash
+    may leave anything there.
+
+  A write removes such a file once no table needs it, and leaves all others. So if a crash leaves an
+  old file of rows whose first three bytes are damaged too, that stays.
 - A query holds its tables and its answer in memory. A million rows of five columns take about 200
   MB to read, and up to 600 MB to load, update or print.
 - A query with groups also holds every joined row that passes `WHERE`, even to count them. Two
@@ -157,6 +166,8 @@ script runs every statement, and that `INSERT` and `load` add every row, are onl
   that doesn't name it, and it checks each time that it will write over none of its tables' files.
   That check leaves out the old files of a table that the same command has updated, deleted from or
   dropped, so sparing those is only tested.
+- **A commit only writes over or removes a file that it has found to be skid's,** apart from the
+  catalog. Telling skid's files from yours is only tested.
 - **An `UPDATE` or a `DELETE` that succeeds changes just the rows that pass its condition.** An
   update's formulas read the row as it was. That a formula which fails stops it is only tested.
 - **A command commits at most once,** and not if one of its statements has failed. No statement runs

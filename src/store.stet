@@ -3,6 +3,8 @@
 //
 // A commit writes new segments, and then replaces the catalog. Nothing refers to the new rows until
 // that one rename, and the same rename brings their bounds, so a crash can't part the two.
+//
+// The user may keep files in the folder too, under any name. `Store.is_own` tells them apart.
 import bytes { Bytes }
 import crc
 import file_trees
@@ -23,6 +25,9 @@ Catalog is Bytes { is_saved = true }
 data SavedRows { rows: List<Row> }
 SavedRows is Bytes { is_saved = true }
 
+// How every SavedRows begins once it's encoded. No UTF-8 text begins so.
+const segment_mark: [u8] = [0x81, 0xaf, 0x99]
+
 pub table Problem | message: Str {
   no_database     | "there's no database here. To make one, use init"
   folder_in_use   | "the folder isn't empty"
@@ -39,6 +44,7 @@ pub type Store {
   lock: io.Lock,
   access: Access,
   next_file: Size,
+  listed_files: Set<Int>,  // The segments that the catalog named when it was opened.
   pub tables: List<Table>,
 }
 
@@ -66,8 +72,13 @@ pub fn open(path: Path, access: Access) -> Store {
     lock,
     access,
     next_file: catalog.next_file,
+    listed_files: catalog.files(),
     tables: catalog.entries.map(entry => tables.from_entry(entry)),
   }
+}
+
+fn Catalog.files(self) -> Set<Int> {
+  Set.of(@entries.flat_map(entry => entry.segments.map(segment => Int(segment.file))))
 }
 
 fn open_folder(path: Path, access: Access) -> io.Folder {
@@ -188,13 +199,23 @@ fn Store.read_segment(self, segment: Segment, entry: Entry) -> List<Row> {
 fn Store.write_segment(self, file: Size, rows: [Row]) -> Segment {
   claim if succeeds { result.file == file and result.row_count == rows.size }
   claim if succeeds {
-    any io.Folder.save(_, name, written, _, is_durable) returned _ {
+    (any io.Folder.save(_, name, written, _, is_durable) returned _ {
       name == name_of(file) and is_file_of(written, result, rows) and is_durable
-    }
+    })
+      or any io.Folder.save_new(_, name, written, _, is_durable) returned _ {
+        name == name_of(file) and is_file_of(written, result, rows) and is_durable
+      }
   }
 
   contents = bytes.encode(SavedRows { rows })
-  @folder.save(name_of(file), contents)
+
+  // A crash may have left a segment there. Any other file is spared, even if it has only just come.
+  if @is_own(name_of(file)) {
+    @folder.save(name_of(file), contents)
+  } else {
+    @folder.save_new(name_of(file), contents)
+  }
+
   Segment { file, row_count: rows.size, checksum: crc.crc32c(0, contents) }
 }
 
@@ -229,7 +250,24 @@ pub fn Store.commit(take self) {
   require @access is :write
 
   // Nothing is reached by a path, which may lead to another database by now.
-  claim never uses files except [io.Folder.read, io.Folder.save, io.Folder.list, io.Folder.remove]
+  claim never uses files except [
+    io.Folder.read,
+    io.Folder.save,
+    io.Folder.save_new,
+    io.Folder.list_names,
+    io.Folder.remove,
+    io.Folder.exists,
+    io.Folder.stat,
+    io.Folder.open,
+    io.File.read_exact,
+  ]
+
+  // Apart from the catalog, no file is written over or removed until it's been found to be skid's.
+  claim before io.Folder.save(_, name, _, _, _) {
+    name == catalog_name or Store.is_own(_, name) returned true
+  }
+
+  claim before io.Folder.remove(_, name, _) { Store.is_own(_, name) returned true }
 
   // One catalog brings every table's rows together with its bounds, once they've been written.
   claim if succeeds { save_catalog returned _ }
@@ -320,6 +358,7 @@ fn Store.save_rows(self, table: Table, edit next_file: Size) -> Entry {
       }
     }
 
+    while @folder.exists(name_of(next_file)) and not @is_own(name_of(next_file)) { next_file += 1 }
     entry.segments.push(@write_segment(next_file, chunk))
     next_file += 1
   }
@@ -329,20 +368,51 @@ fn Store.save_rows(self, table: Table, edit next_file: Size) -> Entry {
 
 // Removes the segments that were replaced, and whatever a crash left behind.
 fn Store.remove_unused_files(self, catalog: Catalog) {
-  used = Set.of(catalog.entries.flat_map(entry => entry.segments.map(segment => Int(segment.file))))
-  for found in @folder.list() {
-    if found.name.strip_suffix(segment_suffix)?.parse_digits(10) is some(file) {
+  used = catalog.files()
+  for name in @folder.list_names() {
+    if file_named(name) is some(file) {
       if not used.has(file) { @remove_segment(file) }
-    } else if found.stat.kind is :file and file_trees.is_unfinished(found.name) {
+    } else {
       // The lock keeps other commands out, so none of them is still saving this.
-      @folder.remove(found.name, durable: false)
+      @remove_if_own(name)
     }
   }
 }
 
-fn Store.remove_segment(self, file: Int) { @folder.remove(name_of(file), durable: false) }
+fn Store.remove_segment(self, file: Int) { @remove_if_own(name_of(file)) }
+
+fn Store.remove_if_own(self, name: Str) {
+  if @is_own(name) { @folder.remove(name, durable: false) }
+}
+
+// Whether this is a segment or an unfinished save, and not a file of the user's. A segment that the
+// catalog named may be damaged, and a power cut may leave anything in an unfinished save, so the
+// contents of those two don't count.
+fn Store.is_own(self, name: Str) -> Bool {
+  file = file_named(name) else return is_unfinished_save(name) and @is_plain_file(name)
+  @is_plain_file(name) and (@listed_files.has(file) or @has_segment_mark(name))
+}
+
+fn Store.is_plain_file(self, name: Str) -> Bool { @folder.stat(name)?.kind == :file }
+
+fn Store.has_segment_mark(self, name: Str) -> Bool {
+  file = @folder.open(name) catch io.Error { reason: :denied | :missing, .. } { return false }
+  file.read_exact(0, segment_mark.size) is some(start) and start == segment_mark
+}
+
+// Until it's finished, a save of NAME is called .NAME.HASH.saving~. Other programs use such names
+// for their own files.
+fn is_unfinished_save(name: Str) -> Bool {
+  (target, _) = name.trim_prefix(".").trim_suffix(".saving~").cut_last('.')
+  file_trees.is_unfinished(name) and (target == catalog_name or file_named(target) is not none)
+}
 
 fn name_of(file: Int) -> Text { "{file}{segment_suffix}" }
+
+fn file_named(name: Str) -> Int? {
+  file = try name.strip_suffix(segment_suffix)?.parse_digits(10)
+  if name_of(file) == name { file } else { none }
+}
 
 fn save_catalog(folder: io.Folder, catalog: Catalog) {
   // What's saved lasts, and is what the next command will read.

@@ -52,12 +52,22 @@ test "small inserts leave few files" {
 
 test "a commit removes what a crash left behind, and leaves the user's files" {
   make_table()
-  for name in ["9.rows", ".catalog.f9928605e9a2ddd8.saving~", "runs.csv"] {
-    io.save("db/{name}", "x")
+  io.save("db/9.rows", bytes.encode(SavedRows { rows: [row_of(9)] }))
+  for name in [
+    ".9.rows.a4e990ff6765083b.saving~",
+    ".catalog.f9928605e9a2ddd8.saving~",
+    ".catalog.f9928605e9a2ddd8-2.saving~",
+    "runs.csv",
+  ] {
+    Fs.files["db/{name}"] = ['x']
   }
 
   add([3])
   expect io.list_names("db") == ["1.rows", "catalog", "runs.csv"]
+}
+
+test "every file of rows begins with the mark" (rows: List<Row>) {
+  expect bytes.encode(SavedRows { rows }).starts_with(segment_mark)
 }
 
 test "a change to any byte is reported" {
