@@ -2,6 +2,7 @@
 part proofs/execute
 
 import ./expr { Expr, Fault, any_fails, values_of }
+import ./frame { Frame }
 import ./outcome {
   Outcome, are_enough, fails_within, failure, first_lines, followed_by, giving, in_turn,
 }
@@ -76,19 +77,19 @@ pub fn run(plan: Plan, tables: [List<Row>], limit: Size? = none) -> List<Row> {
   proof stages.each_is_sound(staged.opening, staged.joins)
   proof stages.without_joins([], staged.opening, [])
   proof nothing_follows(plan, staged, tables, 0, [])
-  var slots = Row(), results = List<Row>()
+  var start = frame.of([]), results = List<Row>()
   var indexes = List<Index?>.filled(tables.size, none)
-  if limit != 0 and run_steps(staged.opening, edit slots) {
+  if limit != 0 and run_steps(staged.opening, edit start) {
     joining = Run {
       joins: staged.joins,
       outputs: plan.outputs,
       tables,
       limit,
-      constants: proof_only(slots),
+      constants: proof_only(start.slots()),
     }
 
     proof follows_plan(joining, plan, staged, 0, [])
-    joining.join(0, edit indexes, edit slots, edit results)
+    joining.join(0, edit indexes, start, edit results)
   }
 
   results
@@ -104,19 +105,22 @@ pub fn limit_gives_first_lines(plan: Plan, tables: [List<Row>], count: Size) -> 
 }
 
 // `indexes` starts with this join's.
-fn Run.join(self, at: Size, edit indexes: [Index?], edit slots: Row, edit results: List<Row>) {
+fn Run.join(self, at: Size, edit indexes: [Index?], outer: Frame, edit results: List<Row>) {
+  require outer.size() <= Size.max_items()  // An index is only known to serve what fits in a list.
+
+  spec slots = outer.slots()
   proved require reach(self, at, slots) and are_current(self, at, indexes)
   proved require not are_enough(results, @limit)
 
-  spec so_far = followed_by(giving(old results), outcome_from(self, at, old slots))
+  spec so_far = followed_by(giving(old results), outcome_from(self, at, slots))
   claim fails == fails_within(so_far, @limit)
   claim if succeeds { results == first_lines(so_far.lines, @limit) }
-  claim if succeeds { slots == old slots and are_current(self, at, indexes) }
+  claim if succeeds { are_current(self, at, indexes) }
 
-  stage = @joins.get(at) else return results.push(evaluate_all(@outputs, slots))
+  stage = @joins.get(at) else return results.push(evaluate_all(@outputs, outer))
   proof joins_whole_table(self, at, slots)
   if stage.on_table.is_empty() and stage.keys.is_empty() {
-    return @join_rows(at, @tables[at], edit indexes[1..], edit slots, edit results)
+    return @join_rows(at, @tables[at], edit indexes[1..], outer, edit results)
   }
 
   proof lookup_loses_nothing(self, at, @tables[at], slots)
@@ -125,19 +129,25 @@ fn Run.join(self, at: Size, edit indexes: [Index?], edit slots: Row, edit result
   // table's own steps either, and they may be ones that fail.
   if indexes[0] is none {
     if @limit is not none {
-      indexes[0] = @join_and_index(at, edit indexes[1..], edit slots, edit results)
+      indexes[0] = @join_and_index(at, edit indexes[1..], outer, edit results)
       return
     }
 
-    index = make_index(stage, @tables[at], edit slots)
+    index = make_index(stage, @tables[at], outer)
     proof serves_all(self, at, index, slots)
     indexes[0] = index
   }
 
-  if indexes[0] is some(index)
-      and index.get(stage.keys.map(key => slots[key.outer])) is some(rows) {
-    @join_rows(at, rows, edit indexes[1..], edit slots, edit results)
+  if indexes[0] is some(index) and index.get(wanted_by(outer, stage)) is some(rows) {
+    @join_rows(at, rows, edit indexes[1..], outer, edit results)
   }
+}
+
+// The values that a row looks up in a joined table's index.
+fn wanted_by(outer: Frame, stage: Stage) -> Row {
+  claim result == outer_values(stage.keys, outer.slots())
+
+  stage.keys.map(key => copy outer.get(key.outer))
 }
 
 // A join by key calls this for each row, often with one match, so the call would show.
@@ -146,29 +156,30 @@ inline fn Run.join_rows(
   at: Size,
   rows: [Row],
   edit later: [Index?],
-  edit slots: Row,
+  outer: Frame,
   edit results: List<Row>,
 ) {
+  spec slots = outer.slots()
   proved require at < @joins.size and reach(self, at, slots) and fill(self, at, rows)
   proved require are_current(self, at + 1, later) and not are_enough(results, @limit)
 
   spec steps = @joins[at].on_pairs
-  spec so_far = followed_by(giving(old results), outcome_with(self, at, steps, rows, old slots))
+  spec so_far = followed_by(giving(old results), outcome_with(self, at, steps, rows, slots))
   claim fails == fails_within(so_far, @limit)
   claim if succeeds { results == first_lines(so_far.lines, @limit) }
-  claim if succeeds { slots == old slots and are_current(self, at + 1, later) }
+  claim if succeeds { are_current(self, at + 1, later) }
 
   stage = @joins[at]
+  var pair = outer.joined_to([])
   for done, row in rows {
-    invariant slots == old slots and are_current(self, at + 1, later)
+    invariant pair.earlier_slots() == slots and are_current(self, at + 1, later)
     invariant not are_enough(results, @limit)
     invariant giving(results)
       == followed_by(giving(old results), outcome_with(self, at, steps, rows[..done], slots))
 
     proof starts_with_rows(self, at, steps, rows, slots, done + 1)
-    slots.extend(row)
-    if run_steps(stage.on_pairs, edit slots) { @join(at + 1, edit later, edit slots, edit results) }
-    slots.truncate(stage.outer.size)
+    pair.start_again(row)
+    if run_steps(stage.on_pairs, edit pair) { @join(at + 1, edit later, pair, edit results) }
     if results.size == @limit { return }
   }
 }
@@ -179,25 +190,25 @@ fn Run.join_and_index(
   self,
   at: Size,
   edit later: [Index?],
-  edit slots: Row,
+  outer: Frame,
   edit results: List<Row>,
 ) -> Index? {
+  spec slots = outer.slots()
   proved require at < @joins.size and reach(self, at, slots)
   proved require are_current(self, at + 1, later) and not are_enough(results, @limit)
 
   spec steps = steps_of(@joins[at])
-  spec so_far =
-    followed_by(giving(old results), outcome_with(self, at, steps, @tables[at], old slots))
+  spec so_far = followed_by(giving(old results), outcome_with(self, at, steps, @tables[at], slots))
   claim fails == fails_within(so_far, @limit)
   claim if succeeds { results == first_lines(so_far.lines, @limit) }
-  claim if succeeds { slots == old slots and are_current(self, at + 1, later) }
+  claim if succeeds { are_current(self, at + 1, later) }
   claim if succeeds and result is some(made) { serves(self, at, made) }
 
   stage = @joins[at]
-  wanted = stage.keys.map(key => slots[key.outer])
+  wanted = wanted_by(outer, stage)
   var index = Index()
   for done, row in @tables[at] {
-    invariant slots == old slots and are_current(self, at + 1, later)
+    invariant are_current(self, at + 1, later)
     invariant is_index(index, stage, @tables[at][..done], slots)
     invariant not are_enough(results, @limit)
     invariant giving(results)
@@ -205,10 +216,8 @@ fn Run.join_and_index(
 
     proof starts_with_rows(self, at, steps, @tables[at], slots, done + 1)
     proof stages.lookup_is_faithful(stage, slots, row)
-    (values, cells) = entry_for(stage, row, edit slots) else continue
-    if values == wanted {
-      @join_rows(at, [cells], edit later, edit slots, edit results)
-    }
+    (values, cells) = entry_for(stage, row, outer) else continue
+    if values == wanted { @join_rows(at, [cells], edit later, outer, edit results) }
 
     if results.size == @limit { return none }
     index.get_or_insert(values, []).push(cells)
@@ -224,16 +233,16 @@ spec fn is_index(index: Index, stage: Stage, rows: [Row], slots: [Value]) -> Boo
   }
 }
 
-fn make_index(stage: Stage, rows: [Row], edit slots: Row) -> Index {
-  require slots.size == stage.outer.size
-  claim fails == fails_on_table(stage, rows, old slots)
-  claim if succeeds { slots == old slots and is_index(result, stage, rows, slots) }
+fn make_index(stage: Stage, rows: [Row], outer: Frame) -> Index {
+  require outer.size() == stage.outer.size
+  claim fails == fails_on_table(stage, rows, outer.slots())
+  claim if succeeds { is_index(result, stage, rows, outer.slots()) }
 
   var index = Index()
   for at, row in rows {
-    invariant slots == old slots and is_index(index, stage, rows[..at], slots)
+    invariant is_index(index, stage, rows[..at], outer.slots())
 
-    (values, cells) = entry_for(stage, row, edit slots) else continue
+    (values, cells) = entry_for(stage, row, outer) else continue
     index.get_or_insert(values, []).push(cells)
   }
 
@@ -242,10 +251,9 @@ fn make_index(stage: Stage, rows: [Row], edit slots: Row) -> Index {
 
 // Runs a table's own steps on one of its rows. If the row could match another, returns the values
 // of its keys, and its cells with the slots that those steps added.
-fn entry_for(stage: Stage, row: Row, edit slots: Row) -> (Row, Row)? {
-  require slots.size == stage.outer.size
-  claim if succeeds { slots == old slots }
-  claim match after(stage.on_table, old slots + row) {
+fn entry_for(stage: Stage, row: Row, outer: Frame) -> (Row, Row)? {
+  require outer.size() == stage.outer.size
+  claim match after(stage.on_table, outer.slots() + row) {
     :running(next) => succeeds
       and if result is some((values, cells)) {
         is_found_by(values, stage.keys, next) and cells == next[stage.outer.size..]
@@ -256,64 +264,64 @@ fn entry_for(stage: Stage, row: Row, edit slots: Row) -> (Row, Row)? {
     :failed => fails
   }
 
-  slots.extend(row)
-  if run_steps(stage.on_table, edit slots) {
-    values = stage.keys.map(key => slots[key.inner])
+  var pair = outer.joined_to(row)
+  if not run_steps(stage.on_table, edit pair) { return none }
+  values = stage.keys.map(key => copy pair.get(key.inner))
 
-    // NULL is equal to nothing, not even NULL.
-    if not values.has(:null) { return (values, slots.split_off(stage.outer.size)) }
-  }
-
-  slots.truncate(stage.outer.size)
-  none
+  // NULL is equal to nothing, not even NULL.
+  if values.has(:null) { none } else { (values, pair.copy_from(stage.outer.size)) }
 }
 
 // Returns whether the row gets through all the steps.
-fn run_steps(steps: [Step], edit slots: Row) -> Bool {
-  claim match after(steps, old slots) {
-    :running(next) => succeeds and result and slots == next
+fn run_steps(steps: [Step], edit row: Frame) -> Bool {
+  spec start = (old row).slots()
+  claim match after(steps, start) {
+    :running(next) => succeeds and result and row.slots() == next
     :dropped => succeeds and not result
     :failed => fails
   }
 
-  claim (old slots).is_prefix_of(slots)
+  claim row.earlier_slots() == (old row).earlier_slots()
 
   for at, step in steps {
-    invariant after(steps[..at], old slots) == :running(slots)
+    invariant after(steps[..at], start) == :running(row.slots())
 
-    proof stages.after_both(steps[..at + 1], steps[at + 1..], old slots)
-    goes_on = run_step(step, edit slots) catch fault { fail Stopped { fault, step, slots } }
+    proof stages.after_both(steps[..at + 1], steps[at + 1..], start)
+    goes_on = run_step(step, edit row) catch fault {
+      fail Stopped { fault, step, slots: row.copy_from(0) }
+    }
+
     if not goes_on { return false }
   }
 
   true
 }
 
-fn run_step(step: Step, edit slots: Row) -> Bool {
+fn run_step(step: Step, edit row: Frame) -> Bool {
   // It does what the planner's claims take a step to do.
-  claim match progress_by(step, old slots, []) {
-    :running(next) => succeeds and result and slots == next
+  claim match progress_by(step, (old row).slots(), []) {
+    :running(next) => succeeds and result and row.slots() == next
     :dropped => succeeds and not result
     :failed => fails
   }
 
   match step {
     :join(_) => panic("a stage has no join among its steps")
-    :keep(condition) => condition.passes(slots)
+    :keep(condition) => condition.passes_in(row)
     :compute(expr) => {
-      slots.push(expr.evaluate(slots))
+      row.push(expr.evaluate_in(row))
       true
     }
   }
 }
 
-fn evaluate_all(outputs: [Expr], slots: [Value]) -> Row {
-  claim fails == any_fails(outputs, slots)
-  claim if succeeds { result == values_of(outputs, slots) }
+fn evaluate_all(outputs: [Expr], row: Frame) -> Row {
+  claim fails == any_fails(outputs, row.slots())
+  claim if succeeds { result == values_of(outputs, row.slots()) }
 
   outputs.map(output => {
-    output.evaluate(slots) catch fault {
-      fail Stopped { fault, step: :compute(output), slots: copy slots }
+    output.evaluate_in(row) catch fault {
+      fail Stopped { fault, step: :compute(output), slots: row.copy_from(0) }
     }
   })
 }

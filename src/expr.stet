@@ -4,6 +4,7 @@
 // it's pushed down to the comparisons as a query is read, which keeps the same rows as SQL does.
 part proofs/expr
 
+import ./frame { Frame }
 import ./number { Number, Places }
 import ./value { Order, Row, Value }
 
@@ -288,26 +289,48 @@ pub spec fn raises(expr: Expr, fault: Fault, row: [Value]) -> Bool {
 pub fn Expr.evaluate(self, row: [Value]) -> Value {
   claim if succeeds { value_of(self, row) == result } else { value_of(self, row) is none }
 
-  match self {
-    :constant(value) => value
-    :column(at) => row[at]
-    :unary(operator, a) => operator.apply(a.evaluate(row))
-    :binary(operator, a, b) => operator.apply(a.evaluate(row), b.evaluate(row))
-    :choice(when, a, b) => if when.passes(row) { a.evaluate(row) } else { b.evaluate(row) }
-    :fallback(a, b) => {
-      first = a.evaluate(row)
-      if first is :null { b.evaluate(row) } else { first }
-    }
-  }
+  @evaluate_in(frame.of(row))
 }
 
 pub fn Condition.passes(self, row: [Value]) -> Bool {
   claim if succeeds { truth_of(self, row) == result } else { truth_of(self, row) is none }
 
+  @passes_in(frame.of(row))
+}
+
+// Most operands are columns, and reading those without a call saves much of a join's time.
+pub inline fn Expr.evaluate_in(self, row: Frame) -> Value {
+  spec expected = value_of(self, row.slots())
+  claim if succeeds { expected == result } else { expected is none }
+
+  if self is :column(at) { row.get(at) } else { @work_out(row) }
+}
+
+fn Expr.work_out(self, row: Frame) -> Value {
+  spec expected = value_of(self, row.slots())
+  claim if succeeds { expected == result } else { expected is none }
+
   match self {
-    :compare(comparison, a, b) => comparison.passes(a.evaluate(row), b.evaluate(row))
-    :has_form(form, a) => form.passes(a.evaluate(row))
-    :both(a, b) => a.passes(row) and b.passes(row)
-    :either(a, b) => a.passes(row) or b.passes(row)
+    :constant(value) => value
+    :column(at) => row.get(at)
+    :unary(operator, a) => operator.apply(a.evaluate_in(row))
+    :binary(operator, a, b) => operator.apply(a.evaluate_in(row), b.evaluate_in(row))
+    :choice(when, a, b) => if when.passes_in(row) { a.evaluate_in(row) } else { b.evaluate_in(row) }
+    :fallback(a, b) => {
+      first = a.evaluate_in(row)
+      if first is :null { b.evaluate_in(row) } else { first }
+    }
+  }
+}
+
+pub fn Condition.passes_in(self, row: Frame) -> Bool {
+  spec expected = truth_of(self, row.slots())
+  claim if succeeds { expected == result } else { expected is none }
+
+  match self {
+    :compare(comparison, a, b) => comparison.passes(a.evaluate_in(row), b.evaluate_in(row))
+    :has_form(form, a) => form.passes(a.evaluate_in(row))
+    :both(a, b) => a.passes_in(row) and b.passes_in(row)
+    :either(a, b) => a.passes_in(row) or b.passes_in(row)
   }
 }
