@@ -83,8 +83,9 @@ UPDATE t SET name = value, … [WHERE cond]     DELETE FROM t [WHERE cond]
   old file of rows whose first three bytes are damaged too, that stays.
 - A query holds its tables and its answer in memory. A million rows of five columns take about 200
   MB to read, and up to 600 MB to load, update or print.
-- A query with groups also holds every joined row that passes `WHERE`, even to count them. Two
-  million rows of six columns take about 1 GB, and 3 s whether in ten groups or a million.
+- A query with groups also holds the keys and the summarized columns of every joined row that passes
+  `WHERE`. Two million rows of six columns take about 1 GB, and 3 s whether in ten groups or a
+  million. If a formula inside a summary fails, the join is run once more to find its whole row.
 - `HAVING` always runs in the order that it's written. The plan doesn't work out what it says about
   single rows, so `AVG(dist / dt)` behind `HAVING MIN(dt) > 0` is marked `MAY`, though it's guarded.
   A `SUM` is judged as if one group had every pairing of the tables' rows.

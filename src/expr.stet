@@ -154,6 +154,18 @@ pub fn Condition.operands(self) -> List<Expr> {
   }
 }
 
+pub fn columns_in(exprs: [Expr]) -> Set<Size> {
+  var found = Set<Size>()
+  add_columns(exprs, edit found)
+  found
+}
+
+fn add_columns(exprs: [Expr], edit found: Set<Size>) {
+  for expr in exprs {
+    if expr is :column(at) { found.add(at) } else { add_columns(expr.parts(), edit found) }
+  }
+}
+
 // Whether an expression uses none of the columns in `from..to`.
 pub spec fn avoids(expr: Expr, from: Int, to: Int) -> Bool {
   match expr {

@@ -1,8 +1,9 @@
 // GROUP BY and HAVING. These follow a query that gives a line for each row that passes WHERE, with
-// the row's cells and then its keys. They always run as they're written.
-import ./expr { Condition, Expr, Fault }
+// the cells that are summarized and then the keys. They always run as they're written.
+import ./expr { Condition, Expr, Fault, columns_in, is_in_scope, value_of }
 import ./group { FailedSummary, Group, outcomes, truth_in, value_in }
 import ./plan { Step }
+import ./slots { are_filled, first_columns, of_expr }
 import ./summary { Summary }
 import ./value { Row, Value }
 
@@ -17,6 +18,33 @@ pub data Grouping {
 // What each of a group's slots holds. The summaries count as columns after the query's own.
 pub fn Grouping.held(self) -> List<Expr> {
   @keys + List.filled_by(@summaries.size, at => Expr.column(@width + at))
+}
+
+// The columns that the summaries use. A group has no need of the others.
+pub fn Grouping.summarized(self) -> List<Expr> {
+  claim every column in result { is_in_scope(column, @width) }
+
+  used = columns_in(@summaries.map(summary => copy summary.operand))
+  first_columns(@width).filter(column => column is :column(at) and used.has(at))
+}
+
+// The same grouping, for rows that have just these columns.
+pub fn Grouping.narrowed_to(self, columns: [Expr]) -> Grouping {
+  claim identical(result, Grouping { ..self, width: columns.size, summaries: result.summaries })
+  claim result.summaries.size == @summaries.size and every at, summary in @summaries {
+    result.summaries[at].function == summary.function and every cells: Row, row: Row {
+      if are_filled(columns, cells, row) {
+        value_of(result.summaries[at].operand, cells) == value_of(summary.operand, row)
+      }
+    }
+  }
+
+  summaries = @summaries.map(summary => Summary {
+    ..summary,
+    operand: of_expr(summary.operand, columns) else panic("a column was left out"),
+  })
+
+  Grouping { ..self, width: columns.size, summaries }
 }
 
 // The parts that AND joins are kept apart, so that a plan can name just those that guard a step.

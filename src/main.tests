@@ -1092,3 +1092,22 @@ test "a CSV file in the database's folder is still there after it's loaded" with
     expect csv_of("select name from cars") == "name\ntruck\nsedan\nbus\n"
   })
 }
+
+test "a failure in a summary names the whole of its group's first failing row" with scenarios {
+  pairs = "from d join samples on n < 2 * run"
+  (query, row) = each(
+    ("select sum(1 / dt) {pairs}", "n = 0, run = 1, dist = 12, dt = 0, radar = 'n/a'"),
+    (
+      "select sum(1 / 0) {pairs} where n > 3",
+      "n = 4, run = 3, dist = 45.5, dt = 3.25, radar = '1.4e1'",
+    ),
+    (
+      "select sum(1 / dt) {pairs} group by radar, n + 1 having radar is null and n + 1 > 3",
+      "n = 3, run = 4, dist = 5, dt = 0, radar = NULL",
+    ),
+  )
+
+  with_measurements(() => {
+    expect sql(query, each("", "--as-written")).stderr.ends_with(", on the row with {row}\n")
+  })
+}

@@ -4,8 +4,9 @@ import ./expr { Expr, is_in_scope }
 import ./formula { Formula }
 import ./grouping { Grouping }
 import ./number
+import ./origin
 import ./plan { Plan, Step, is_faithful }
-import ./query { Query }
+import ./query { Query, are_stored }
 import ./report
 import ./scope { Scope }
 import ./slots
@@ -176,7 +177,6 @@ fn Selection.add_output(edit self, scope: Scope, output: Output, heading: Text?)
   @outputs.push(output)
 }
 
-// The query gives whole rows, so that a failure in a summary can name its row.
 fn Selection.add_grouping(edit self, scope: Scope, keys: [Expr], having: Formula?) {
   proved require every key in keys { is_in_scope(key, @query.columns.size) }
 
@@ -186,7 +186,7 @@ fn Selection.add_grouping(edit self, scope: Scope, keys: [Expr], having: Formula
     summaries: scope.summaries,
   }
 
-  for at in 0..grouping.width { @query.add_output(:column(at)) }
+  for column in grouping.summarized() { @query.add_output(column) }
   for key in keys { @query.add_output(key) }
 
   held = grouping.held()
@@ -220,8 +220,8 @@ pub fn Selection.answer(self, db: Store, plan: Plan) -> List<Row> {
 
   var rows = @run_query(db, plan)
   if @grouping is some(grouping) {
-    rows = grouping.answer(rows) catch stopped {
-      fail Mistake { at: @at, message: @describe_group_failure(grouping, stopped) }
+    rows = grouping.narrowed_to(grouping.summarized()).answer(rows) catch stopped {
+      fail Mistake { at: @at, message: @describe_group_failure(db, plan, grouping, stopped) }
     }
   }
 
@@ -234,10 +234,17 @@ pub fn Selection.answer(self, db: Store, plan: Plan) -> List<Row> {
 fn Selection.run_query(self, db: Store, plan: Plan) -> List<Row> {
   proved require reads_from(@query, @tables, db.tables) and is_faithful(plan, @query)
 
-  tables = @tables.map(index => db.rows(db.tables[index]))
+  tables = @read(db)
   execute.run_query(@query, plan, tables, @stops_after()) catch stopped {
     fail Mistake { at: @at, message: @describe_failure(plan, stopped) }
   }
+}
+
+fn Selection.read(self, db: Store) -> List<List<Row>> {
+  proved require reads_from(@query, @tables, db.tables)
+  claim if succeeds { are_stored(@query, result) }
+
+  @tables.map(index => db.rows(db.tables[index]))
 }
 
 // NULL comes last, in either direction.
@@ -256,25 +263,23 @@ fn Selection.sorts_before(self, a: Row, b: Row) -> Bool {
 
 // Says what failed in the query's own terms, and on which row.
 fn Selection.describe_failure(self, plan: Plan, stopped: Stopped) -> Text {
-  var held = List<Expr>(), cells = Row()
-  for step in plan.steps {
-    if held.size == stopped.slots.size { break }
-    match step {
-      :join(source) => for at in source.start..source.end {
-        cells.push(stopped.slots[held.size])
-        held.push(:column(at))
-      }
-      :compute(expr) => held.push(slots.expanded_expr(expr, held))
-      :keep(_) => {}
-    }
-  }
-
-  "{stopped.fault.message} in {@spell_step(stopped.step, held)}{report.on_row(@labels, cells)}"
+  place = report.on_row(@labels, origin.of_failure(stopped, plan))
+  "{stopped.fault.message} in {@spell_step(stopped.step, origin.held_by(plan))}{place}"
 }
 
-fn Selection.describe_group_failure(self, groups: Grouping, stopped: grouping.Stopped) -> Text {
+fn Selection.describe_group_failure(
+  self,
+  db: Store,
+  plan: Plan,
+  groups: Grouping,
+  stopped: grouping.Stopped,
+) -> Text {
+  proved require reads_from(@query, @tables, db.tables) and is_faithful(plan, @query)
+
   place = match stopped.row {
-    some(row) => report.on_row(@labels, row)
+    // Any row with the same cells and keys would fail too, so this was the first of them.
+    some(cells) =>
+      report.on_row(@labels, origin.of_line(cells + stopped.key, @query, plan, @read(db)))
     none => report.in_group(groups.keys.map(key => spelling.of_expr(key, @labels)), stopped.key)
   }
 
