@@ -165,3 +165,58 @@ test "no kind of formula gets ahead of any kind of guard" {
     expect_plain_answer(joins, ["a.x * 100 + b.x * 10 + c.x"])
   }
 }
+
+// Each guard keeps its formula from failing on `rate_rows`. @ stands for a table's alias.
+const guarded_formulas: List<(Text, Text)> = [
+  ("@.x > 0", "@.y / @.x"),
+  ("@.x < 0", "@.y / @.x"),
+  ("@.x <> 0", "@.y / @.x"),
+  ("not @.x = 0", "coalesce(@.y / @.x, 0)"),
+  ("@.x between 3 and 50", "@.y / (@.x - 2)"),
+  ("abs(@.x) > 0.5", "@.y / abs(@.x)"),
+  ("(@.x < -1 or @.x > 1)", "case when @.y > 1 then 1 / @.x end"),
+  ("@.x > @.y", "@.y / @.x"),
+  ("@.x >= 0", "sqrt(@.x)"),
+  ("@.x < 99", "@.x * 1000000"),
+]
+
+fn rate_rows() -> List<Row> {
+  ["0", "-2.5", "2", "4", "4", "null", "80000000000000"].map(x => [cell(x), cell("3"), :null])
+}
+
+// How many keys each join has, and what it's left to do for each pair of rows.
+fn work_in_joins(conditions: [Text]) -> List<(Int, Int)> {
+  (query, _) = query_on(conditions.map(on => Joined { rows: rate_rows(), on }), ["1"])
+  stages.of(plan_for(query)).joins[1..].map(stage => {
+    (Int(stage.keys.size), cost_of_all(stage.on_pairs.flat_map(step => step.operands())))
+  })
+}
+
+test "a guard that reaches a formula through an = does as well as one on each side" {
+  (guard, formula) = each(guarded_formulas)
+  (on_a, on_b, on_c) =
+    (formula.replace("@", "a"), formula.replace("@", "b"), formula.replace("@", "c"))
+  shapes: List<List<Text>> = [
+    ["", "GUARD and a.x = b.x and {on_a} = {on_b}"],
+    ["", "b.x = a.x and {on_b} = {on_a} and GUARD"],
+    ["", "GUARD and a.x = b.x and {on_a} < {on_b}"],
+    ["", "a.x = b.x and GUARD and {on_a} > 0.1 and {on_b} < 9"],
+    ["", "GUARD and a.x = b.x", "c.x = b.x and {on_a} = {on_c} and {on_b} > 0.1"],
+    ["", "", "GUARD and a.x = b.x and a.x = c.x and {on_a} = {on_b} and {on_c} > 0.1"],
+  ]
+
+  for shape in shapes {
+    everywhere = ["a", "b", "c"][..shape.size].map(alias => guard.replace("@", alias))
+    fully_guarded = List.filled_by(shape.size, at => {
+      (everywhere[at..at + 1] + [shape[at].replace("GUARD", "1 = 1")])
+        .filter(part => part != "")
+        .join(" and ")
+    })
+
+    for side in everywhere[..2] {
+      conditions = shape.map(on => on.replace("GUARD", side))
+      expect work_in_joins(conditions) == work_in_joins(fully_guarded)
+      expect_plain_answer(conditions.map(on => Joined { rows: rate_rows(), on }), ["a.x", "b.x"])
+    }
+  }
+}
