@@ -34,6 +34,10 @@ None.
 - A query that fails as written may succeed when optimized. In `WHERE d / t > 5 AND t > 0`, the
   planner can run `t > 0` first. The answer then has just the rows that pass every condition.
   `--as-written` shows the failure.
+- An `=` between two tables' NUMBER columns gives each the other's range, whether that comes from a
+  guard or from the stored bounds. If that lets part of an `ON` or a `WHERE` run before the rows are
+  paired, the plan has a `keep` step for the range, and names that as the guard. It doesn't move a
+  selected value ahead of the join, where it would be worked out for rows that match nothing.
 - "As written" means from left to right, stopping early. Each `ON` runs at its join, then `WHERE`,
   and then the selected values. `AND` stops at the first part that isn't true, `OR` at the first
   that is, and `CASE` and `COALESCE` only work out the branch that they take. So a guard that meets

@@ -28,7 +28,8 @@ plan:
   5. output id, #1
 ```
 A line with no `Guard:` holds by the stored bounds alone. A step that can't be shown to be safe is
-marked `MAY`. It's never shared, and stays behind every join and condition written before it.
+marked `MAY`. It's never shared, and stays behind every join and condition written before it. In a
+join, the plan may add a guard that yours imply, such as `b.hz > 0` for `a.hz > 0 AND a.hz = b.hz`.
 
 ## Commands
 | Command | What it does |
@@ -91,7 +92,8 @@ UPDATE t SET name = value, … [WHERE cond]     DELETE FROM t [WHERE cond]
   A `SUM` is judged as if one group had every pairing of the tables' rows.
 - A join is quick if it has an `=` between the new table and the earlier ones, whose sides can't
   fail. Any other join tries every pair of rows, which takes over half a minute for 30,000 on each
-  side, unless it stops at a `LIMIT` first.
+  side, unless it stops at a `LIMIT` first. A guard on one table only helps the other's side if an
+  `=` between two NUMBER columns carries it there, so otherwise guard both.
 - A query that stops at its `LIMIT` still reads its tables whole. A join by key goes through all of
   the new table to find the first row's matches, unless those are already enough.
 - Only `--csv` tells NULL from the text `'NULL'`.
@@ -193,7 +195,8 @@ script runs every statement, and that `INSERT` and `load` add every row, are onl
 
 ## Where things are
 In src/, `facts` tracks ranges and forms, `draft` says which steps are safe, and `optimize` picks
-among them. `stages` splits them at the joins, and `execute` runs them. `risks` judges each risky
+among them, with the guards that `implied` finds. `stages` splits them at the joins, and `execute`
+runs them on rows that a `frame` borrows. `risks` judges each risky
 step, and `explain` prints that. `query`, `plan` and `outcome` state what agreeing means, and
 `execute.run_query` has the main claim. `grouping` splits that answer into groups, `group` works out
 formulas on one, `summary` and `statistics` give the summaries, and `summary_effect` and

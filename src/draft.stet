@@ -3,7 +3,10 @@
 import ./expr { Expr, is_in_scope, stays_in_scope, truth_of, value_of }
 import ./facts { Facts, hold }
 import ./plan { Plan, Step, agrees, joins_in, progress }
-import ./query { Query, fails_as_written, is_selected, is_stored, width_of }
+import ./query {
+  Query, fails_as_written, has_failing_filter, is_selected, is_stored, passes_all, stands_for,
+  width_of,
+}
 import ./slots { are_filled, has_column, hold_columns }
 import ./value { Row, Value }
 
@@ -15,6 +18,9 @@ pub type Draft {
   pub readonly is_kept: List<Bool>,    // Which of the query's filters have a step.
   pub readonly joined: Size = 0,       // How many of the query's tables have been joined.
   pub readonly width: Size = 0,        // How many of the query's columns have been joined.
+
+  // The tables that have been joined, with each filter written where its step is.
+  so_far: Query = query.empty(),
 }
   claim @is_kept.size == @query.filters.size
   claim @joined <= @query.sources.size and joins_in(@steps) == @query.sources[..@joined]
@@ -24,6 +30,27 @@ pub type Draft {
       is_on_track(@query, @steps, @held, @facts, @is_kept, @width, row)
     }
   }
+  claim @so_far.sources == @query.sources[..@joined] and @so_far.columns == @query.columns[..@width]
+  claim @so_far.outputs.size == 0
+  claim every row: Row { is_restated(@query, @so_far, @steps, @is_kept, row) }
+
+// `so_far` has the filters that have been kept, and only fails on a row if the steps do.
+spec fn is_restated(
+  query: Query,
+  so_far: Query,
+  steps: [Step],
+  is_kept: [Bool],
+  row: [Value],
+) -> Bool {
+  is_reached = so_far.columns.size <= row.size and passes_all(so_far, row)
+  passes_all(so_far, row) == (every i, filter in query.filters {
+    if is_kept.get(i) == true { truth_of(filter.condition, row) == true }
+  })
+    and (if has_failing_filter(so_far, row) and is_stored(query, row) {
+      progress(steps, row) is :failed
+    })
+    and if is_reached and is_stored(query, row) { progress(steps, row) is not :dropped }
+}
 
 spec fn is_on_track(
   query: Query,
@@ -67,6 +94,7 @@ pub fn Draft.join_next(edit self) {
   }
 
   @facts.add_all(stored_facts(@query, source.start, source.end))
+  @so_far.add_source(source.label, @query.columns[source.start..source.end])
   @joined += 1
   @width = source.end
   @steps.push(:join(source))
@@ -101,6 +129,7 @@ pub fn Draft.keep(edit self, index: Size) {
   condition = @query.filters[index].condition
   rewritten = slots.of_condition(condition, @held) else panic("may_keep found its columns")
   @facts.add_all(@facts.test(condition).if_passed)
+  @so_far.add_filter(condition)
   @is_kept[index] = true
   @steps.push(:keep(rewritten))
 }
@@ -118,6 +147,27 @@ pub fn Draft.compute(edit self, expr: Expr) {
   rewritten = slots.of_expr(expr, @held) else panic("may_compute found its columns")
   @held.push(expr)
   @steps.push(:compute(rewritten))
+}
+
+// The query as it would be written if its filters were where the draft has them. As written, that
+// only fails where the draft does, even if the draft has moved a guard ahead of a formula.
+pub fn Draft.restated(self) -> Query {
+  proved require @joined == @query.sources.size and not @is_kept.has(false)
+  claim stands_for(result, @query)
+  claim every row: Row {
+    if is_stored(@query, row) and has_failing_filter(result, row) {
+      progress(@steps, row) is :failed
+    }
+  }
+
+  var restated = copy @so_far
+  for at, output in @query.outputs {
+    invariant restated.outputs == @query.outputs[..at]
+
+    restated.add_output(output)
+  }
+
+  restated
 }
 
 // Returns none if a table or a filter has been left out.

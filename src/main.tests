@@ -1111,3 +1111,36 @@ test "a failure in a summary names the whole of its group's first failing row" w
     expect sql(query, each("", "--as-written")).stderr.ends_with(", on the row with {row}\n")
   })
 }
+
+const rates = """
+  create table s (n number, hz number); insert into s values (0, 0), (1, 1000), (2, 1000);
+  create table m (id number, n number, hz text);
+  insert into m values
+    (1, 10, '100'), (2, 10, 'n/a'), (3, 10, '0'), (4, 20, '200'), (5, 10, '100'), (6, null, '100'),
+    (7, 10, null)
+  """
+
+test "a guard on one side of an = is given to the other, and the plan names it" with scenarios {
+  guard = each("a.hz > 0", "b.hz <> 0", "b.hz between 1 and 2000")
+  with_database(() => {
+    expect sql(rates).exit_code == 0
+    query = "select a.n from s a join s b on {guard} and a.hz = b.hz and a.n / a.hz = b.n / b.hz"
+    shown = sql(query).stdout
+    other = if guard.starts_with("a") { "b" } else { "a" }
+    expect shown.starts_with("a.n\n  1\n  2\n(2 rows)\n") and not shown.contains("MAY")
+    expect shown.contains(". join by looking up a.hz = b.hz AND #1 = #2\n")
+    expect shown.contains(". keep {other}.hz > 0\n") and shown.contains(". Guard: {other}.hz > 0\n")
+  })
+}
+
+test "a formula on a text still waits for the = that guards it" with scenarios {
+  with_database(() => {
+    expect sql(rates).exit_code == 0
+    expect csv_of("""
+      SELECT a.id AS a, b.id AS b FROM m a JOIN m b
+      ON a.hz IS NUMBER AND CAST(a.hz AS NUMBER) <> 0 AND a.hz = b.hz
+        AND a.n / CAST(a.hz AS NUMBER) = b.n / CAST(b.hz AS NUMBER)
+      """)
+      == "a,b\n1,1\n1,5\n4,4\n5,1\n5,5\n"
+  })
+}

@@ -1,6 +1,7 @@
 // Chooses the order of a plan's steps. Whether a step is allowed is for the draft to say.
 import ./draft { Draft }
 import ./expr { Condition, Expr, condition_stays_in_scope }
+import ./implied
 import ./plan { Plan, agrees, joins_in }
 import ./query { Query, is_stored }
 import ./slots
@@ -17,14 +18,33 @@ pub fn plan_for(query: Query) -> Plan {
   // The parser limits a formula's depth, and one whose cost overflowed wouldn't fit in memory.
   claim never panics except ["deep recursion", "deep values", cost_of, prelude.Slice.sum]
 
+  var draft = draft_for(query, query.outputs)
+
+  // A second draft starts from the first one's order, so that no guard falls back behind a formula
+  // that it kept from failing. It hoists no more of the outputs, since few rows may match.
+  if implied.with_guards(draft.restated()) is some(guarded) {
+    draft = draft_for(guarded, parts_held(draft, query.outputs))
+  }
+
+  share_all(edit draft, query.outputs)
+  draft.finish() else panic("the draft has every table and every filter")
+}
+
+// `hoistable` has the parts of the outputs that may be worked out ahead of a join.
+fn draft_for(query: Query, hoistable: [Expr]) -> Draft {
+  claim result.query == query and result.joined == query.sources.size
+
+  // After the last join, the first filter that's left is always allowed.
+  claim not result.is_kept.has(false)
+
   var draft = draft.start(query)
   keep_all_allowed(edit draft)
-  hoist_all(edit draft, none)
+  hoist_all(edit draft, hoistable, none)
   constant = draft.held.size
   for index in 0..query.sources.size {
     invariant draft.joined == index and draft.query == query and is_caught_up(draft)
 
-    if index > 0 { hoist_all(edit draft, none) }
+    if index > 0 { hoist_all(edit draft, hoistable, none) }
     outer = Outer { constant, size: draft.held.size }
     draft.join_next()
 
@@ -32,15 +52,23 @@ pub fn plan_for(query: Query) -> Plan {
     // then run those without trying every pair of rows.
     if index > 0 {
       keep_allowed(edit draft, condition => outer.is_unused_by(condition.operands()))
-      hoist_all(edit draft, outer)
+      hoist_all(edit draft, hoistable, outer)
       keep_allowed(edit draft, condition => outer.key_in(condition) is not none)
     }
 
     keep_all_allowed(edit draft)
   }
 
-  share_all(edit draft, query.outputs)
-  draft.finish() else panic("after the last join, the first filter that's left is always allowed")
+  draft
+}
+
+// The largest parts of these expressions that have slots.
+fn parts_held(draft: Draft, exprs: [Expr]) -> List<Expr> {
+  exprs.flat_map(expr => if is_free(draft, expr) {
+    [copy expr]
+  } else {
+    parts_held(draft, expr.parts())
+  })
 }
 
 // Whether each filter that's written before the next join has its step.
@@ -124,7 +152,7 @@ fn share_all(edit draft: Draft, exprs: [Expr]) {
   claim has_only_gained_slots(draft, old draft)
 
   var uses = Map<Expr, Int>()
-  for expr in work_left(draft) { count_uses(draft, expr, edit uses) }
+  for expr in work_left(draft, draft.query.outputs) { count_uses(draft, expr, edit uses) }
   for expr in exprs { share(edit draft, expr, uses, is_in_repeated: false) }
 }
 
@@ -150,10 +178,10 @@ fn share(edit draft: Draft, expr: Expr, uses: Map<Expr, Int>, is_in_repeated: Bo
 
 // Works out now whatever it can, so that it isn't done again for each pair of rows in a join. With
 // `avoiding`, that's only what doesn't use those slots.
-fn hoist_all(edit draft: Draft, avoiding: Outer?) {
+fn hoist_all(edit draft: Draft, outputs: [Expr], avoiding: Outer?) {
   claim has_only_gained_slots(draft, old draft)
 
-  for expr in work_left(draft) { hoist(edit draft, expr, avoiding) }
+  for expr in work_left(draft, outputs) { hoist(edit draft, expr, avoiding) }
 }
 
 fn hoist(edit draft: Draft, expr: Expr, avoiding: Outer?) {
@@ -176,9 +204,9 @@ fn is_free(draft: Draft, expr: Expr) -> Bool {
   expr is :constant(_) | :column(_) or draft.held.has(expr)
 }
 
-fn work_left(draft: Draft) -> List<Expr> {
+fn work_left(draft: Draft, outputs: [Expr]) -> List<Expr> {
   waiting_filters(draft).flat_map(index => draft.query.filters[index].condition.operands())
-    + draft.query.outputs
+    + outputs
 }
 
 fn waiting_filters(draft: Draft) -> List<Size> {

@@ -38,7 +38,25 @@ test "a filter that needs a guard moves along with it" {
 }
 
 test "a guard that comes by way of a join keeps its formula behind that join" {
-  expect steps_for("a.x = b.y and 1 / a.x < 1") == "a; b; a.x = b.y; 1 / a.x < 1; 1"
+  expect steps_for("a.x > b.y and 1 / a.x < 1") == "a; b; a.x > b.y; 1 / a.x < 1; 1"
+}
+
+test "what an = implies about one table guards a formula ahead of the join" {
+  expect steps_for("a.x = b.y and 1 / a.x < 1")
+    == "a; a.x <= 5; a.x > 0; 1 / a.x < 1; b; a.x = b.y; 1"
+}
+
+test "an implied guard doesn't have a selected value worked out for rows that may match nothing" {
+  expect steps_for("a.x = b.y and 1 / a.x < 1", "2 / a.x + 3 / a.y")
+    == "a; a.x <= 5; a.x > 0; 1 / a.x < 1; #4 = 3 / a.y; b; a.x = b.y; 2 / a.x + #4"
+}
+
+test "no guard is added unless it lets part of a filter go ahead of the pairing" {
+  expect steps_for("a.x = b.y") == "a; b; a.x = b.y; 1"
+  expect steps_for("a.x = b.y", "1 / a.x") == "a; b; a.x = b.y; 1 / a.x"
+  expect steps_for("a.x = b.y and b.x / a.x < 1") == "a; b; a.x = b.y; b.x / a.x < 1; 1"
+  expect steps_for("a.x = b.y and 1 / (a.x - 1) < 1")
+    == "a; #1 = a.x - 1; b; a.x = b.y; 1 / #1 < 1; 1"
 }
 
 test "a filter that may fail stays behind all that's written before it" {
@@ -219,4 +237,19 @@ test "a guard that reaches a formula through an = does as well as one on each si
       expect_plain_answer(conditions.map(on => Joined { rows: rate_rows(), on }), ["a.x", "b.x"])
     }
   }
+}
+
+// As written, each fails on a row where b.y is 0, which a later part of it excludes.
+test "an implied guard doesn't let a formula get ahead of a guard that's written too late" {
+  condition = each(
+    "a.x > 0 and a.x = b.x and 1 / a.x = 1 / b.x and 1 / b.y > 0 and b.y * a.y + 1 > 1",
+    "1 / a.x > 0 and 1 / b.y > 0 and a.x = b.x and a.y = b.y and b.x > 0 and a.y > 0",
+  )
+
+  rows: List<Row> =
+    [["0", "1"], ["1", "0"], ["1", "2"]].map(row => [cell(row[0]), cell(row[1]), :null])
+  (query, _) = query_on([Joined { rows, on: "" }, Joined { rows, on: condition }], ["b.y"])
+  expect implied.with_guards(draft_for(query, []).restated()) is not none
+  expect execute.run(plan.as_written(query), [rows, rows]) fails _
+  expect execute.run(plan_for(query), [rows, rows]) == [[cell("2")]]
 }

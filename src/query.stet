@@ -73,7 +73,7 @@ pub spec fn passes_first(query: Query, count: Int, row: [Value]) -> Bool {
   }
 }
 
-spec fn passes_all(query: Query, row: [Value]) -> Bool {
+pub spec fn passes_all(query: Query, row: [Value]) -> Bool {
   passes_first(query, query.filters.size, row)
 }
 
@@ -82,7 +82,7 @@ pub spec fn is_selected(query: Query, row: [Value]) -> Bool {
   row.size == query.columns.size and passes_all(query, row)
 }
 
-spec fn has_failing_filter(query: Query, row: [Value]) -> Bool {
+pub spec fn has_failing_filter(query: Query, row: [Value]) -> Bool {
   any i, filter in query.filters {
     filter.width <= row.size
       and passes_first(query, i, row)
@@ -94,6 +94,19 @@ spec fn has_failing_filter(query: Query, row: [Value]) -> Bool {
 // have been joined, and every filter that's written before it has passed.
 pub spec fn fails_as_written(query: Query, row: [Value]) -> Bool {
   has_failing_filter(query, row) or (is_selected(query, row) and any_fails(query.outputs, row))
+}
+
+// Whether one query has the same answer as another, and fails only where the other does.
+pub spec fn stands_for(query: Query, other: Query) -> Bool {
+  query.sources == other.sources
+    and query.columns == other.columns
+    and query.outputs == other.outputs
+    and every row: Row {
+      if is_stored(other, row) {
+        is_selected(query, row) == is_selected(other, row)
+          and if fails_as_written(query, row) { fails_as_written(other, row) }
+      }
+    }
 }
 
 // Whether the query fails on `row`, or on any that comes of joining these tables to it in turn.
