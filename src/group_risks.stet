@@ -4,9 +4,10 @@
 // WHERE as well as one in HAVING.
 part proofs/group_risks
 
+import ./bounds { Bounds }
 import ./draft
 import ./effect { Effect }
-import ./expr { Condition, Expr, raises, truth_of, value_of }
+import ./expr { Condition, Expr, columns_in, raises, truth_of, value_of }
 import ./facts { Facts, hold, is_bounded }
 import ./group { as_row, outcomes, truth_in, value_in }
 import ./grouping { Grouping, fails_on, passes_all }
@@ -87,7 +88,16 @@ spec fn are_stored(query: Query, rows: [Row]) -> Bool {
   every row in rows { row.size == query.columns.size and is_stored(query, row) }
 }
 
-data Review { grouping: Grouping, sizes: Sizes, stored: Facts, filters: List<Guard> }
+data Review {
+  grouping: Grouping,
+  sizes: Sizes,
+  stored: Facts,
+  filters: List<Guard>,
+
+  // What's known about a group's slots behind none of the filters, and behind all of them.
+  unfiltered: Facts = facts.none_yet(),
+  filtered: Facts = facts.none_yet(),
+}
 
 // Returns a list for each part of HAVING, and then one for the outputs.
 pub fn of(grouping: Grouping, query: Query, most_rows: Count) -> List<List<Ruling>> {
@@ -109,13 +119,18 @@ pub fn of(grouping: Grouping, query: Query, most_rows: Count) -> List<List<Rulin
     }
   }
 
-  review = Review {
+  var review = Review {
     grouping,
     sizes: Sizes { least: if grouping.keys.is_empty() { 0 } else { 1 }, most: most_rows },
     stored: draft.stored_facts(query, 0, query.columns.size),
     filters: query.filters.map(filter => Guard { condition: filter.condition, has_passed: true }),
   }
 
+  // An output that's just a slot has no step to judge.
+  formulas = grouping.outputs.filter(output => output is not :column(_))
+    + grouping.having.flat_map(condition => condition.operands())
+  review.unfiltered = review.of_slots(formulas, [])
+  review.filtered = review.of_slots(formulas, review.filters)
   review.of_all()
 }
 
@@ -249,7 +264,7 @@ fn Review.of_operator(self, expr: Expr, behind: [Guard]) -> List<Ruling> {
     @judge(result, behind, key, rows, risks.has_own_fault(expr, @cells(key, rows)))
   }
 
-  risks.of_operator(expr, behind, @of_slots(@filters)).map(verdict => @with_row_guards(verdict))
+  risks.of_operator(expr, behind, @filtered).map(verdict => @with_row_guards(verdict))
 }
 
 // Takes a verdict that was given all of the filters, and finds which of them it needs.
@@ -264,9 +279,17 @@ fn Review.with_row_guards(self, verdict: Verdict) -> Ruling {
     return :after(verdict, if @grouping.keys.is_empty() { [] } else { @filters })
   }
 
-  enough = guards.fewest(@filters, tried => guards.rule_out(named, @of_slots(tried), expr, fault))
-    else panic("all of the filters were enough")
-  :after(risks.verdict_on(expr, fault, subject, named, @of_slots(enough)), enough)
+  // Most steps need none of the filters.
+  if guards.rule_out(named, @unfiltered, expr, fault) {
+    return :after(risks.verdict_on(expr, fault, subject, named, @unfiltered), [])
+  }
+
+  used = [copy expr] + named.flat_map(guard => guard.condition.operands())
+  enough = guards.fewest(
+    @filters,
+    tried => guards.rule_out(named, @of_slots(used, tried), expr, fault),
+  ) else panic("all of the filters were enough")
+  :after(risks.verdict_on(expr, fault, subject, named, @of_slots(used, enough)), enough)
 }
 
 fn Review.of_rows(self, row_guards: [Guard]) -> Facts {
@@ -287,34 +310,36 @@ fn Review.effect_of(self, summary: Summary, of_rows: Facts) -> Effect {
   summary_effect.of(summary.function, of_rows.outlook(summary.operand).bounds, @sizes)
 }
 
-// What's known about a group whose rows have passed these guards.
-fn Review.of_slots(self, row_guards: [Guard]) -> Facts {
+// What's known about the slots that these expressions use, in a group whose rows have passed these
+// guards. There may be thousands of other slots, and this is asked for each risky step.
+fn Review.of_slots(self, exprs: [Expr], row_guards: [Guard]) -> Facts {
   claim every key: Row, rows: List<Row> {
     if @covers(key, rows) and all_pass(row_guards, rows) { hold(result, @cells(key, rows)) }
   }
 
   of_rows = @of_rows(row_guards)
   var known = facts.none_yet()
-  for slot, expr in @grouping.keys {
-    invariant every key: Row, rows: List<Row> {
-      if @covers(key, rows) and all_hold(of_rows, rows) { hold(known, @cells(key, rows)) }
-    }
-
-    limits = of_rows.outlook(expr).bounds
-    prove every key: Row, rows: List<Row> {
-      if @covers(key, rows) and all_hold(of_rows, rows) {
-        value_of(expr, rows[0]) == key[slot] and limits.has(key[slot])
-      }
-    }
-
-    known.add(:column(slot), limits)
-  }
-
-  for at, summary in @grouping.summaries {
-    known.add(:column(@grouping.keys.size + at), @effect_of(summary, of_rows).bounds)
-  }
-
+  for slot in columns_in(exprs) { known.add(:column(slot), @bounds_of(slot, of_rows)) }
   known
+}
+
+fn Review.bounds_of(self, slot: Size, of_rows: Facts) -> Bounds {
+  claim every key: Row, rows: List<Row> {
+    if @covers(key, rows) and all_hold(of_rows, rows) {
+      is_bounded(:column(slot), result, @cells(key, rows))
+    }
+  }
+
+  expr = @grouping.keys.get(slot)
+    else return @effect_of(@grouping.summaries[slot - @grouping.keys.size], of_rows).bounds
+  limits = of_rows.outlook(expr).bounds
+  prove every key: Row, rows: List<Row> {
+    if @covers(key, rows) and all_hold(of_rows, rows) {
+      value_of(expr, rows[0]) == key[slot] and limits.has(key[slot])
+    }
+  }
+
+  limits
 }
 
 // The verdict in terms of what the slots hold, with the guards on rows before those on groups.

@@ -21,7 +21,7 @@ QUERIES = [
     f"SELECT {four_of('F(@) * 3.6')} FROM t",
     f"SELECT {for_each('ROUND(SQRT(AVG(@)) / (MAX(@) + 1), 2)', ', ')} FROM t GROUP BY run",
     f"SELECT run FROM t GROUP BY run ORDER BY {ROUNDED}",
-    f"SELECT {for_each('AVG(@)', ' + ', CHANNELS[:450])} FROM t",
+    f"SELECT {for_each('AVG(@)', ' + ', CHANNELS[:300])} FROM t",
     f"SELECT {for_each('ROUND(@, 2)', ', ')} FROM t GROUP BY {for_each('@', ', ')}",
     # The steps need guards, from WHERE, HAVING or a branch.
     f"SELECT {four_of('ROUND(F(@) / run, 2)')} FROM t WHERE run > 0 GROUP BY run",

@@ -16,6 +16,8 @@ spec fn Review.covers(self, key: [Value], rows: [Row]) -> Bool {
   is_group(@grouping, @sizes.most, key, rows)
     and @sizes.least <= rows.size
     and all_hold(@stored, rows)
+    and hold(@unfiltered, @cells(key, rows))
+    and if all_pass(@filters, rows) { hold(@filtered, @cells(key, rows)) }
 }
 
 // Whether the rulings are true of a group, and warn of it if it gets behind the guards and fails.
