@@ -84,7 +84,7 @@ fn load(folder: Path, name: Str, text: Str) -> Output {
   db.tighten(index)
   count = loading.add_csv(edit db.tables[index], text)
   db.commit()
-  Output { stdout: "inserted {counted(count)}\n" }
+  Output { stdout: [:text("inserted {counted(count)}\n")] }
 }
 
 fn run(command: Command) -> Output {
@@ -136,7 +136,7 @@ fn main() -> u8 {
   }
 
   if not output.stderr.is_empty() { io.print_error(output.stderr.trim_end()) }
-  io.with_stdout(add => add(output.stdout)) catch e {
+  io.with_stdout(add => output.write_stdout(add)) catch e {
     return complain(files_failed, "the command succeeded, but its output was lost: {e}")
   }
 

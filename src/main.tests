@@ -1144,3 +1144,31 @@ test "a formula on a text still waits for the = that guards it" with scenarios {
       == "a,b\n1,1\n1,5\n4,4\n5,1\n5,5\n"
   })
 }
+
+test "a long note widens every line, and a script that fails prints none of them" with scenarios {
+  (note, blank) = ("x".repeat(120), " ".repeat(116))
+  with_database(() => {
+    expect sql("""
+      CREATE TABLE notes (id NUMBER, note TEXT, v NUMBER);
+      INSERT INTO notes VALUES (1, 'ok', 2.5), (2, '{note}', NULL), (10, NULL, -14);
+      SELECT * FROM notes
+      """)
+      == printed("""
+        created notes
+        inserted 3 rows
+        id  note{blank}     v
+         1  ok  {blank}   2.5
+         2  {note}  NULL
+        10  NULL{blank}   -14
+        (3 rows)
+        plan:
+          1. read notes
+          2. output id, note, v
+        """)
+    expect sql("SELECT * FROM notes; SELECT a.id FROM notes a JOIN notes b ON 1 / (b.id - 2) > a.v")
+      == refusal(
+        "line 1, column 22: division by zero in 1 / (b.id - 2) > a.v, on the row with "
+          + "a.id = 1, a.note = 'ok', a.v = 2.5, b.id = 2, b.note = '{note}', b.v = NULL"
+      )
+  })
+}

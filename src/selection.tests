@@ -39,7 +39,8 @@ fn lines_from(script: Str) -> List<Text>? {
     return none
   }
 
-  output.stdout.lines()[1..].map(line => "{line}")
+  [:text(printed)] = output.stdout else panic("a script has one query")
+  printed.lines()[1..].map(line => "{line}")
 }
 
 test "however a column's name is quoted, ORDER BY sorts by that column or is refused" (name: Text)

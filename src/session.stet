@@ -5,7 +5,7 @@ import ./explain
 import ./formula { Formula }
 import ./optimize
 import ./plan { Plan }
-import ./report { counted }
+import ./report { Aligned, counted }
 import ./scope
 import ./selection { Selection }
 import ./statement { Statement }
@@ -17,16 +17,27 @@ import ./value { Kind, Row }
 pub data Settings { csv: Bool, as_written: Bool }
 
 // With CSV, whatever isn't rows goes to standard error, so that the rows can be piped.
-pub data Output { stdout: Text = "", stderr: Text = "" }
+pub data Output { stdout: List<Piece> = [], stderr: Text = "" }
+
+pub type Piece = text(Text) | rows(Aligned)
+
+pub fn Output.write_stdout<E>(self, add: fn([u8]) fails E) {
+  for piece in @stdout {
+    match piece {
+      :text(text) => add(text)
+      :rows(lines) => lines.write(add)
+    }
+  }
+}
 
 fn Output.add_note(edit self, note: Str, settings: Settings) {
-  if settings.csv { @stderr.add(note) } else { @stdout.add(note) }
+  if settings.csv { @stderr.add(note) } else { @stdout.push(:text(note)) }
 }
 
 fn Output.add_rows(edit self, headings: [Text], rows: [Row], settings: Settings) {
-  @stdout.add(
-    if settings.csv { report.as_csv(headings, rows) } else { report.aligned(headings, rows) }
-  )
+  if settings.csv { return @stdout.push(:text(report.as_csv(headings, rows))) }
+  @stdout.push(:rows(report.aligned(headings, rows)))
+  @stdout.push(:text("({counted(rows.size)})\n"))
 }
 
 pub fn run(edit db: Store, statement: Statement, settings: Settings, edit output: Output) {
