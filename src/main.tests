@@ -1172,3 +1172,15 @@ test "a long note widens every line, and a script that fails prints none of them
       )
   })
 }
+
+test "each channel's summaries can be rounded" with scenarios {
+  values = ["MIN", "MAX", "AVG", "STDDEV"].map(function => {
+    "ROUND({function}(CASE WHEN hz IS NUMBER THEN CAST(hz AS NUMBER) END), 2)"
+  })
+
+  with_database(() => {
+    expect sql(rates).exit_code == 0
+    expect csv_of("SELECT n, {values.join(", ")} FROM m GROUP BY n").lines()[1..]
+      == ["10,0,100,66.67,57.74", "20,200,200,200,", ",100,100,100,"]
+  })
+}
