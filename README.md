@@ -85,17 +85,20 @@ UPDATE t SET name = value, … [WHERE cond]     DELETE FROM t [WHERE cond]
 - A query holds its tables and its answer in memory. A million rows of five columns take about 200
   MB to read, and up to 600 MB to load, update or print.
 - A query with groups also holds the keys and the summarized columns of every joined row that passes
-  `WHERE`. Two million rows of six columns take about 1 GB, and 3 s whether in ten groups or a
-  million. If a formula inside a summary fails, the join is run once more to find its whole row.
+  `WHERE`. Two million rows take about 600 MB, and a second or two whether in ten groups or a
+  million. If a formula inside a summary fails, the query is run once more to find its whole row.
+- Sorting holds every joined row that passes `WHERE`, even with a `LIMIT`.
 - `HAVING` always runs in the order that it's written. The plan doesn't work out what it says about
   single rows, so `AVG(dist / dt)` behind `HAVING MIN(dt) > 0` is marked `MAY`, though it's guarded.
   A `SUM` is judged as if one group had every pairing of the tables' rows.
 - A join is quick if it has an `=` between the new table and the earlier ones, whose sides can't
-  fail. Any other join tries every pair of rows, which takes over half a minute for 30,000 on each
-  side, unless it stops at a `LIMIT` first. A guard on one table only helps the other's side if an
-  `=` between two NUMBER columns carries it there, so otherwise guard both.
+  fail. Any other join tries every pair of rows, which takes about 15 s for 30,000 on each side,
+  however wide they are, unless it stops at a `LIMIT` first. A guard on one table only helps the
+  other's side if an `=` between two NUMBER columns carries it there, so otherwise guard both.
+- A key with few values doesn't make a join quick, since every pair of rows that share it is tried.
 - A query that stops at its `LIMIT` still reads its tables whole. A join by key goes through all of
   the new table to find the first row's matches, unless those are already enough.
+- Readers that overlap can keep a write waiting for as long as they keep coming.
 - Only `--csv` tells NULL from the text `'NULL'`.
 - If a table was saved before skid read exponents, and has text that wasn't a number then, each
   command that uses it reads it once more to work out its bounds. That takes about 0.3 s for a
@@ -109,7 +112,7 @@ wait.
 
 **Queries.** These proofs start once a query has been parsed and its names have been looked up, and
 stop before grouping, `ORDER BY` and printing. Choosing which queries can stop at their `LIMIT` is
-only tested.
+only tested. So is finding the guards that an `=` implies, but the proofs cover any that are added.
 - **A query that succeeds as written succeeds when optimized,** with the same rows in the same order
   and the same digits. That's proved of the code that runs, with its joins and its lookups by key. If
   a query only succeeds when optimized, it gives just the rows that pass every condition. With a
@@ -128,7 +131,8 @@ only tested.
   an end is only tested.
 
 **Groups.** These proofs start from the rows that pass `WHERE`, each with its keys, and stop before
-`ORDER BY` and `LIMIT`. They hold with and without the optimizer.
+`ORDER BY` and `LIMIT`. They hold with and without the optimizer. That a row is handed over with the
+columns that its summaries use is only tested.
 - **Each row is in exactly one group,** the one with its keys, and groups come in the order of their
   first rows. Without `GROUP BY` there's one group, even of no rows.
 - **A summary is the exact answer for its group's values, rounded at most once,** in whatever order
@@ -179,8 +183,8 @@ script runs every statement, and that `INSERT` and `load` add every row, are onl
 ## What's only tested or checked as it runs
 - Every row is checked against the stored bounds when it's read, and every file against a checksum.
 - Parsing, names and types, putting a statement's clauses together, CSV, sorting, `LIMIT` after
-  sorting or groups, which of several failures is named, what the comparisons and functions mean,
-  and what the operators do with NULL are tested.
+  sorting or groups, which of several failures is named and on which row, what the comparisons and
+  functions mean, and what the operators do with NULL are tested.
   So are the refusals in a query with groups, and matching its formulas to its keys and summaries.
   test/model.py compares random queries' answers, with and without groups or a `LIMIT`, with those
   of a model that shares no code with the program.
@@ -192,12 +196,14 @@ script runs every statement, and that `INSERT` and `load` add every row, are onl
   operation, with commands that run at the same time, and with a folder that's swapped for another.
 - That the optimizer finds the usual guards, that running and printing a plan don't panic, and that
   the deepest formulas fit in the stack, are tested.
+- Scripts in test/ measure the time of joins on wide tables, of joins with a guard on one side and of
+  plans with thousands of summaries, and the memory that printing long cells takes.
 
 ## Where things are
 In src/, `facts` tracks ranges and forms, `draft` says which steps are safe, and `optimize` picks
 among them, with the guards that `implied` finds. `stages` splits them at the joins, and `execute`
-runs them on rows that a `frame` borrows. `risks` judges each risky
-step, and `explain` prints that. `query`, `plan` and `outcome` state what agreeing means, and
-`execute.run_query` has the main claim. `grouping` splits that answer into groups, `group` works out
-formulas on one, `summary` and `statistics` give the summaries, and `summary_effect` and
-`group_risks` judge them. `store` has the files. Longer lemmas are in src/proofs/.
+runs them on rows that a `frame` borrows. `risks` judges each risky step, and `explain` prints that.
+`query`, `plan` and `outcome` state what agreeing means, and `execute.run_query` has the main claim.
+`grouping` splits that answer into groups, `group` works out formulas on one, `summary` and
+`statistics` give the summaries, and `summary_effect` and `group_risks` judge them. `origin` finds
+the row that a failure names, and `store` has the files. Longer lemmas are in src/proofs/.
