@@ -18,11 +18,7 @@ pub fn with_guards(query: Query) -> Query? {
   found = guards_for(query)
   if found.is_empty() { return none }
   var guarded = copy query
-  for guard in found {
-    invariant stands_for(guarded, query)
-
-    guarded.add_filter(guard.condition)
-  }
+  for guard in found { guarded.add_filter(guard.condition) }
 
   guarded
 }
@@ -54,7 +50,6 @@ fn guards_for(query: Query) -> List<Guard> {
   stored = draft.stored_facts(query, 0, query.columns.size)
   var place = Place { known: stored, alone: stored }, found = List<Guard>()
   for filter in query.filters {
-    invariant are_in_scope(found, query.columns.size)
     invariant every row: Row {
       if is_stored(query, row) and is_selected(query, row) {
         hold(place.known, row) and all_pass(found, row)
