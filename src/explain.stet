@@ -36,7 +36,7 @@ pub fn text_of(plan: Plan, selection: Selection) -> Text {
 
   var outputs = plan.outputs.map(output => spelling.of_expr(output, explanation.slot_labels))
   if selection.grouping is some(grouping) {
-    explanation.add_keys(outputs.last_items(grouping.keys.size))
+    explanation.add_keys(grouping.keys.map(key => explanation.spell(key)))
     outputs = selection.outputs.map(output => spelling.of_expr(output.expr, selection.labels))
     explanation.add_groups(grouping, selection, outputs)
   } else {

@@ -1,5 +1,5 @@
-// GROUP BY and HAVING. These follow a query that gives a line for each row that passes WHERE, with
-// the cells that are summarized and then the keys. They always run as they're written.
+// GROUP BY and HAVING. These follow a query that gives a line for each row that passes WHERE. Only
+// this module knows what's in such a line. They always run as they're written.
 import ./expr { Condition, Expr, Fault, columns_in, is_in_scope, value_of }
 import ./group { FailedSummary, Group, outcomes, truth_in, value_in }
 import ./plan { Step }
@@ -20,31 +20,36 @@ pub fn Grouping.held(self) -> List<Expr> {
   @keys + List.filled_by(@summaries.size, at => Expr.column(@width + at))
 }
 
+// What the query has to give in each line: the cells that are summarized, and then the keys.
+pub fn Grouping.inputs(self) -> List<Expr> {
+  claim every input in result { is_in_scope(input, @width) or @keys.has(input) }
+
+  @summarized() + @keys
+}
+
 // The columns that the summaries use. A group has no need of the others.
-pub fn Grouping.summarized(self) -> List<Expr> {
+fn Grouping.summarized(self) -> List<Expr> {
   claim every column in result { is_in_scope(column, @width) }
 
   used = columns_in(@summaries.map(summary => copy summary.operand))
   first_columns(@width).filter(column => column is :column(at) and used.has(at))
 }
 
-// The same grouping, for rows that have just these columns.
-pub fn Grouping.narrowed_to(self, columns: [Expr]) -> Grouping {
-  claim identical(result, Grouping { ..self, width: columns.size, summaries: result.summaries })
-  claim result.summaries.size == @summaries.size and every at, summary in @summaries {
-    result.summaries[at].function == summary.function and every cells: Row, row: Row {
-      if are_filled(columns, cells, row) {
-        value_of(result.summaries[at].operand, cells) == value_of(summary.operand, row)
+// The summaries, rewritten to read a line's cells in place of its joined row.
+fn Grouping.summaries_of_cells(self) -> List<Summary> {
+  claim result.size == @summaries.size and every at, summary in @summaries {
+    result[at].function == summary.function and every cells: Row, row: Row {
+      if are_filled(@summarized(), cells, row) {
+        value_of(result[at].operand, cells) == value_of(summary.operand, row)
       }
     }
   }
 
-  summaries = @summaries.map(summary => Summary {
+  columns = @summarized()
+  @summaries.map(summary => Summary {
     ..summary,
     operand: of_expr(summary.operand, columns) else panic("a column was left out"),
   })
-
-  Grouping { ..self, width: columns.size, summaries }
 }
 
 // The parts that AND joins are kept apart, so that a plan can name just those that guard a step.
@@ -65,42 +70,44 @@ pub fn Grouping.add_having(edit self, condition: Condition) {
   }
 }
 
-spec fn key_of(line: [Value], width: Int) -> [Value] {
-  if 0 <= width <= line.size { line[width..] } else { [] }
+spec fn key_of(grouping: Grouping, line: [Value]) -> [Value] {
+  start = line.size - grouping.keys.size
+  if start >= 0 { line[start..] } else { [] }
 }
 
-spec fn cells_of(line: [Value], width: Int) -> [Value] {
-  if 0 <= width <= line.size { line[..width] } else { line }
+spec fn cells_of(grouping: Grouping, line: [Value]) -> [Value] {
+  end = line.size - grouping.keys.size
+  if end >= 0 { line[..end] } else { line }
 }
 
-// The rows that have this key, in order.
-spec fn rows_with(key: [Value], lines: [Row], width: Int) -> [List<Value>] {
-  lines.filter(line => key_of(line, width) == key).map(line => cells_of(line, width))
+// The cells of the lines that have this key, in order.
+spec fn cells_with(grouping: Grouping, key: [Value], lines: [Row]) -> [List<Value>] {
+  lines.filter(line => key_of(grouping, line) == key).map(line => cells_of(grouping, line))
 }
 
 // The groups' keys, in the order of their first rows.
 spec fn keys_in(grouping: Grouping, lines: [Row]) -> [List<Value>] {
   last = lines.last() else return if grouping.keys.size == 0 { [[]] } else { [] }
   earlier = keys_in(grouping, lines[..lines.size - 1])
-  key = key_of(last, grouping.width)
+  key = key_of(grouping, last)
   if earlier.has(key) { earlier } else { earlier + [key] }
 }
 
 // Each row is in exactly one group, and there's no group without a row unless there are no keys.
 pub proof fn no_row_is_lost(grouping: Grouping, lines: [Row]) {
   claim every line in lines {
-    keys_in(grouping, lines).count_of(key_of(line, grouping.width)) == 1
+    keys_in(grouping, lines).count_of(key_of(grouping, line)) == 1
   }
 
   claim every key in keys_in(grouping, lines) {
-    grouping.keys.size == 0 or any line in lines { key_of(line, grouping.width) == key }
+    grouping.keys.size == 0 or any line in lines { key_of(grouping, line) == key }
   }
 }
 
 fn Grouping.split(self, take lines: List<Row>) -> Map<Row, List<Row>> {
   claim result.keys() == keys_in(self, old lines)
   claim every key: Row {
-    (result.get(key) else []) == rows_with(key, old lines, @width)
+    (result.get(key) else []) == cells_with(self, key, old lines)
   }
 
   var groups = Map<Row, List<Row>>()
@@ -108,13 +115,14 @@ fn Grouping.split(self, take lines: List<Row>) -> Map<Row, List<Row>> {
   for at, line in take lines {
     invariant groups.keys() == keys_in(self, (old lines)[..at])
     invariant every key: Row {
-      (groups.get(key) else []) == rows_with(key, (old lines)[..at], @width)
+      (groups.get(key) else []) == cells_with(self, key, (old lines)[..at])
     }
 
-    var row = line
-    edit rows = groups.get_or_insert(row[@width..], [])
-    row.truncate(@width)
-    rows.push(row)
+    var cells = line
+    key_start = cells.size - @keys.size
+    edit members = groups.get_or_insert(cells[key_start..], [])
+    cells.truncate(key_start)
+    members.push(cells)
   }
 
   groups
@@ -144,13 +152,14 @@ spec fn lines_for(grouping: Grouping, slots: [Value?]) -> [List<Value>] {
 }
 
 spec fn slots_of(grouping: Grouping, key: [Value], lines: [Row]) -> [Value?] {
-  outcomes(key, grouping.summaries, rows_with(key, lines, grouping.width))
+  outcomes(key, grouping.summaries_of_cells(), cells_with(grouping, key, lines))
 }
 
-// What failed, on the group's slots. It has a row if that was the formula inside a summary.
-pub data Stopped { fault: Fault, step: Step, key: Row, row: Row? = none }
+// What failed, on the group's slots. If that was the formula inside a summary, `line` is the first
+// of the group's lines that it failed on.
+pub data FailedGroup { fault: Fault, step: Step, key: Row, line: Row? = none }
 
-// A line for each group that passes HAVING.
+// Takes the query's lines, and gives the outputs of each group that passes HAVING.
 pub fn Grouping.answer(self, take lines: List<Row>) -> List<Row> {
   claim fails
     == any key in keys_in(self, old lines) { fails_on(self, slots_of(self, key, old lines)) }
@@ -160,14 +169,16 @@ pub fn Grouping.answer(self, take lines: List<Row>) -> List<Row> {
       == keys_in(self, old lines).flat_map(key => lines_for(self, slots_of(self, key, old lines)))
   }
 
+  summaries = @summaries_of_cells()
   var results = List<Row>()
-  for key, rows in @split(lines) {
-    var one = group.of(key, @summaries, rows)
-    line = @line_for(edit one) catch FailedSummary { slot, failure } {
-      fail Stopped { fault: failure.fault, step: :compute(:column(slot)), key, row: failure.row }
+  for key, members in @split(lines) {
+    var one = group.of(key, summaries, members)
+    outputs = @line_for(edit one) catch FailedSummary { slot, failure } {
+      line = failure.row.map(cells => cells + key)
+      fail FailedGroup { fault: failure.fault, step: :compute(:column(slot)), key, line }
     }
 
-    if line is some(values) { results.push(values) }
+    if outputs is some(values) { results.push(values) }
   }
 
   results
@@ -184,7 +195,7 @@ fn Grouping.line_for(self, edit one: Group) -> Row? {
     invariant one.slots() == slots and every i in 0..at { truth_in(@having[i], slots) == true }
 
     has_passed = one.passes(condition) catch Fault(fault) {
-      fail Stopped { fault, step: :keep(condition), key: copy one.key }
+      fail FailedGroup { fault, step: :keep(condition), key: copy one.key }
     }
 
     if not has_passed { return none }
@@ -196,7 +207,7 @@ fn Grouping.line_for(self, edit one: Group) -> Row? {
     invariant every i in 0..at { value_in(@outputs[i], slots) == line[i] }
 
     line.push(one.evaluate(output) catch Fault(fault) {
-      fail Stopped { fault, step: :compute(output), key: copy one.key }
+      fail FailedGroup { fault, step: :compute(output), key: copy one.key }
     })
   }
 

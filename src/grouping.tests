@@ -35,8 +35,22 @@ test "without keys there's one group, even of no rows" {
 
 test "HAVING keeps a summary from a group that it would fail on" {
   lines = "9e13 1, 9e13 1, 5 2"
-  expect totals(1).answer(lines_in(lines)) fails stopped
-    and stopped == (Stopped { fault: :overflow, step: :compute(:column(2)), key: [cell("1")] })
+  expect totals(1).answer(lines_in(lines)) fails failed
+    and failed == (FailedGroup { fault: :overflow, step: :compute(:column(2)), key: [cell("1")] })
   is_single = Condition.compare(Comparison { equal: true }, :column(1), :constant(cell("1")))
   expect Grouping { ..totals(1), having: [is_single] }.answer(lines_in(lines)) == lines_in("2 1 5")
+}
+
+test "a line has just the summarized cells and the keys, and a failure in a summary gives it back" {
+  inverse = Expr.binary(:arithmetic(:divide), :constant(cell("1")), :column(2))
+  grouping = Grouping {
+    width: 4,
+    keys: [:column(0)],
+    summaries: [Summary { function: :max, operand: inverse }],
+    outputs: [:column(1)],
+  }
+
+  expect grouping.inputs() == [:column(2), :column(0)]
+  expect grouping.answer(lines_in("4 7, 2 7")) == lines_in("0.5")
+  expect grouping.answer(lines_in("4 7, 0 8")) fails failed and failed.line == lines_in("0 8")[0]
 }

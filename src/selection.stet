@@ -2,7 +2,7 @@
 import ./execute { Stopped }
 import ./expr { Expr, is_in_scope }
 import ./formula { Formula }
-import ./grouping { Grouping }
+import ./grouping { FailedGroup, Grouping }
 import ./number
 import ./origin
 import ./plan { Plan, Step, is_faithful }
@@ -186,8 +186,7 @@ fn Selection.add_grouping(edit self, scope: Scope, keys: [Expr], having: Formula
     summaries: scope.summaries,
   }
 
-  for column in grouping.summarized() { @query.add_output(column) }
-  for key in keys { @query.add_output(key) }
+  for input in grouping.inputs() { @query.add_output(input) }
 
   held = grouping.held()
   for Output { at, expr } in @outputs {
@@ -220,8 +219,8 @@ pub fn Selection.answer(self, db: Store, plan: Plan) -> List<Row> {
 
   var rows = @run_query(db, plan)
   if @grouping is some(grouping) {
-    rows = grouping.narrowed_to(grouping.summarized()).answer(rows) catch stopped {
-      fail Mistake { at: @at, message: @describe_group_failure(db, plan, grouping, stopped) }
+    rows = grouping.answer(rows) catch failed {
+      fail Mistake { at: @at, message: @describe_group_failure(db, plan, grouping, failed) }
     }
   }
 
@@ -271,19 +270,18 @@ fn Selection.describe_group_failure(
   self,
   db: Store,
   plan: Plan,
-  groups: Grouping,
-  stopped: grouping.Stopped,
+  grouping: Grouping,
+  failed: FailedGroup,
 ) -> Text {
   proved require reads_from(@query, @tables, db.tables) and is_faithful(plan, @query)
 
-  place = match stopped.row {
-    // Any row with the same cells and keys would fail too, so this was the first of them.
-    some(cells) =>
-      report.on_row(@labels, origin.of_line(cells + stopped.key, @query, plan, @read(db)))
-    none => report.in_group(groups.keys.map(key => spelling.of_expr(key, @labels)), stopped.key)
+  place = match failed.line {
+    // Any row that gives the same line would fail too, so this was the first of them.
+    some(line) => report.on_row(@labels, origin.of_line(line, @query, plan, @read(db)))
+    none => report.in_group(grouping.keys.map(key => spelling.of_expr(key, @labels)), failed.key)
   }
 
-  "{stopped.fault.message} in {@spell_step(stopped.step, groups.held())}{place}"
+  "{failed.fault.message} in {@spell_step(failed.step, grouping.held())}{place}"
 }
 
 fn Selection.spell_step(self, step: Step, held: [Expr]) -> Text {
