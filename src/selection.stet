@@ -1,22 +1,18 @@
-// SELECT: turns the statement into a query, and the query's rows into an answer.
-import ./execute { Stopped }
+// Checks a SELECT's names and types, and turns it into a query with its groups and sort keys.
 import ./expr { Expr, is_in_scope }
 import ./formula { Formula }
-import ./grouping { FailedGroup, Grouping }
+import ./grouping { Grouping }
 import ./number
-import ./origin
-import ./plan { Plan, Step, is_faithful }
-import ./query { Query, are_stored }
-import ./report
+import ./query { Query }
 import ./scope { Scope }
 import ./slots
+import ./sorting { SortKey }
 import ./spelling
 import ./statement { Item, Select }
 import ./store { Store }
 import ./summary_effect { Count }
 import ./tables { Table }
 import ./tokens { Mistake, spell }
-import ./value { Row }
 
 pub data Selection {
   at: Size,
@@ -32,8 +28,6 @@ pub data Selection {
 }
 
 pub data Output { at: Size, expr: Expr }
-
-pub data SortKey { output: Size, is_descending: Bool }
 
 // Whether each source has the stored bounds of the table that its rows will come from.
 pub spec fn reads_from(query: Query, indexes: [Size], stored: [Table]) -> Bool {
@@ -212,82 +206,4 @@ fn Selection.ungrouped(self, at: Size, exprs: [Expr], held: [Expr]) -> Mistake {
 // How many rows the query can stop after. Sorting and groups need every row.
 pub fn Selection.stops_after(self) -> Size? {
   if @order.is_empty() and @grouping is none { @limit } else { none }
-}
-
-pub fn Selection.answer(self, db: Store, plan: Plan) -> List<Row> {
-  proved require reads_from(@query, @tables, db.tables) and is_faithful(plan, @query)
-
-  var rows = @run_query(db, plan)
-  if @grouping is some(grouping) {
-    rows = grouping.answer(rows) catch failed {
-      fail Mistake { at: @at, message: @describe_group_failure(db, plan, grouping, failed) }
-    }
-  }
-
-  if not @order.is_empty() { rows.sort_with((a, b) => @sorts_before(a, b)) }
-  if @limit is some(limit) { rows.truncate(limit) }
-  for edit row in rows { row.truncate(@headings.size) }
-  rows
-}
-
-fn Selection.run_query(self, db: Store, plan: Plan) -> List<Row> {
-  proved require reads_from(@query, @tables, db.tables) and is_faithful(plan, @query)
-
-  tables = @read(db)
-  execute.run_query(@query, plan, tables, @stops_after()) catch stopped {
-    fail Mistake { at: @at, message: @describe_failure(plan, stopped) }
-  }
-}
-
-fn Selection.read(self, db: Store) -> List<List<Row>> {
-  proved require reads_from(@query, @tables, db.tables)
-  claim if succeeds { are_stored(@query, result) }
-
-  @tables.map(index => db.rows(db.tables[index]))
-}
-
-// NULL comes last, in either direction.
-fn Selection.sorts_before(self, a: Row, b: Row) -> Bool {
-  for key in @order {
-    match a[key.output].order(b[key.output]) {
-      some(:less) => return not key.is_descending
-      some(:greater) => return key.is_descending
-      some(:equal) => {}
-      none => if a[key.output] != b[key.output] { return b[key.output] is :null }
-    }
-  }
-
-  false
-}
-
-// Says what failed in the query's own terms, and on which row.
-fn Selection.describe_failure(self, plan: Plan, stopped: Stopped) -> Text {
-  place = report.on_row(@labels, origin.of_failure(stopped, plan))
-  "{stopped.fault.message} in {@spell_step(stopped.step, origin.held_by(plan))}{place}"
-}
-
-fn Selection.describe_group_failure(
-  self,
-  db: Store,
-  plan: Plan,
-  grouping: Grouping,
-  failed: FailedGroup,
-) -> Text {
-  proved require reads_from(@query, @tables, db.tables) and is_faithful(plan, @query)
-
-  place = match failed.line {
-    // Any row that gives the same line would fail too, so this was the first of them.
-    some(line) => report.on_row(@labels, origin.of_line(line, @query, plan, @read(db)))
-    none => report.in_group(grouping.keys.map(key => spelling.of_expr(key, @labels)), failed.key)
-  }
-
-  "{failed.fault.message} in {@spell_step(failed.step, grouping.held())}{place}"
-}
-
-fn Selection.spell_step(self, step: Step, held: [Expr]) -> Text {
-  match step {
-    :join(_) => panic("a join can't fail")
-    :keep(condition) => spelling.of_condition(slots.expanded_condition(condition, held), @labels)
-    :compute(expr) => spelling.of_expr(slots.expanded_expr(expr, held), @labels)
-  }
 }

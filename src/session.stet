@@ -1,5 +1,6 @@
 // Carries out statements on an open database. Nothing here commits.
 import unicode
+import ./answer
 import ./editing
 import ./explain
 import ./formula { Formula }
@@ -61,7 +62,7 @@ pub fn run(edit db: Store, statement: Statement, settings: Settings, edit output
     :select(select) => {
       checked = selection.check(db, select)
       chosen = plan_for(checked, settings)
-      output.add_rows(checked.headings, checked.answer(db, chosen), settings)
+      output.add_rows(checked.headings, answer.of(checked, chosen, db), settings)
       explain.text_of(chosen, checked)
     }
     :explain(select) => {
