@@ -1,5 +1,5 @@
 import system { FakeDisk }
-import ./session { Output, Settings }
+import ./session { Printout, Settings }
 import ./statement
 
 with Fs, Disk, FileInfo, FileControl = FakeDisk.new()
@@ -9,12 +9,12 @@ type Action = insert(Small) | raise(from: Small) | delete(Small) | commit | aban
 type Actions = List<Action> where it.size <= 24
 
 fn run(edit db: Store, script: Str) {
-  var output = Output {}
+  var printout = Printout {}
   session.run(
     edit db,
     statement.parse_script(script)[0],
     Settings { csv: false, as_written: false },
-    edit output,
+    edit printout,
   )
 }
 

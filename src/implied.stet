@@ -23,8 +23,8 @@ pub fn with_guards(query: Query) -> Query? {
   guarded
 }
 
-// A point between two filters.
-data Place {
+// What's known at a point between two filters.
+data Knowledge {
   known: Facts,
   alone: Facts,                // What's known of each table's rows without pairing them.
   equated: Set<Size> = Set(),  // The columns that have been found equal to another table's.
@@ -48,11 +48,11 @@ fn guards_for(query: Query) -> List<Guard> {
 
   if not query.filters.any(filter => joins_columns(query, filter.condition)) { return [] }
   stored = draft.stored_facts(query, 0, query.columns.size)
-  var place = Place { known: stored, alone: stored }, found = List<Guard>()
+  var knowledge = Knowledge { known: stored, alone: stored }, found = List<Guard>()
   for filter in query.filters {
     invariant every row: Row {
       if is_stored(query, row) and is_selected(query, row) {
-        hold(place.known, row) and all_pass(found, row)
+        hold(knowledge.known, row) and all_pass(found, row)
       }
     }
 
@@ -61,13 +61,13 @@ fn guards_for(query: Query) -> List<Guard> {
 
     // This fails just where the condition does, and has its operands as parts.
     whole = Expr.choice(condition, :constant(:null), :constant(:null))
-    found.append(place.guard(whole, start, query.columns.size))
+    found.append(knowledge.guard(whole, start, query.columns.size))
 
-    place.known.add_all(place.known.test(condition).if_passed)
+    knowledge.known.add_all(knowledge.known.test(condition).if_passed)
     if joins_columns(query, condition) {
-      place.equated.add_all(columns_in(condition.operands()))
+      knowledge.equated.add_all(columns_in(condition.operands()))
     } else if uses_one_table(query, condition) {
-      place.alone.add_all(place.alone.test(condition).if_passed)
+      knowledge.alone.add_all(knowledge.alone.test(condition).if_passed)
     }
   }
 
@@ -87,7 +87,7 @@ fn joins_columns(query: Query, condition: Condition) -> Bool {
 
 // Guards each part of an expression that's safe here, and that could run before the rows are paired
 // if it were safe there too. The table that was joined last has the columns from `start` on.
-fn Place.guard(edit self, expr: Expr, start: Size, width: Size) -> List<Guard> {
+fn Knowledge.guard(edit self, expr: Expr, start: Size, width: Size) -> List<Guard> {
   claim identical(@known, old @known) and are_in_scope(result, width)
   claim every row: Row {
     if hold(@known, row) and row.size == width { all_pass(result, row) }
@@ -111,7 +111,7 @@ fn Place.guard(edit self, expr: Expr, start: Size, width: Size) -> List<Guard> {
 
 // Guards on these columns that make an expression safe. They keep each column within the range that
 // it's known to have, and so drop as many rows as the user's own guard would.
-fn Place.enough_for(self, expr: Expr, columns: [Size]) -> List<Guard>? {
+fn Knowledge.enough_for(self, expr: Expr, columns: [Size]) -> List<Guard>? {
   claim every width: Int {
     if result is some(enough) and (every at in columns { at < width }) {
       are_in_scope(enough, width)

@@ -6,7 +6,7 @@ import system
 import ./execute
 import ./loading
 import ./report { counted }
-import ./session { Output, Settings }
+import ./session { Printout, Settings }
 import ./statement
 import ./store
 import ./tokens { Mistake, Name }
@@ -49,7 +49,7 @@ data Refusal { message: Text }
 const refused = 1
 const files_failed = 3
 
-fn run_script(folder: Path, script: Str, settings: Settings) -> Output {
+fn run_script(folder: Path, script: Str, settings: Settings) -> Printout {
   // A script is only committed once all of it has run, and doesn't succeed with changes unsaved.
   claim before store.Store.commit(_) { not session.run failed _ }
   claim before session.run(_, _, _, _) { not store.Store.commit called }
@@ -61,21 +61,21 @@ fn run_script(folder: Path, script: Str, settings: Settings) -> Output {
   statements = statement.parse_script(script)
   writes = statements.any(statement => statement.writes())
   var db = store.open(folder, if writes { :write } else { :read })
-  var output = Output {}
+  var printout = Printout {}
   for statement in statements {
     // Other tables are left unread, so that neither their size nor their damage matters.
     for index in 0..db.tables.size {
       if statement.uses_table(db.tables[index].entry.name) { db.tighten(index) }
     }
 
-    session.run(edit db, statement, settings, edit output)
+    session.run(edit db, statement, settings, edit printout)
   }
 
   if writes { db.commit() }
-  output
+  printout
 }
 
-fn load(folder: Path, name: Str, text: Str) -> Output {
+fn load(folder: Path, name: Str, text: Str) -> Printout {
   claim before store.Store.commit(_) { loading.add_csv returned _ }
   claim if succeeds { store.Store.commit returned _ }
 
@@ -84,14 +84,14 @@ fn load(folder: Path, name: Str, text: Str) -> Output {
   db.tighten(index)
   count = loading.add_csv(edit db.tables[index], text)
   db.commit()
-  Output { stdout: [:text("inserted {counted(count)}\n")] }
+  Printout { stdout: [:text("inserted {counted(count)}\n")] }
 }
 
-fn run(command: Command) -> Output {
+fn run(command: Command) -> Printout {
   match command {
     :init(folder) => {
       store.init(folder.path())
-      Output {}
+      Printout {}
     }
     :load(folder, table, file) => load(
       folder.path(),
@@ -127,7 +127,7 @@ fn complain(exit_code: u8, message: Str) -> u8 {
 
 fn main() -> u8 {
   options = cli.read<Options>("skid") catch e { return cli.report(e) }
-  output = run(options.command) catch e {
+  printout = run(options.command) catch e {
     return match e {
       Refusal(refusal) => complain(refused, refusal.message)
       store.Problem(problem) => complain(files_failed, problem.message)
@@ -135,8 +135,8 @@ fn main() -> u8 {
     }
   }
 
-  if not output.stderr.is_empty() { io.print_error(output.stderr.trim_end()) }
-  io.with_stdout(add => output.write_stdout(add)) catch e {
+  if not printout.stderr.is_empty() { io.print_error(printout.stderr.trim_end()) }
+  io.with_stdout(add => printout.write_stdout(add)) catch e {
     return complain(files_failed, "the command succeeded, but its output was lost: {e}")
   }
 

@@ -1,19 +1,19 @@
 import system { FakeDisk }
-import ./session { Output, Settings }
+import ./session { Printout, Settings }
 
 // The rows that a script prints, as lines of CSV, or none if it's refused.
 fn lines_from(script: Str) -> List<Text>? {
   store.init("db")
-  var db = store.open("db", :write), output = Output {}
+  var db = store.open("db", :write), printout = Printout {}
   {
     for each_statement in statement.parse_script(script) {
-      session.run(edit db, each_statement, Settings { csv: true, as_written: false }, edit output)
+      session.run(edit db, each_statement, Settings { csv: true, as_written: false }, edit printout)
     }
   } catch Mistake(_) {
     return none
   }
 
-  [:text(printed)] = output.stdout else panic("a script has one query")
+  [:text(printed)] = printout.stdout else panic("a script has one query")
   printed.lines()[1..].map(line => "{line}")
 }
 

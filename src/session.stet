@@ -18,11 +18,11 @@ import ./value { Kind, Row }
 pub data Settings { csv: Bool, as_written: Bool }
 
 // With CSV, whatever isn't rows goes to standard error, so that the rows can be piped.
-pub data Output { stdout: List<Piece> = [], stderr: Text = "" }
+pub data Printout { stdout: List<Piece> = [], stderr: Text = "" }
 
 pub type Piece = text(Text) | rows(Aligned)
 
-pub fn Output.write_stdout<E>(self, add: fn([u8]) fails E) {
+pub fn Printout.write_stdout<E>(self, add: fn([u8]) fails E) {
   for piece in @stdout {
     match piece {
       :text(text) => add(text)
@@ -31,17 +31,17 @@ pub fn Output.write_stdout<E>(self, add: fn([u8]) fails E) {
   }
 }
 
-fn Output.add_note(edit self, note: Str, settings: Settings) {
+fn Printout.add_note(edit self, note: Str, settings: Settings) {
   if settings.csv { @stderr.add(note) } else { @stdout.push(:text(note)) }
 }
 
-fn Output.add_rows(edit self, headings: [Text], rows: [Row], settings: Settings) {
+fn Printout.add_rows(edit self, headings: [Text], rows: [Row], settings: Settings) {
   if settings.csv { return @stdout.push(:text(report.as_csv(headings, rows))) }
   @stdout.push(:rows(report.aligned(headings, rows)))
   @stdout.push(:text("({counted(rows.size)})\n"))
 }
 
-pub fn run(edit db: Store, statement: Statement, settings: Settings, edit output: Output) {
+pub fn run(edit db: Store, statement: Statement, settings: Settings, edit printout: Printout) {
   // A script of such statements isn't committed, so any change would be lost.
   claim if not statement.writes() { db.tables == old db.tables }
 
@@ -62,7 +62,7 @@ pub fn run(edit db: Store, statement: Statement, settings: Settings, edit output
     :select(select) => {
       checked = selection.check(db, select)
       chosen = plan_for(checked, settings)
-      output.add_rows(checked.headings, answer.of(checked, chosen, db), settings)
+      printout.add_rows(checked.headings, answer.of(checked, chosen, db), settings)
       explain.text_of(chosen, checked)
     }
     :explain(select) => {
@@ -71,7 +71,7 @@ pub fn run(edit db: Store, statement: Statement, settings: Settings, edit output
     }
   }
 
-  output.add_note(note, settings)
+  printout.add_note(note, settings)
 }
 
 fn plan_for(checked: Selection, settings: Settings) -> Plan {
