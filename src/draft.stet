@@ -93,23 +93,11 @@ pub fn Draft.join_next(edit self) {
     prove @held[old @held.size + at - source.start] == :column(at)
   }
 
-  @facts.add_all(stored_facts(@query, source.start, source.end))
+  @facts.add_all(facts.of_columns(@query, source.start, source.end))
   @so_far.add_source(source.label, @query.columns[source.start..source.end])
   @joined += 1
   @width = source.end
   @steps.push(:join(source))
-}
-
-pub fn stored_facts(query: Query, start: Size, end: Size) -> Facts {
-  require end <= query.columns.size
-  claim every row: Row {
-    if is_stored(query, row) and end <= row.size { hold(result, row) }
-  }
-
-  var known = facts.none_yet()
-  for at in start..end { known.add(:column(at), query.columns[at]) }
-
-  known
 }
 
 // A filter may run here if it can't fail, or else if every row that gets here would also reach it

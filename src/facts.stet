@@ -3,6 +3,7 @@ import ./bounds { Bounds }
 import ./effect { Effect, Risks }
 import ./expr { Comparison, Condition, Expr, Fault, Form, raises, truth_of, value_of }
 import ./number { Number }
+import ./query { Query, is_stored }
 import ./range { Range }
 import ./value { Row, Value, order_of_numbers }
 
@@ -21,6 +22,18 @@ pub fn none_yet() -> Facts {
   claim every row: Row { hold(result, row) }
 
   Facts {}
+}
+
+// What the stored bounds say about the columns from `start` to `end`.
+pub fn of_columns(query: Query, start: Size, end: Size) -> Facts {
+  require end <= query.columns.size
+  claim every row: Row {
+    if is_stored(query, row) and end <= row.size { hold(result, row) }
+  }
+
+  var known = none_yet()
+  for at in start..end { known.add(:column(at), query.columns[at]) }
+  known
 }
 
 pub fn Facts.add(edit self, expr: Expr, limits: Bounds) {

@@ -5,7 +5,6 @@
 part proofs/group_risks
 
 import ./bounds { Bounds }
-import ./draft
 import ./effect { Effect }
 import ./expr { Condition, Expr, columns_in, raises, truth_of, value_of }
 import ./facts { Facts, hold, is_bounded }
@@ -122,7 +121,7 @@ pub fn of(grouping: Grouping, query: Query, most_rows: Count) -> List<List<Rulin
   var review = Review {
     grouping,
     sizes: Sizes { least: if grouping.keys.is_empty() { 0 } else { 1 }, most: most_rows },
-    stored: draft.stored_facts(query, 0, query.columns.size),
+    stored: facts.of_columns(query, 0, query.columns.size),
     filters: query.filters.map(filter => Guard { condition: filter.condition, has_passed: true }),
   }
 

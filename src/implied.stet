@@ -2,7 +2,6 @@
 // b.hz is only known to be safe once two rows have been paired, which is too late for it to be a
 // key. But `b.hz > 0` can run on b alone, and drops no row of the answer.
 import ./bounds { Bounds }
-import ./draft
 import ./expr { Comparison, Condition, Expr, columns_in, condition_is_in_scope, truth_of }
 import ./facts { Facts, hold }
 import ./guards { Guard }
@@ -47,7 +46,7 @@ fn guards_for(query: Query) -> List<Guard> {
   }
 
   if not query.filters.any(filter => joins_columns(query, filter.condition)) { return [] }
-  stored = draft.stored_facts(query, 0, query.columns.size)
+  stored = facts.of_columns(query, 0, query.columns.size)
   var knowledge = Knowledge { known: stored, alone: stored }, found = List<Guard>()
   for filter in query.filters {
     invariant every row: Row {

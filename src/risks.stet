@@ -1,6 +1,5 @@
 // Judges each risky operator in a plan by the guards that come before it.
 import ./bounds { Bounds }
-import ./draft
 import ./expr { Condition, Expr, Fault, any_fails, raises, truth_of, value_of }
 import ./facts { Facts, hold, is_bounded }
 import ./guards { Guard, let_through }
@@ -129,7 +128,7 @@ fn Place.pass(edit self, step: Step, query: Query) -> List<Verdict> {
   match step {
     :join(source) => {
       @held.append(List.filled_by(source.end - source.start, i => Expr.column(source.start + i)))
-      @stored.add_all(draft.stored_facts(query, source.start, source.end))
+      @stored.add_all(facts.of_columns(query, source.start, source.end))
       []
     }
     :keep(kept) => {
