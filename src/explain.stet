@@ -66,7 +66,7 @@ fn Explanation.add_line(edit self, line: Str) {
 fn Explanation.add_stage(edit self, stage: Stage, is_first: Bool) {
   source = stage.source
   @add_line("read {source.label}")
-  for at in source.start..source.end { @held.push(:column(at)) }
+  Step.join(source).add_slots_to(edit @held)
   @slot_labels.extend(@column_labels[source.start..source.end])
   @add_verdicts()
 
@@ -95,7 +95,7 @@ fn Explanation.add_step(edit self, step: Step) {
       label = "#{@computed_count}"
       @add_line("compute {label} = {spelling.of_expr(computed, @slot_labels)}")
       @add_verdicts()
-      @held.push(slots.expanded_expr(computed, @held))
+      step.add_slots_to(edit @held)
       @slot_labels.push(label)
     }
   }

@@ -12,7 +12,7 @@ import ./tokens { Mistake }
 import ./value { Row }
 
 pub fn of_plan(selection: Selection, plan: Plan, stopped: Stopped) -> Mistake {
-  formula = spell_step(stopped.step, origin.held_by(plan), selection.labels)
+  formula = spell_step(stopped.step, plan.held(), selection.labels)
   place = report.on_row(selection.labels, origin.of_failure(stopped, plan))
   Mistake { at: selection.at, message: "{stopped.fault.message} in {formula}{place}" }
 }

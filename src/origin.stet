@@ -1,14 +1,14 @@
 // Finds the joined row that a failure or a line came from, so that a message can name it.
 import ./execute { Stopped }
 import ./expr { Comparison, Condition, Expr, condition_is_in_scope, is_in_scope }
-import ./plan { Plan, is_faithful, progress }
+import ./plan { Plan, is_faithful }
 import ./query { Query, are_stored }
-import ./slots { are_filled }
+import ./slots
 import ./value { Row, Value }
 
 // The cells of the tables that had been joined.
 pub fn of_failure(stopped: Stopped, plan: Plan) -> Row {
-  held = held_by(plan)
+  held = plan.held()
   var cells = Row()
   for slot, value in stopped.slots {
     if held[slot] is :column(_) { cells.push(value) }
@@ -25,7 +25,7 @@ pub fn of_line(line: [Value], query: Query, plan: Plan, tables: [List<Row>]) -> 
   proved require is_faithful(plan, query) and are_stored(query, tables)
 
   trap = Expr.choice(are_same(query.outputs, line), failing, :constant(:null))
-  on_slots = slots.of_expr(trap, held_by(plan)) else panic("the plan joins every table")
+  on_slots = slots.of_expr(trap, plan.held()) else panic("the plan joins every table")
   var watched = copy query
   watched.add_output(trap)
   watching = Plan { ..plan, outputs: plan.outputs + [on_slots] }
@@ -50,28 +50,4 @@ fn are_same(exprs: [Expr], values: [Value]) -> Condition {
     [only] => :compare(Comparison { equal: true }, only, :constant(values[0]))
     else => :both(are_same(exprs[..half], values[..half]), are_same(exprs[half..], values[half..]))
   }
-}
-
-// What each of a plan's slots holds, in terms of the query's columns.
-pub fn held_by(plan: Plan) -> List<Expr> {
-  claim every row: Row {
-    if progress(plan.steps, row) is :running(filled) { are_filled(result, filled, row) }
-  }
-
-  var held = List<Expr>()
-  for done, step in plan.steps {
-    invariant every row: Row {
-      if progress(plan.steps[..done], row) is :running(filled) { are_filled(held, filled, row) }
-    }
-
-    match step {
-      :join(source) => {
-        held.append(List.filled_by(source.end - source.start, i => Expr.column(source.start + i)))
-      }
-      :compute(expr) => held.push(slots.expanded_expr(expr, held))
-      :keep(_) => {}
-    }
-  }
-
-  held
 }

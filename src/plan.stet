@@ -12,6 +12,7 @@ import ./query {
   Query, Source, answer_as_written, are_stored, fails_as_written, outcome_as_written, is_selected,
   is_stored, passes_first, width_of,
 }
+import ./slots { are_filled, expanded_expr }
 import ./value { Row, Value }
 
 pub type Step =
@@ -37,7 +38,43 @@ pub fn Step.operands(self) -> List<Expr> {
   }
 }
 
+// `held` says what each slot holds, in terms of the query's columns. This adds the step's own
+// slots.
+pub fn Step.add_slots_to(self, edit held: List<Expr>) {
+  claim every filled: Row, row: Row {
+    if are_filled(old held, filled, row) and progress_by(self, filled, row) is :running(next) {
+      are_filled(held, next, row)
+    }
+  }
+
+  match self {
+    :join(source) => {
+      held.append(List.filled_by(source.end - source.start, i => Expr.column(source.start + i)))
+    }
+    :keep(_) => {}
+    :compute(expr) => held.push(expanded_expr(expr, held))
+  }
+}
+
 pub data Plan { steps: List<Step>, outputs: List<Expr> }
+
+// What each slot holds, once all of the steps have run.
+pub fn Plan.held(self) -> List<Expr> {
+  claim every row: Row {
+    if progress(@steps, row) is :running(filled) { are_filled(result, filled, row) }
+  }
+
+  var held = List<Expr>()
+  for done, step in @steps {
+    invariant every row: Row {
+      if progress(@steps[..done], row) is :running(filled) { are_filled(held, filled, row) }
+    }
+
+    step.add_slots_to(edit held)
+  }
+
+  held
+}
 
 pub spec fn joins_in(steps: [Step]) -> [Source] {
   last = steps.last() else return []

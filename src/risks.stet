@@ -125,25 +125,22 @@ fn Place.pass(edit self, step: Step, query: Query) -> List<Verdict> {
     }
   }
 
-  match step {
+  verdicts: List<Verdict> = match step {
     :join(source) => {
-      @held.append(List.filled_by(source.end - source.start, i => Expr.column(source.start + i)))
       @stored.add_all(facts.of_columns(query, source.start, source.end))
       []
     }
     :keep(kept) => {
       condition = slots.expanded_condition(kept, @held)
-      verdicts = @of_condition(condition, @guards)
+      found = @of_condition(condition, @guards)
       @guards.push(Guard { condition, has_passed: true })
-      verdicts
+      found
     }
-    :compute(computed) => {
-      expr = slots.expanded_expr(computed, @held)
-      verdicts = @of_expr(expr, @guards)
-      @held.push(expr)
-      verdicts
-    }
+    :compute(computed) => @of_expr(slots.expanded_expr(computed, @held), @guards)
   }
+
+  step.add_slots_to(edit @held)
+  verdicts
 }
 
 fn Place.of_outputs(self, outputs: [Expr]) -> List<Verdict> {
