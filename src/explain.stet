@@ -13,128 +13,157 @@ import ./risks { Verdict }
 import ./selection { Selection }
 import ./slots
 import ./spelling
-import ./stages { Stage }
+import ./stages { Key }
 
-// Formulas are kept in terms of the query's columns, as the verdicts are, and only spelled by
-// slots.
-type Explanation {
-  verdicts: [List<Verdict>],  // A list for each step that's still to come, and one for the outputs.
+// A numbered line of the plan, and the verdicts that are written under it.
+data Line { text: Text, details: List<Text> = [] }
+
+// What some slots hold, and what the plan calls them. Verdicts are in terms of the query's columns,
+// and only spelled by slots.
+data Legend {
   column_labels: [Text],
-  text: Text = "plan:\n",
-  step_count: Int = 0,
-  computed_count: Int = 0,
   held: List<Expr> = [],
   slot_labels: List<Text> = [],
+  computed_count: Int = 0,
 }
 
 pub fn text_of(plan: Plan, selection: Selection) -> Text {
   verdicts = risks.of_plan(plan, selection.query)
-  var explanation = Explanation { verdicts, column_labels: selection.labels }
-  staged = stages.of(plan)
-  for step in staged.opening { explanation.add_step(step) }
-  for at, stage in staged.joins { explanation.add_stage(stage, is_first: at == 0) }
-
-  var outputs = plan.outputs.map(output => spelling.of_expr(output, explanation.slot_labels))
-  if selection.grouping is some(grouping) {
-    explanation.add_keys(grouping.keys.map(key => explanation.spell(key)))
-    outputs = selection.outputs.map(output => spelling.of_expr(output.expr, selection.labels))
-    explanation.add_groups(grouping, selection, outputs)
-  } else {
-    explanation.add_line("output {outputs.join(", ")}")
-    explanation.add_verdicts()
+  var legend = Legend { column_labels: selection.labels }, lines = List<Line>()
+  for at, step in plan.steps {
+    // A step is judged before it has its slot, so that its verdicts show its formula.
+    details = legend.spell_verdicts(verdicts[at])
+    legend.add_slots_of(step)
+    lines.push(Line { text: legend.spell_step(step), details })
   }
 
+  add_pairings(edit lines, plan, legend)
+
+  // In a query with groups, the keys are the only outputs of the plan that can fail.
+  details = legend.spell_verdicts(verdicts[plan.steps.size])
+  outputs = spell_outputs(plan, selection, legend)
+  if selection.grouping is some(grouping) {
+    lines.push(Line { text: legend.spell_keys(grouping.keys), details })
+    lines.append(lines_on_groups(grouping, selection, outputs))
+  } else {
+    lines.push(Line { text: "output {outputs.join(", ")}", details })
+  }
+
+  numbered(lines + closing_lines(selection, outputs))
+}
+
+fn numbered(lines: [Line]) -> Text {
+  var text = "plan:\n"
+  for at, line in lines {
+    text.add("{"{at + 1}".pad_start(3)}. {printf.replace_control_chars(line.text)}\n")
+    for detail in line.details { text.add("       {printf.replace_control_chars(detail)}\n") }
+  }
+
+  text
+}
+
+// Takes a line for each step, and says how each table after the first is joined. That comes after
+// the table's own steps, in place of the steps that are its keys. A key only compares two slots, so
+// it has no verdicts to lose.
+fn add_pairings(edit lines: List<Line>, plan: Plan, legend: Legend) {
+  joins = stages.of(plan).joins
+  reads = List.filled_by(plan.steps.size, at => at).filter(at => plan.steps[at] is :join(_))
+  for table in reverse 1..joins.size {
+    stage = joins[table]
+    start = reads[table] + 1 + stage.on_table.size
+    lines.remove_range(start, start + stage.keys.size)
+    lines.insert(start, Line { text: legend.spell_pairing(stage.keys) })
+  }
+}
+
+fn spell_outputs(plan: Plan, selection: Selection, legend: Legend) -> List<Text> {
+  if selection.grouping is none {
+    plan.outputs.map(output => spelling.of_expr(output, legend.slot_labels))
+  } else {
+    selection.outputs.map(output => spelling.of_expr(output.expr, selection.labels))
+  }
+}
+
+// A line for each part of HAVING, and one for the outputs.
+fn lines_on_groups(grouping: Grouping, selection: Selection, outputs: [Text]) -> List<Line> {
+  (labels, held) = (selection.labels, grouping.held())
+
+  // What was computed for a row isn't kept for its group, so this has just columns and summaries.
+  legend = Legend {
+    column_labels: labels,
+    held: slots.first_columns(labels.size),
+    slot_labels: labels,
+  }
+
+  var lines = List<Line>()
+  for at, rulings in group_risks.of(grouping, selection.query, selection.most_rows) {
+    text = match grouping.having.get(at) {
+      some(kept) => {
+        "keep groups with {spelling.of_condition(slots.expanded_condition(kept, held), labels)}"
+      }
+      none => "output {outputs.join(", ")}"
+    }
+
+    // A summary is worked out once however often it's used, so its verdicts aren't repeated.
+    details = legend.spell_verdicts(rulings.map(ruling => ruling.expanded(held)))
+    lines.push(Line { text, details: Set.of(details).keys() })
+  }
+
+  lines
+}
+
+// The lines for ORDER BY and LIMIT.
+fn closing_lines(selection: Selection, outputs: [Text]) -> List<Line> {
+  var lines = List<Line>()
   if not selection.order.is_empty() {
     keys =
       selection.order.map(key => outputs[key.output] + if key.is_descending { " DESC" } else { "" })
-    explanation.add_line("sort by {keys.join(", ")}")
+    lines.push(Line { text: "sort by {keys.join(", ")}" })
   }
 
   if selection.limit is some(limit) {
     verb = if selection.stops_after() is none { "limit to" } else { "stop after" }
-    explanation.add_line("{verb} {report.counted(limit)}")
+    lines.push(Line { text: "{verb} {report.counted(limit)}" })
   }
 
-  explanation.text
+  lines
 }
 
-fn Explanation.add_line(edit self, line: Str) {
-  @step_count += 1
-  @text.add("{"{@step_count}".pad_start(3)}. {printf.replace_control_chars(line)}\n")
-}
-
-fn Explanation.add_stage(edit self, stage: Stage, is_first: Bool) {
-  source = stage.source
-  @add_line("read {source.label}")
-  Step.join(source).add_slots_to(edit @held)
-  @slot_labels.extend(@column_labels[source.start..source.end])
-  @add_verdicts()
-
-  for step in stage.on_table { @add_step(step) }
-  if not is_first { @add_pairing(stage) }
-  for step in stage.on_pairs { @add_step(step) }
-}
-
-fn Explanation.add_pairing(edit self, stage: Stage) {
-  if stage.keys.is_empty() { return @add_line("join every pair of rows") }
-
-  equalities = stage.keys.map(key => "{@slot_labels[key.outer]} = {@slot_labels[key.inner]}")
-  @add_line("join by looking up {equalities.join(" AND ")}")
-  for _ in stage.keys { @add_verdicts() }
-}
-
-fn Explanation.add_step(edit self, step: Step) {
-  match step {
-    :join(_) => panic("a stage has no join among its steps")
-    :keep(kept) => {
-      @add_line("keep {spelling.of_condition(kept, @slot_labels)}")
-      @add_verdicts()
-    }
-    :compute(computed) => {
+// A column's slot has the column's name, and the computed ones are #1, #2 and so on.
+fn Legend.add_slots_of(edit self, step: Step) {
+  step.add_slots_to(edit @held)
+  for expr in @held[@slot_labels.size..] {
+    if expr is :column(at) {
+      @slot_labels.push(@column_labels[at])
+    } else {
       @computed_count += 1
-      label = "#{@computed_count}"
-      @add_line("compute {label} = {spelling.of_expr(computed, @slot_labels)}")
-      @add_verdicts()
-      step.add_slots_to(edit @held)
-      @slot_labels.push(label)
+      @slot_labels.push("#{@computed_count}")
     }
   }
 }
 
-// The keys are the only outputs of the plan that can fail, so its last verdicts are theirs.
-fn Explanation.add_keys(edit self, keys: [Text]) {
-  @add_line(if keys.is_empty() { "group all rows as one" } else { "group by {keys.join(", ")}" })
-  @add_verdicts()
-
-  // What was computed for a row isn't kept for its group.
-  @held = slots.first_columns(@column_labels.size)
-  @slot_labels = copy @column_labels
-}
-
-fn Explanation.add_groups(edit self, grouping: Grouping, selection: Selection, outputs: [Text]) {
-  held = grouping.held()
-  lines = grouping.having.map(kept => {
-    "keep groups with {spelling.of_condition(slots.expanded_condition(kept, held), @column_labels)}"
-  }) + ["output {outputs.join(", ")}"]
-
-  for at, rulings in group_risks.of(grouping, selection.query, selection.most_rows) {
-    @add_line(lines[at])
-
-    // A summary is worked out once, however often it's used.
-    for text in Set.of(rulings.map(ruling => @spell_verdict(ruling.expanded(held)))) {
-      @add_detail(text)
-    }
+// It's for the last step whose slots were added.
+fn Legend.spell_step(self, step: Step) -> Text {
+  match step {
+    :join(source) => "read {source.label}"
+    :keep(kept) => "keep {spelling.of_condition(kept, @slot_labels)}"
+    :compute(expr) => "compute #{@computed_count} = {spelling.of_expr(expr, @slot_labels)}"
   }
 }
 
-fn Explanation.add_detail(edit self, detail: Str) {
-  @text.add("       {printf.replace_control_chars(detail)}\n")
+fn Legend.spell_pairing(self, keys: [Key]) -> Text {
+  if keys.is_empty() { return "join every pair of rows" }
+  equalities = keys.map(key => "{@slot_labels[key.outer]} = {@slot_labels[key.inner]}")
+  "join by looking up {equalities.join(" AND ")}"
 }
 
-// Writes the next step's verdicts. It's called once for each step, even one that has none.
-fn Explanation.add_verdicts(edit self) {
-  for verdict in @verdicts[0] { @add_detail(@spell_verdict(verdict)) }
-  @verdicts = @verdicts[1..]
+fn Legend.spell_keys(self, keys: [Expr]) -> Text {
+  if keys.is_empty() { return "group all rows as one" }
+  "group by {keys.map(key => @spell(key)).join(", ")}"
+}
+
+fn Legend.spell_verdicts(self, verdicts: [Verdict]) -> List<Text> {
+  verdicts.map(verdict => @spell_verdict(verdict))
 }
 
 table verb_for(fault: Fault) -> Str {
@@ -144,7 +173,7 @@ table verb_for(fault: Fault) -> Str {
   :negative_root    => "meet a negative number"
 }
 
-fn Explanation.spell_verdict(self, verdict: Verdict) -> Text {
+fn Legend.spell_verdict(self, verdict: Verdict) -> Text {
   Verdict { expr, fault, subject, guards: named, finding } = verdict
   :ruled_out(limits) = finding else {
     behind = if named.is_empty() {
@@ -170,13 +199,13 @@ fn Explanation.spell_verdict(self, verdict: Verdict) -> Text {
   "{@spell(expr)} can't {verb_for(fault)}, as {reason}{guard}"
 }
 
-fn Explanation.spell(self, expr: Expr) -> Text {
+fn Legend.spell(self, expr: Expr) -> Text {
   rewritten = slots.of_expr(expr, @held) else panic("a step only uses columns that have been read")
   spelling.of_expr(rewritten, @slot_labels)
 }
 
 // Guards are spelled as the query wrote them, with no slots.
-fn Explanation.spell_guards(self, named: [Guard]) -> Text {
+fn Legend.spell_guards(self, named: [Guard]) -> Text {
   named
     .map(guard => {
       if guard.has_passed {

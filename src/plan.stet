@@ -38,8 +38,7 @@ pub fn Step.operands(self) -> List<Expr> {
   }
 }
 
-// `held` says what each slot holds, in terms of the query's columns. This adds the step's own
-// slots.
+// Adds this step's slots to `held`, which says what each holds in terms of the query's columns.
 pub fn Step.add_slots_to(self, edit held: List<Expr>) {
   claim every filled: Row, row: Row {
     if are_filled(old held, filled, row) and progress_by(self, filled, row) is :running(next) {
