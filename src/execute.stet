@@ -79,6 +79,8 @@ pub fn run(plan: Plan, tables: [List<Row>], limit: Size? = none) -> List<Row> {
   proof nothing_follows(plan, staged, tables, 0, [])
   var start = frame.of([]), results = List<Row>()
   var indexes = List<Index?>.filled(tables.size, none)
+
+  // A join only looks at the limit after it has tried a row, and LIMIT 0 works out no formula.
   if limit != 0 and run_steps(staged.opening, edit start) {
     joining = Run {
       joins: staged.joins,
@@ -128,20 +130,22 @@ fn Run.join(self, at: Size, edit indexes: [Index?], outer: Frame, edit results: 
   // The index waits for a row to get this far. If none does, the query as written wouldn't run the
   // table's own steps either, and they may be ones that fail.
   if indexes[0] is none {
-    if @limit is not none {
-      indexes[0] = @join_and_index(at, edit indexes[1..], outer, edit results)
-      return
-    }
-
-    index = make_index(stage, @tables[at], outer)
-    proof serves_all(self, at, index, slots)
-    indexes[0] = index
+    indexes[0] = @make_index(at, edit indexes[1..], outer, edit results)
+    if @joins_while_indexing() { return }
   }
 
   if indexes[0] is some(index) and index.get(wanted_by(outer, stage)) is some(rows) {
     @join_rows(at, rows, edit indexes[1..], outer, edit results)
   }
 }
+
+// Whether the first row to reach a join is paired with each of its matches as that goes into the
+// index. A query with a limit needs that, so that the table's own steps don't run past the limit.
+//
+// This also decides which of two failures is named, so users would notice a change. With a limit,
+// it's the first in the order of the rows. Without one, the table's own steps run on all of its
+// rows first, so a failure there is named ahead of one on an earlier pair.
+fn Run.joins_while_indexing(self) -> Bool { @limit is not none }
 
 // The values that a row looks up in a joined table's index.
 fn wanted_by(outer: Frame, stage: Stage) -> Row {
@@ -184,9 +188,15 @@ inline fn Run.join_rows(
   }
 }
 
-// Joins each of the table's rows as it goes into the index, so that its own steps don't run past
-// the limit. Returns none if it stops there.
-fn Run.join_and_index(
+spec fn is_index(index: Index, stage: Stage, rows: [Row], slots: [Value]) -> Bool {
+  not fails_on_table(stage, rows, slots) and every values: Row {
+    (index.get(values) else []) == entries(stage, rows, slots, values)
+  }
+}
+
+// Indexes a table, for `outer` and the rows that follow it. Returns none if it's joining `outer` as
+// it goes, and stops at the limit.
+fn Run.make_index(
   self,
   at: Size,
   edit later: [Index?],
@@ -197,12 +207,12 @@ fn Run.join_and_index(
   proved require at < @joins.size and reach(self, at, slots)
   proved require are_current(self, at + 1, later) and not are_enough(results, @limit)
 
-  spec steps = steps_of(@joins[at])
-  spec so_far = followed_by(giving(old results), outcome_with(self, at, steps, @tables[at], slots))
+  spec so_far = followed_by(giving(old results), outcome_of_indexing(self, at, @tables[at], slots))
   claim fails == fails_within(so_far, @limit)
   claim if succeeds { results == first_lines(so_far.lines, @limit) }
   claim if succeeds { are_current(self, at + 1, later) }
   claim if succeeds and result is some(made) { serves(self, at, made) }
+  claim if succeeds and result is none { @joins_while_indexing() }
 
   stage = @joins[at]
   wanted = wanted_by(outer, stage)
@@ -212,40 +222,20 @@ fn Run.join_and_index(
     invariant is_index(index, stage, @tables[at][..done], slots)
     invariant not are_enough(results, @limit)
     invariant giving(results)
-      == followed_by(giving(old results), outcome_with(self, at, steps, @tables[at][..done], slots))
+      == followed_by(giving(old results), outcome_of_indexing(self, at, @tables[at][..done], slots))
 
-    proof starts_with_rows(self, at, steps, @tables[at], slots, done + 1)
+    proof starts_with_rows(self, at, steps_of(stage), @tables[at], slots, done + 1)
     proof stages.lookup_is_faithful(stage, slots, row)
     (values, cells) = entry_for(stage, row, outer) else continue
-    if values == wanted { @join_rows(at, [cells], edit later, outer, edit results) }
+    if @joins_while_indexing() and values == wanted {
+      @join_rows(at, [cells], edit later, outer, edit results)
+      if results.size == @limit { return none }
+    }
 
-    if results.size == @limit { return none }
     index.get_or_insert(values, []).push(cells)
   }
 
   proof serves_all(self, at, index, slots)
-  index
-}
-
-spec fn is_index(index: Index, stage: Stage, rows: [Row], slots: [Value]) -> Bool {
-  not fails_on_table(stage, rows, slots) and every values: Row {
-    (index.get(values) else []) == entries(stage, rows, slots, values)
-  }
-}
-
-fn make_index(stage: Stage, rows: [Row], outer: Frame) -> Index {
-  require outer.size() == stage.outer.size
-  claim fails == fails_on_table(stage, rows, outer.slots())
-  claim if succeeds { is_index(result, stage, rows, outer.slots()) }
-
-  var index = Index()
-  for at, row in rows {
-    invariant is_index(index, stage, rows[..at], outer.slots())
-
-    (values, cells) = entry_for(stage, row, outer) else continue
-    index.get_or_insert(values, []).push(cells)
-  }
-
   index
 }
 

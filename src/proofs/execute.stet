@@ -42,6 +42,13 @@ spec fn outcome_with(
   followed_by(earlier, outcome_after(run, at, after(steps, slots + last)))
 }
 
+// What comes of putting these rows in a join's index, when a row with these slots has reached it.
+spec fn outcome_of_indexing(run: Run, at: Size, rows: [Row], slots: [Value]) -> Outcome {
+  stage = run.joins.get(at) else return giving([])
+  if run.limit is not none { return outcome_with(run, at, steps_of(stage), rows, slots) }
+  if fails_on_table(stage, rows, slots) { failure() } else { giving([]) }
+}
+
 proof fn is_in_turn(run: Run, at: Int, steps: [Step], rows: [List<Value>], slots: [Value]) {
   claim outcome_with(run, at, steps, rows, slots)
     == in_turn(rows.map(cells => outcome_after(run, at, after(steps, slots + cells))))
