@@ -88,8 +88,7 @@ pub fn Draft.join_next(edit self) {
     stays_in_scope(expr, @width, source.end)
   }
 
-  step = Step.join(source)
-  step.add_slots_to(edit @held)
+  @held.append(source.columns())
   prove every at in source.start..source.end { has_column(@held, at) } by {
     prove @held[old @held.size + at - source.start] == :column(at)
   }
@@ -98,7 +97,7 @@ pub fn Draft.join_next(edit self) {
   @so_far.add_source(source.label, @query.columns[source.start..source.end])
   @joined += 1
   @width = source.end
-  @steps.push(step)
+  @steps.push(:join(source))
 }
 
 // A filter may run here if it can't fail, or else if every row that gets here would also reach it

@@ -47,9 +47,7 @@ pub fn Step.add_slots_to(self, edit held: List<Expr>) {
   }
 
   match self {
-    :join(source) => {
-      held.append(List.filled_by(source.end - source.start, i => Expr.column(source.start + i)))
-    }
+    :join(source) => held.append(source.columns())
     :keep(_) => {}
     :compute(expr) => held.push(expanded_expr(expr, held))
   }

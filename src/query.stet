@@ -14,6 +14,11 @@ import ./value { Row, Value }
 // A table in the FROM clause, which has the columns from `start` to `end` of a joined row.
 pub data Source { label: Text, start: Size, end: Size } where start < end
 
+// What the slots that it fills hold, once it's joined.
+pub fn Source.columns(self) -> List<Expr> {
+  List.filled_by(@end - @start, at => Expr.column(@start + at))
+}
+
 // One of the parts that AND joins in an ON or a WHERE. `width` is the number of columns that have
 // been joined where it's written.
 pub data Filter { condition: Condition, width: Size }
