@@ -4,7 +4,10 @@
 // A commit writes new segments, and then replaces the catalog. Nothing refers to the new rows until
 // that one rename, and the same rename brings their bounds, so a crash can't part the two.
 //
-// The user may keep files in the folder too, under any name. `Store.is_own` tells them apart.
+// The user may keep files in the folder too, under any name. So apart from the catalog, a commit
+// leaves it to own_files.stet to save and remove files.
+part own_files
+
 import bytes { Bytes }
 import crc
 import file_trees
@@ -16,7 +19,6 @@ import ./value { Row }
 
 const magic = "skid catalog\n"
 const catalog_name = "catalog"
-const segment_suffix = ".rows"
 const full_segment_rows = 65_536
 
 data Catalog { entries: List<Entry> = [], next_file: Size = 1 }
@@ -99,8 +101,8 @@ pub spec fn reads_agree(files: Files) -> Bool {
 }
 
 spec fn writes_agree(files: Files) -> Bool {
-  every Store.write_segment(_, file, rows) returned _ {
-    files.get(file) is some(held) and held == rows
+  every Store.write_segment(_, _, rows) returned segment {
+    files.get(segment.file) is some(held) and held == rows
   }
 }
 
@@ -196,26 +198,20 @@ fn Store.read_segment(self, segment: Segment, entry: Entry) -> List<Row> {
   saved.rows
 }
 
-fn Store.write_segment(self, file: Size, rows: [Row]) -> Segment {
-  claim if succeeds { result.file == file and result.row_count == rows.size }
+// The segment gets the first number that's free, from `first` on.
+fn Store.write_segment(self, first: Size, rows: [Row]) -> Segment {
+  claim if succeeds { result.file >= first and result.row_count == rows.size }
   claim if succeeds {
     (any io.Folder.save(_, name, written, _, is_durable) returned _ {
-      name == name_of(file) and is_file_of(written, result, rows) and is_durable
+      name == name_of(result.file) and is_file_of(written, result, rows) and is_durable
     })
       or any io.Folder.save_new(_, name, written, _, is_durable) returned _ {
-        name == name_of(file) and is_file_of(written, result, rows) and is_durable
+        name == name_of(result.file) and is_file_of(written, result, rows) and is_durable
       }
   }
 
   contents = bytes.encode(SavedRows { rows })
-
-  // A crash may have left a segment there. Any other file is spared, even if it has only just come.
-  if @is_own(name_of(file)) {
-    @folder.save(name_of(file), contents)
-  } else {
-    @folder.save_new(name_of(file), contents)
-  }
-
+  file = @save_under_free_name(first, contents)
   Segment { file, row_count: rows.size, checksum: crc.crc32c(0, contents) }
 }
 
@@ -236,11 +232,11 @@ fn are_below(saved: [Table], file: Size) -> Bool {
 }
 
 spec fn writes_are_below(next_file: Int) -> Bool {
-  every Store.write_segment(_, file, _) returned _ { file < next_file }
+  every Store.write_segment(_, _, _) returned segment { segment.file < next_file }
 }
 
-spec fn names(catalog: Catalog, file: Int) -> Bool {
-  any entry in catalog.entries {
+spec fn names(catalog: Catalog, name: Str) -> Bool {
+  file_named(name) is some(file) and any entry in catalog.entries {
     any segment in entry.segments { segment.file == file }
   }
 }
@@ -280,9 +276,11 @@ pub fn Store.commit(take self) {
     }
   }
 
-  // No file that has a table's rows is written over, and none is removed before the commit stands.
-  claim before Store.write_segment(_, file, _) {
-    are_below(old @tables, file) and writes_are_below(file)
+  // A new segment is numbered above those that the tables name now, and those already written. That
+  // leaves out the old segments of a table that this command has updated, deleted from or dropped.
+  // They're below `next_file` too, but that's only tested.
+  claim before Store.write_segment(_, first, _) {
+    are_below(old @tables, first) and writes_are_below(first)
   }
 
   claim before save_catalog(_, saved) {
@@ -291,8 +289,9 @@ pub fn Store.commit(take self) {
     }
   }
 
-  claim before Store.remove_segment(_, file) {
-    any save_catalog(_, saved) returned _ { not names(saved, file) }
+  // A file is only removed once a catalog that doesn't name it has been saved.
+  claim before io.Folder.remove(_, name, _) {
+    any save_catalog(_, saved) returned _ { not names(saved, name) }
   }
 
   if not are_below(@tables, @next_file) { fail Problem.damaged_catalog }
@@ -326,7 +325,10 @@ fn Store.save_rows(self, table: Table, edit next_file: Size) -> Entry {
     if succeeds and reads_agree(files) and writes_agree(files) { records(result, table, files) }
   }
 
-  claim before Store.write_segment(_, file, _) { file >= old next_file and writes_are_below(file) }
+  claim before Store.write_segment(_, first, _) {
+    first >= old next_file and writes_are_below(first)
+  }
+
   claim if succeeds { next_file >= old next_file and writes_are_below(next_file) }
   claim if succeeds {
     every segment in result.segments {
@@ -358,60 +360,12 @@ fn Store.save_rows(self, table: Table, edit next_file: Size) -> Entry {
       }
     }
 
-    while @folder.exists(name_of(next_file)) and not @is_own(name_of(next_file)) { next_file += 1 }
-    entry.segments.push(@write_segment(next_file, chunk))
-    next_file += 1
+    segment = @write_segment(next_file, chunk)
+    next_file = segment.file + 1
+    entry.segments.push(segment)
   }
 
   entry
-}
-
-// Removes the segments that were replaced, and whatever a crash left behind.
-fn Store.remove_unused_files(self, catalog: Catalog) {
-  used = catalog.files()
-  for name in @folder.list_names() {
-    if file_named(name) is some(file) {
-      if not used.has(file) { @remove_segment(file) }
-    } else {
-      // The lock keeps other commands out, so none of them is still saving this.
-      @remove_if_own(name)
-    }
-  }
-}
-
-fn Store.remove_segment(self, file: Int) { @remove_if_own(name_of(file)) }
-
-fn Store.remove_if_own(self, name: Str) {
-  if @is_own(name) { @folder.remove(name, durable: false) }
-}
-
-// Whether this is a segment or an unfinished save, and not a file of the user's. A segment that the
-// catalog named may be damaged, and a power cut may leave anything in an unfinished save, so the
-// contents of those two don't count.
-fn Store.is_own(self, name: Str) -> Bool {
-  file = file_named(name) else return is_unfinished_save(name) and @is_plain_file(name)
-  @is_plain_file(name) and (@listed_files.has(file) or @has_segment_mark(name))
-}
-
-fn Store.is_plain_file(self, name: Str) -> Bool { @folder.stat(name)?.kind == :file }
-
-fn Store.has_segment_mark(self, name: Str) -> Bool {
-  file = @folder.open(name) catch io.Error { reason: :denied | :missing, .. } { return false }
-  file.read_exact(0, segment_mark.size) is some(start) and start == segment_mark
-}
-
-// Until it's finished, a save of NAME is called .NAME.HASH.saving~. Other programs use such names
-// for their own files.
-fn is_unfinished_save(name: Str) -> Bool {
-  (target, _) = name.trim_prefix(".").trim_suffix(".saving~").cut_last('.')
-  file_trees.is_unfinished(name) and (target == catalog_name or file_named(target) is not none)
-}
-
-fn name_of(file: Int) -> Text { "{file}{segment_suffix}" }
-
-fn file_named(name: Str) -> Int? {
-  file = try name.strip_suffix(segment_suffix)?.parse_digits(10)
-  if name_of(file) == name { file } else { none }
 }
 
 fn save_catalog(folder: io.Folder, catalog: Catalog) {
