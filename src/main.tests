@@ -1,11 +1,13 @@
-// These tests run the real main on a simulated machine.
+// Runs the real main on a simulated machine. Each subject has a file in end_to_end/, which uses
+// these helpers.
 import sim
 import server/scenarios {
   CommandResult, check_all_or_nothing, check_concurrent, main_host, read_file, read_file_bytes,
   run_command, start_command, write_file,
 }
 
-const setup = """
+// The tables that most subjects use. A subject that needs other rows has them in its own file.
+pub const runs_and_cars = """
   create table runs (id number, car text, dist number, dt number, radar text);
   insert into runs values
     (1, 'sedan', 30, 1.5, '20.1'), (2, 'sedan', 12, 0, 'n/a'), (3, 'truck', 45.5, 3.25, ' 14 '),
@@ -14,46 +16,35 @@ const setup = """
   insert into cars values ('truck', 9000), ('sedan', 1400)
   """
 
-fn sql(script: Str, flags: Str = "") -> CommandResult {
-  run_command("sql db {flags}", input: script)
-}
-
-fn with_database(scene: fn()) {
+// The scene starts with a database in db, on which the script has been run.
+pub fn with_tables(script: Str, scene: fn()) {
   scenarios.run(main, autostart: false, () => {
     expect run_command("init db") == CommandResult {}
-    expect sql(setup).exit_code == 0
+    expect sql(script).exit_code == 0
     scene()
   })
 }
 
-fn printed(text: Str) -> CommandResult { CommandResult { stdout: "{text}\n" } }
+pub fn with_runs(scene: fn()) { with_tables(runs_and_cars, scene) }
 
-fn refusal(message: Str) -> CommandResult {
+pub fn sql(script: Str, flags: Str = "") -> CommandResult {
+  run_command("sql db {flags}", input: script)
+}
+
+pub fn csv_of(query: Str) -> Text { sql(query, "--csv").stdout }
+
+pub fn plan_has(query: Str, line: Str) -> Bool {
+  sql("explain {query}").stdout.lines().any(shown => shown.trim() == line)
+}
+
+pub fn printed(text: Str) -> CommandResult { CommandResult { stdout: "{text}\n" } }
+
+pub fn refusal(message: Str) -> CommandResult {
   CommandResult { exit_code: 1, stderr: "skid: {message}\n" }
 }
 
-test "DESCRIBE shows the stored bounds, which an insert widens" with scenarios {
-  with_database(() => {
-    expect sql("describe runs") == printed("""
-      runs:  5 rows
-        id     NUMBER  1 to 5 in steps of 1
-        car    TEXT    text that isn't a number
-        dist   NUMBER  8 to 45.5 in steps of 0.1
-        dt     NUMBER  -0.5 to 3.25 in steps of 0.01, or NULL
-        radar  TEXT    text that reads as 14 to 20.1 in steps of 0.1, or text that isn't a number, or NULL
-      """)
-    expect sql("insert into cars values (null, 1 / 8); drop table runs")
-      == printed("inserted 1 row\ndropped runs")
-    expect sql("describe") == printed("""
-      cars:  3 rows
-        name  TEXT    text that isn't a number, or NULL
-        mass  NUMBER  0.125 to 9000 in steps of 0.001
-      """)
-  })
-}
-
 test "a guarded formula is shared, and the plan names its guard" with scenarios {
-  with_database(() => {
+  with_runs(() => {
     expect sql("""
       select id, car, dist / dt as speed, mass * (dist / dt)
       from runs r join cars on name = r.car where dt > 0 and mass > 0
@@ -83,10 +74,6 @@ test "a guarded formula is shared, and the plan names its guard" with scenarios 
     expect sql("select 0.1 as n where 1 < 2", "--csv")
       == CommandResult { stdout: "n\n0.1\n", stderr: "plan:\n  1. keep 1 < 2\n  2. output 0.1\n" }
   })
-}
-
-fn plan_has(query: Str, line: Str) -> Bool {
-  sql("explain {query}").stdout.lines().any(shown => shown.trim() == line)
 }
 
 test "the plan finds a guard in a branch, an OR or a join, and says when there's none"
@@ -139,11 +126,11 @@ test "the plan finds a guard in a branch, an OR or a join, and says when there's
     ),
   )
 
-  with_database(() => { expect plan_has(query, line) })
+  with_runs(() => { expect plan_has(query, line) })
 }
 
 test "a new row that widens the bounds sends a formula back behind its guard" with scenarios {
-  with_database(() => {
+  with_runs(() => {
     query = "select name from cars where 9000 / mass > 2 and sqrt(mass) > 1"
     expect plan_has(
       query,
@@ -156,106 +143,8 @@ test "a new row that widens the bounds sends a formula back behind its guard" wi
   })
 }
 
-fn csv_of(query: Str) -> Text { sql(query, "--csv").stdout }
-
-test "ORDER BY takes headings, positions and formulas, keeps ties in order and puts NULL last"
-    with scenarios {
-  with_database(() => {
-    expect csv_of("select id from runs order by dt") == "id\n5\n2\n1\n3\n4\n"
-    expect csv_of("select id from runs order by dt desc") == "id\n3\n1\n2\n5\n4\n"
-    expect csv_of("select id from runs order by car desc") == "id\n5\n3\n4\n1\n2\n"
-    expect csv_of("select -id as id from runs order by id asc limit 2") == "id\n-5\n-4\n"
-    expect csv_of("select car, id from runs order by 1, 0 - id limit 2")
-      == "car,id\nsedan,2\nsedan,1\n"
-    expect csv_of("select id from runs limit 0") == "id\n"
-  })
-}
-
-test "ORDER BY refuses a heading that two different values have" with scenarios {
-  with_database(() => {
-    expect sql("""
-      select *, cast(radar as number) as radar from runs where radar is number
-      order by radar limit 1
-      """)
-      == refusal("line 2, column 10: more than one selected value is called radar")
-    expect csv_of("select id, id from runs order by id desc limit 1") == "id,id\n5,5\n"
-  })
-}
-
-test "ORDER BY refuses a key that's only a text in single quotes" with scenarios {
-  (query, column) = each(
-    ("SELECT * FROM runs ORDER BY 'dist' DESC LIMIT 1", 29),
-    ("EXPLAIN SELECT * FROM runs ORDER BY id, (('dist'))", 43),
-  )
-
-  with_database(() => {
-    expect sql(query, each("", "--csv", "--as-written")) == refusal(
-      "line 1, column {column}: a text in single quotes sorts nothing. A name takes double quotes or none"
-    )
-  })
-}
-
-test "a sort key may still be a formula that has a text in it, or another constant" with scenarios {
-  with_database(() => {
-    expect csv_of("select id from runs order by nullif(car, 'sedan')") == "id\n3\n4\n5\n1\n2\n"
-    for key in ["coalesce('dist')", "(nullif('dist', car))", "null", "1 + 1"] {
-      expect csv_of("select id from runs order by {key}, dist limit 1") == "id\n4\n"
-    }
-  })
-}
-
-const logged = """
-  CREATE TABLE log (id NUMBER, v TEXT);
-  INSERT INTO log VALUES
-    (1, '13.75'), (2, '13.916666666666666'), (3, 'n/a'), (4, '1e-05'), (5, ' -1.5E+2 '),
-    (6, '4e-13'), (7, '-5e-13'), (8, '0.00000000000049999'), (9, '1.e1'), (10, '.5e+1'),
-    (11, '0.000000000000000001e18'), (12, '0e99999999999999999999'),
-    (13, '7e-99999999999999999999'), (14, '1e14'), (15, '99999999999999.9999999999995'),
-    (16, '1e'), (17, 'e5'), (18, '1e1.5'), (19, 'NaN'), (20, 'inf')
-  """
-
-test "a logger's readings are numbers, even with an exponent or too many places" with scenarios {
-  with_database(() => {
-    expect sql(logged).exit_code == 0
-    readings = "SELECT id, CAST(v AS NUMBER) AS x FROM log WHERE v IS NUMBER"
-    expect csv_of("{readings} ORDER BY x DESC LIMIT 1") == "id,x\n2,13.916666666667\n"
-    expect csv_of(readings).lines() == [
-      "id,x", "1,13.75", "2,13.916666666667", "4,0.00001", "5,-150", "6,0", "7,-0.000000000001",
-      "8,0", "9,10", "10,5", "11,1", "12,0", "13,0",
-    ]
-    expect csv_of("select v from log where v = '1e-05' or v = '13.916666666667'") == "v\n1e-05\n"
-    expect sql("describe log").stdout
-      .contains("text that reads as -150 to 13.916666666667, or text")
-    expect sql("SELECT 1 / CAST(v AS NUMBER) AS x FROM log WHERE id = 6 AND v IS NUMBER", "--csv")
-      == refusal(
-        "line 1, column 1: division by zero in 1 / CAST(v AS NUMBER), on the row with id = 6, v = '4e-13'"
-      )
-  })
-}
-
-test "a number that's typed may have an exponent, but is never rounded" with scenarios {
-  with_database(() => {
-    expect sql(logged).exit_code == 0
-    expect csv_of("""
-      SELECT id, 1e-3 / CAST(v AS NUMBER) AS x FROM log
-      WHERE v IS NUMBER AND CAST(v AS NUMBER) <> 0 AND id BETWEEN 4 AND 8
-      """)
-      == "id,x\n4,100\n5,-0.000006666667\n7,-1000000000\n"
-    expect sql("select 1.5e-12") == refusal(
-      "line 1, column 8: 1.5e-12 isn't a number with at most 14 digits before its point and 12 after"
-    )
-  })
-}
-
-test "CSV tells NULL from an empty text, and has only rows on standard output" with scenarios {
-  with_database(() => {
-    expect sql("drop table runs", "--csv") == CommandResult { stderr: "dropped runs\n" }
-    expect csv_of(`select null as a, '' as b, 'x,"y' as c`) == "a,b,c\n,\"\",\"x,\"\"y\"\n"
-  })
-}
-
 test "a guard that's written too late may still run first" with scenarios {
-  with_database(() => {
+  with_runs(() => {
     query = "select id from runs where dist / dt > 15 and dt > 0"
     expect csv_of(query) == "id\n1\n"
     expect sql(query, "--as-written").stderr.contains("division by zero in dist / dt > 15")
@@ -263,7 +152,7 @@ test "a guard that's written too late may still run first" with scenarios {
 }
 
 test "a join's key guards a formula on the joined table" with scenarios {
-  with_database(() => {
+  with_runs(() => {
     expect csv_of("""
       create table a (k number); insert into a values (1);
       create table b (k number, dt number); insert into b values (1, 2), (2, 0);
@@ -274,7 +163,7 @@ test "a join's key guards a formula on the joined table" with scenarios {
 }
 
 test "a failure names the formula and the row" with scenarios {
-  with_database(() => {
+  with_runs(() => {
     row = "on the row with id = 2, car = 'sedan', dist = 12, dt = 0, radar = 'n/a'"
     expect sql("select dist / dt from runs")
       == refusal("line 1, column 1: division by zero in dist / dt, {row}")
@@ -284,127 +173,6 @@ test "a failure names the formula and the row" with scenarios {
       == refusal("line 1, column 1: division by zero in 1 / -(-dt), {row}")
     expect sql("select id from runs where cast(radar as number) > 0")
       == refusal("line 1, column 1: failed conversion in CAST(radar AS NUMBER) > 0, {row}")
-  })
-}
-
-test "UPDATE reads each row as it was, and widens the bounds" with scenarios {
-  with_database(() => {
-    expect sql("update runs set dist = dt, dt = dist where id < 3") == printed("updated 2 rows")
-    expect csv_of("select dist, dt from runs limit 3") == "dist,dt\n1.5,30\n0,12\n45.5,3.25\n"
-    expect plan_has("select 1 / dist from runs", "1 / dist MAY divide by zero. Nothing guards it")
-  })
-}
-
-test "DELETE keeps the rows that don't pass, and narrows the bounds" with scenarios {
-  with_database(() => {
-    expect sql("delete from runs where dt <= 0") == printed("deleted 2 rows")
-    expect csv_of("select id from runs") == "id\n1\n3\n4\n"
-    expect sql("describe runs").stdout.contains("1.5 to 3.25 in steps of 0.01, or NULL")
-    expect csv_of("insert into cars values ('bus', 1); delete from cars; select * from cars")
-      == "name,mass\n"
-  })
-}
-
-test "a comment that ends in a lone CR doesn't hide the WHERE on the next line" with scenarios {
-  with_database(() => {
-    expect sql("delete from runs -- a false start\rwhere dt = 0\r") == printed("deleted 1 row")
-  })
-}
-
-test "a script with a mistake changes nothing" with scenarios {
-  (script, message) = each(
-    ("insert into cars values ('a', 1 / 0)", "column 31: division by zero"),
-    ("insert into cars values ('a')", "column 26: expected 2 values, but found 1"),
-    ("insert into cars values (1, 1)", "column 26: expected text, but this is a number"),
-    ("create table cars (a text)", "column 14: there's already a table cars"),
-    ("create table t (a text, A text)", "column 25: there's already a column a"),
-    ("create table t (a date)", "column 19: expected NUMBER or TEXT, but found date"),
-    ("select *", "column 1: SELECT * needs a FROM"),
-    ("select 1 from cars, cars", "column 21: cars is used twice. Give one an alias"),
-    ("select 1 from cars left join runs on 1 = 1", "column 20: expected ;, but found LEFT"),
-    ("select 1 from cars join runs on r.id = 1, runs r", "column 33: there's no column r.id"),
-    ("select 1 order by 2", "column 19: no selected value has this position"),
-    ("update cars set year = 1", "column 17: there's no column year"),
-    ("update cars set mass = 1, mass = 2", "column 27: mass is set twice"),
-    (
-      "update cars set mass = 1 / (mass - 1400)",
-      "column 8: division by zero, on the row with name = 'sedan', mass = 1400",
-    ),
-    ("drop table t", "column 12: there's no table t"),
-    ("drop table cars runs", "column 17: expected ;, but found runs"),
-  )
-
-  with_database(() => {
-    before = sql("describe")
-    expect sql("insert into cars values ('bus', 12000);\n{script}") == refusal("line 2, {message}")
-    expect sql("describe") == before
-  })
-}
-
-fn load_cars(text: Str) -> CommandResult {
-  write_file("cars.csv", text)
-  run_command("load db Cars cars.csv")
-}
-
-test "a CSV file is loaded by its header, and empty cells are NULL" with scenarios {
-  with_database(() => {
-    expect load_cars("\u{feff} Mass ,name\r\n 0.5 ,\"a,b\"\r\n,\"\"\r\n\r\n  ,\r\n")
-      == printed("inserted 3 rows")
-    expect csv_of("select * from cars")
-      == "name,mass\ntruck,9000\nsedan,1400\n\"a,b\",0.5\n\"\",\n,\n"
-    expect sql("describe cars").stdout.contains("0.5 to 9000 in steps of 0.1, or NULL")
-  })
-}
-
-test "a number that's loaded may have an exponent, but is never rounded" with scenarios {
-  with_database(() => {
-    expect sql("create table laps (id number, speed number)").exit_code == 0
-    write_file("noisy.csv", "id,speed\n4,2.5e1\n5,1.5e-12\n")
-    expect run_command("load db laps noisy.csv")
-      == refusal("line 3: speed is a NUMBER column, and can't hold '1.5e-12'")
-    write_file("laps.csv", "id,speed\n1,9e0\n2,2.01E+1\n3,1400e-2\n")
-    expect run_command("load db laps laps.csv") == printed("inserted 3 rows")
-    expect csv_of(`SELECT * FROM laps ORDER BY "speed" DESC`) == "id,speed\n2,20.1\n3,14\n1,9\n"
-  })
-}
-
-test "what's printed as CSV can be loaded again, whatever the columns are called" with scenarios {
-  with_database(() => {
-    expect sql(`create table t ("time (s)" number, "left" text)`).exit_code == 0
-    text = "time (s),left\n1.5,\"a\nb\"\n"
-    write_file("t.csv", text)
-    expect run_command("load db t t.csv").exit_code == 0
-    expect csv_of("select * from t") == text
-  })
-}
-
-test "a column that's printed alone keeps its NULLs when it's loaded again" with scenarios {
-  with_database(() => {
-    expect sql("create table times (dt number)").exit_code == 0
-    write_file("times.csv", csv_of("select dt from runs"))
-    expect run_command("load db times times.csv") == printed("inserted 5 rows")
-    expect csv_of("select dt from times") == "dt\n1.5\n0\n3.25\n\n-0.5\n"
-  })
-}
-
-test "a CSV file with a mistake adds nothing" with scenarios {
-  (text, message) = each(
-    ("name,mass\nbus,1\nvan,n/a\n", "line 3: mass is a NUMBER column, and can't hold 'n/a'"),
-    (
-      "name,mass\nbus,0.0000000000001\n",
-      "line 2: mass is a NUMBER column, and can't hold '0.0000000000001'",
-    ),
-    ("name,mass\nbus,1\nvan\n", "a row has a different number of cells than the header, on line 3"),
-    ("name\nbus\n", "the header has no mass"),
-    ("name,mass,year\n", "the table has no column year"),
-    ("name,mass,Name\n", "the header has name twice"),
-    ("", "the header has no name"),
-  )
-
-  with_database(() => {
-    before = sql("describe")
-    expect load_cars(text) == refusal(message)
-    expect sql("describe") == before
   })
 }
 
@@ -500,7 +268,7 @@ test "a damaged table in an old database doesn't stop the others, and can be dro
 }
 
 test "the other exit codes" with scenarios {
-  with_database(() => {
+  with_runs(() => {
     expect run_command("sql elsewhere describe") == CommandResult {
       exit_code: 3,
       stderr: "skid: there's no database here. To make one, use init\n",
@@ -511,14 +279,6 @@ test "the other exit codes" with scenarios {
     expect run_command("load db cars missing.csv").exit_code == 3
     expect run_command("sql").exit_code == 2
     expect run_command("sql db", input: [0xff]) == refusal("the input isn't UTF-8")
-  })
-}
-
-test "a reader that goes away ends the tool with 141" with scenarios {
-  with_database(() => {
-    process = start_command("sql db describe")
-    process.close_output()
-    expect process.wait_for_exit(1m) == 141
   })
 }
 
@@ -534,7 +294,7 @@ table Script | text: Str {
 test "two commands at once act as if one ran after the other" with scenarios {
   set_time_limit(120s)
   (first, second) = (each(Script.all), each(Script.all))
-  with_database(() => {
+  with_runs(() => {
     check_concurrent("sql db", "sql db", reads, first_input: first.text, second_input: second.text)
   })
 }
@@ -542,7 +302,7 @@ test "two commands at once act as if one ran after the other" with scenarios {
 test "whatever fails, the rows and their bounds are both old or both new" with scenarios {
   set_time_limit(120s)
   script = each(Script.all.filter(script => script is not :read))
-  with_database(() => check_all_or_nothing("sql db", script.text, reads))
+  with_runs(() => check_all_or_nothing("sql db", script.text, reads))
 }
 
 test "whatever fails, an old database's first write is saved whole or not at all" with scenarios {
@@ -555,7 +315,7 @@ test "whatever fails, an old database's first write is saved whole or not at all
 }
 
 test "whatever fails, a CSV file is loaded whole or not at all" with scenarios {
-  with_database(() => {
+  with_runs(() => {
     write_file("cars.csv", "name,mass\nbus,12000\nbike,0\n")
     check_all_or_nothing("load db cars cars.csv", reads: reads)
   })
@@ -600,8 +360,12 @@ test "whenever two databases swap names, a command acts on one and leaves the ot
     with scenarios {
   set_time_limit(120s)
   (script, operation) = (each(Script.all), each(1..=max_file_operations))
-  with_database(() => {
-    for (folder, filling) in [("other", other_case), ("other2", other_case), ("db2", setup)] {
+  with_runs(() => {
+    for (folder, filling) in [
+      ("other", other_case),
+      ("other2", other_case),
+      ("db2", runs_and_cars),
+    ] {
       expect run_command("init {folder}") == CommandResult {}
       expect run_command("sql {folder}", input: filling).exit_code == 0
     }
@@ -642,7 +406,7 @@ const measured = """
   """
 
 fn with_measurements(scene: fn()) {
-  with_database(() => {
+  with_runs(() => {
     expect sql(measured).exit_code == 0
     scene()
   })
@@ -1084,7 +848,7 @@ test "a plan's last line says whether it stops at the LIMIT" with scenarios {
 test "a CSV file in the database's folder is still there after it's loaded" with scenarios {
   // The first is the name that the next file of rows would have.
   path = each("db/3.rows", "db/2024.rows")
-  with_database(() => {
+  with_runs(() => {
     text = "name,mass\nbus,12000\n"
     write_file(path, text)
     expect run_command("load db cars {path}") == printed("inserted 1 row")
@@ -1122,7 +886,7 @@ const rates = """
 
 test "a guard on one side of an = is given to the other, and the plan names it" with scenarios {
   guard = each("a.hz > 0", "b.hz <> 0", "b.hz between 1 and 2000")
-  with_database(() => {
+  with_runs(() => {
     expect sql(rates).exit_code == 0
     query = "select a.n from s a join s b on {guard} and a.hz = b.hz and a.n / a.hz = b.n / b.hz"
     shown = sql(query).stdout
@@ -1134,7 +898,7 @@ test "a guard on one side of an = is given to the other, and the plan names it" 
 }
 
 test "a formula on a text still waits for the = that guards it" with scenarios {
-  with_database(() => {
+  with_runs(() => {
     expect sql(rates).exit_code == 0
     expect csv_of("""
       SELECT a.id AS a, b.id AS b FROM m a JOIN m b
@@ -1145,40 +909,12 @@ test "a formula on a text still waits for the = that guards it" with scenarios {
   })
 }
 
-test "a long note widens every line, and a script that fails prints none of them" with scenarios {
-  (note, blank) = ("x".repeat(120), " ".repeat(116))
-  with_database(() => {
-    expect sql("""
-      CREATE TABLE notes (id NUMBER, note TEXT, v NUMBER);
-      INSERT INTO notes VALUES (1, 'ok', 2.5), (2, '{note}', NULL), (10, NULL, -14);
-      SELECT * FROM notes
-      """)
-      == printed("""
-        created notes
-        inserted 3 rows
-        id  note{blank}     v
-         1  ok  {blank}   2.5
-         2  {note}  NULL
-        10  NULL{blank}   -14
-        (3 rows)
-        plan:
-          1. read notes
-          2. output id, note, v
-        """)
-    expect sql("SELECT * FROM notes; SELECT a.id FROM notes a JOIN notes b ON 1 / (b.id - 2) > a.v")
-      == refusal(
-        "line 1, column 22: division by zero in 1 / (b.id - 2) > a.v, on the row with "
-          + "a.id = 1, a.note = 'ok', a.v = 2.5, b.id = 2, b.note = '{note}', b.v = NULL"
-      )
-  })
-}
-
 test "each channel's summaries can be rounded" with scenarios {
   values = ["MIN", "MAX", "AVG", "STDDEV"].map(function => {
     "ROUND({function}(CASE WHEN hz IS NUMBER THEN CAST(hz AS NUMBER) END), 2)"
   })
 
-  with_database(() => {
+  with_runs(() => {
     expect sql(rates).exit_code == 0
     expect csv_of("SELECT n, {values.join(", ")} FROM m GROUP BY n").lines()[1..]
       == ["10,0,100,66.67,57.74", "20,200,200,200,", ",100,100,100,"]
