@@ -1,10 +1,6 @@
 // Runs the real main on a simulated machine. Each subject has a file in end_to_end/, which uses
 // these helpers.
-import sim
-import server/scenarios {
-  CommandResult, check_all_or_nothing, check_concurrent, main_host, read_file, read_file_bytes,
-  run_command, start_command, write_file,
-}
+import server/scenarios { CommandResult, run_command }
 
 // The tables that most subjects use. A subject that needs other rows has them in its own file.
 pub const runs_and_cars = """
@@ -16,9 +12,12 @@ pub const runs_and_cars = """
   insert into cars values ('truck', 9000), ('sedan', 1400)
   """
 
+// The scene starts with an empty disk.
+pub fn with_machine(scene: fn()) { scenarios.run(main, autostart: false, scene) }
+
 // The scene starts with a database in db, on which the script has been run.
 pub fn with_tables(script: Str, scene: fn()) {
-  scenarios.run(main, autostart: false, () => {
+  with_machine(() => {
     expect run_command("init db") == CommandResult {}
     expect sql(script).exit_code == 0
     scene()
@@ -43,125 +42,6 @@ pub fn refusal(message: Str) -> CommandResult {
   CommandResult { exit_code: 1, stderr: "skid: {message}\n" }
 }
 
-test "a guarded formula is shared, and the plan names its guard" with scenarios {
-  with_runs(() => {
-    expect sql("""
-      select id, car, dist / dt as speed, mass * (dist / dt)
-      from runs r join cars on name = r.car where dt > 0 and mass > 0
-      order by speed desc limit 5
-      """)
-      == printed("""
-        id  car    speed  mass * (dist / dt)
-         1  sedan     20               28000
-         3  truck     14              126000
-        (2 rows)
-        plan:
-          1. read runs AS r
-          2. keep dt > 0
-          3. compute #1 = dist / dt
-               dist / dt can't divide by zero, as dt is 0.01 to 3.25 in steps of 0.01. Guard: dt > 0
-               dist / dt can't overflow, as it's within -4550 to 4550
-          4. read cars
-          5. keep mass > 0
-          6. join by looking up car = name
-          7. output id, car, #1, mass * #1
-               mass * #1 can't overflow, as it's within -40950000 to 40950000
-          8. sort by #1 DESC
-          9. limit to 5 rows
-        """)
-    expect csv_of("select * from cars a, cars b where a.mass > b.mass")
-      == "a.name,a.mass,b.name,b.mass\ntruck,9000,sedan,1400\n"
-    expect sql("select 0.1 as n where 1 < 2", "--csv")
-      == CommandResult { stdout: "n\n0.1\n", stderr: "plan:\n  1. keep 1 < 2\n  2. output 0.1\n" }
-  })
-}
-
-test "the plan finds a guard in a branch, an OR or a join, and says when there's none"
-    with scenarios {
-  (query, line) = each(
-    (
-      "select case when dt <= 0 then 0 else 1 / dt end from runs where id > 1",
-      "1 / dt can't divide by zero, as dt is 0.01 to 3.25 in steps of 0.01, or NULL. Guard: (dt <= 0) IS NOT TRUE",
-    ),
-    (
-      "select id from runs where dt < 1 or sqrt(dt) > 1",
-      "SQRT(dt) can't meet a negative number, as dt is 1 to 3.25 in steps of 0.01, or NULL. Guard: (dt < 1) IS NOT TRUE",
-    ),
-    (
-      "select 1 / b.dt from runs a join runs b on a.id = b.dt",
-      "1 / b.dt can't divide by zero, as b.dt is 1 to 3 in steps of 1. Guard: a.id = b.dt",
-    ),
-    (
-      "select 1 / (b.dt - a.dt) from runs a, runs b where b.dt > a.dt",
-      "1 / (b.dt - a.dt) can't divide by zero, as b.dt - a.dt is 0.01 to 3.75 in steps of 0.01. Guard: b.dt > a.dt",
-    ),
-    (
-      "select cast(radar as number) from runs where radar is number",
-      "CAST(radar AS NUMBER) can't fail to convert, as radar is text that reads as 14 to 20.1 in steps of 0.1. Guard: radar IS NUMBER",
-    ),
-    (
-      "select cast(radar as number) from runs where radar <> 'n/a'",
-      "CAST(radar AS NUMBER) MAY fail to convert. It stays behind radar <> 'n/a'",
-    ),
-    (
-      "select coalesce(dt, 1 / coalesce(dt, 0)) from runs",
-      "1 / COALESCE(dt, 0) MAY divide by zero. It stays behind dt IS NULL",
-    ),
-    (
-      "select cast(radar as number) from runs join cars on name = car",
-      "CAST(radar AS NUMBER) MAY fail to convert. It stays behind name = car",
-    ),
-    (
-      "select 1 / dt from runs where (dt < 0 or dt > 1 or dt = 0.5) and dt >= 0",
-      "1 / dt can't divide by zero, as dt is -0.5 to 3.25 in steps of 0.01 but not 0. Guard: (dt < 0 OR dt > 1 OR dt = 0.5)",
-    ),
-    (
-      "select 1 / dt from runs where id > 1 and (id = 3 or id = 5)",
-      "1 / dt MAY divide by zero. It stays behind id > 1 AND (id = 3 OR id = 5)",
-    ),
-    ("select dist / dt from runs", "dist / dt MAY divide by zero. Nothing guards it"),
-    (
-      "select 1 / dt from runs where id > 9 and dt > 9",
-      "1 / dt can't divide by zero, as no row gives it a number. Guard: dt > 9",
-    ),
-  )
-
-  with_runs(() => { expect plan_has(query, line) })
-}
-
-test "a new row that widens the bounds sends a formula back behind its guard" with scenarios {
-  with_runs(() => {
-    query = "select name from cars where 9000 / mass > 2 and sqrt(mass) > 1"
-    expect plan_has(
-      query,
-      "9000 / mass can't divide by zero, as mass is 1400 to 9000 in steps of 1",
-    )
-    guarded = "select name from cars where sqrt(mass) > 1 and 9000 / mass > 2"
-    expect plan_has(guarded, "2. keep 9000 / mass > 2")
-    expect csv_of("insert into cars values ('ghost', 0); {guarded}") == "name\nsedan\n"
-    expect plan_has(guarded, "3. keep 9000 / mass > 2") and csv_of(guarded) == "name\nsedan\n"
-  })
-}
-
-test "a guard that's written too late may still run first" with scenarios {
-  with_runs(() => {
-    query = "select id from runs where dist / dt > 15 and dt > 0"
-    expect csv_of(query) == "id\n1\n"
-    expect sql(query, "--as-written").stderr.contains("division by zero in dist / dt > 15")
-  })
-}
-
-test "a join's key guards a formula on the joined table" with scenarios {
-  with_runs(() => {
-    expect csv_of("""
-      create table a (k number); insert into a values (1);
-      create table b (k number, dt number); insert into b values (1, 2), (2, 0);
-      select a.k from a join b on a.k = b.k where 1 / b.dt > 0
-      """)
-      == "a.k\n1\n"
-  })
-}
-
 test "a failure names the formula and the row" with scenarios {
   with_runs(() => {
     row = "on the row with id = 2, car = 'sedan', dist = 12, dt = 0, radar = 'n/a'"
@@ -173,97 +53,6 @@ test "a failure names the formula and the row" with scenarios {
       == refusal("line 1, column 1: division by zero in 1 / -(-dt), {row}")
     expect sql("select id from runs where cast(radar as number) > 0")
       == refusal("line 1, column 1: failed conversion in CAST(radar AS NUMBER) > 0, {row}")
-  })
-}
-
-// What this script left, when skid took an exponent or a thirteenth place for a word.
-const old_files = embed "../test/old_database/"
-const old_script = """
-  create table log (id number, v text);
-  insert into log values
-    (1, '13.75'), (2, '13.916666666666666'), (3, 'n/a'), (4, '2'), (5, '-1e-05');
-  create table tiny (v text); insert into tiny values ('2'), ('4e-13');
-  create table laps (n number, v text); insert into laps values (1, '2.5')
-  """
-
-// db has the old files, and fresh has the same rows as they're saved today.
-fn with_old_database(scene: fn()) {
-  scenarios.run(main, autostart: false, () => {
-    for folder in ["db", "fresh"] { expect run_command("init {folder}") == CommandResult {} }
-    for (name, contents) in old_files { write_file("db/{name}", contents) }
-    expect run_command("sql fresh", input: old_script).exit_code == 0
-    scene()
-  })
-}
-
-fn file_names() -> List<Text> { main_host().run_function(() => io.list_names("db")) }
-
-test "an old database gives the new readings, and reading it changes no file" with scenarios {
-  with_old_database(() => {
-    expect csv_of("select cast(v as number) as x from log where v is number")
-      == "x\n13.75\n13.916666666667\n2\n-0.00001\n"
-    expect plan_has(
-      "select 1 / cast(v as number) from tiny where v is number",
-      "1 / CAST(v AS NUMBER) MAY divide by zero. It stays behind v IS NUMBER",
-    )
-    expect sql("describe").exit_code == 0
-    expect file_names().size == old_files.size
-    for (name, contents) in old_files { expect read_file_bytes("db/{name}") == contents }
-  })
-}
-
-const old_reads: List<Text> = [
-  "describe",
-  "describe tiny",
-  "explain select 1 / cast(v as number) from tiny where v is number",
-  "select *, cast(log.v as number) * n from laps, log where log.v is number",
-]
-
-fn is_as_if_fresh(script: Str) -> Bool {
-  outcome = sql(script)
-  outcome.exit_code == 0 and outcome == run_command("sql fresh", input: script)
-}
-
-test "an old database has the bounds, plans and rows of a fresh one, before and after a write"
-    with scenarios {
-  script = each(
-    "insert into log values (6, '1e3'); describe log",
-    "insert into laps values (2, '1e3')",
-    "update log set id = cast(v as number) where v is number",
-    "delete from log where v is not number",
-    "drop table log; create table log (v text)",
-  )
-
-  with_old_database(() => {
-    for step in old_reads + [script] + old_reads { expect is_as_if_fresh(step) }
-  })
-}
-
-test "once an old table has been written to, its bounds are known without its rows" with scenarios {
-  command = each(`sql db "insert into tiny values ('3')"`, "load db tiny tiny.csv")
-  with_old_database(() => {
-    write_file("tiny.csv", "v\n3\n")
-    expect run_command(command).exit_code == 0
-    expect sql("describe tiny").stdout.ends_with("text that reads as 0 to 3 in steps of 1\n")
-    before = sql("describe tiny")
-    for name in file_names().filter(name => name != "catalog") { write_file("db/{name}", "x") }
-    expect sql("describe tiny") == before
-  })
-}
-
-test "a damaged table in an old database doesn't stop the others, and can be dropped"
-    with scenarios {
-  with_old_database(() => {
-    write_file("db/1.rows", "x")
-    expect sql("select * from log")
-      == CommandResult { exit_code: 3, stderr: "skid: a file of rows is damaged or missing\n" }
-    for step in [
-      "select * from tiny",
-      "insert into tiny values ('1')",
-      "drop table log; describe",
-    ] {
-      expect is_as_if_fresh(step)
-    }
   })
 }
 
@@ -279,106 +68,6 @@ test "the other exit codes" with scenarios {
     expect run_command("load db cars missing.csv").exit_code == 3
     expect run_command("sql").exit_code == 2
     expect run_command("sql db", input: [0xff]) == refusal("the input isn't UTF-8")
-  })
-}
-
-const reads: List<Text> = ["sql db describe", "sql db 'select * from runs, cars'"]
-
-table Script | text: Str {
-  insert     | "insert into cars values ('bus', 12000), ('bike', 0); insert into runs values (6, 'bus', 1, 0.001, '?')"
-  replace    | "drop table cars; create table cars (name text, mass number); insert into cars values ('cart', 5)"
-  update     | "update cars set mass = mass - 1400 where mass < 9000; delete from runs where dt = 0"
-  read       | "describe; select * from cars"
-}
-
-test "two commands at once act as if one ran after the other" with scenarios {
-  set_time_limit(120s)
-  (first, second) = (each(Script.all), each(Script.all))
-  with_runs(() => {
-    check_concurrent("sql db", "sql db", reads, first_input: first.text, second_input: second.text)
-  })
-}
-
-test "whatever fails, the rows and their bounds are both old or both new" with scenarios {
-  set_time_limit(120s)
-  script = each(Script.all.filter(script => script is not :read))
-  with_runs(() => check_all_or_nothing("sql db", script.text, reads))
-}
-
-test "whatever fails, an old database's first write is saved whole or not at all" with scenarios {
-  set_time_limit(120s)
-  with_old_database(() => {
-    check_all_or_nothing("sql db", "insert into log values (6, '1e3')", [
-      "sql db 'describe; select * from log, tiny'",
-    ])
-  })
-}
-
-test "whatever fails, a CSV file is loaded whole or not at all" with scenarios {
-  with_runs(() => {
-    write_file("cars.csv", "name,mass\nbus,12000\nbike,0\n")
-    check_all_or_nothing("load db cars cars.csv", reads: reads)
-  })
-}
-
-test "whatever fails, init can be run again" with scenarios {
-  scenarios.run(main, autostart: false, () => check_all_or_nothing("init db", reads: reads))
-}
-
-fn rename(from: Path, to: Path) { main_host().run_function(() => io.rename(from, to)) }
-
-// All that a database holds, or why that can't be read.
-fn contents_of(folder: Str) -> CommandResult {
-  run_command("sql {folder} 'describe; select * from runs, cars'")
-}
-
-// Runs a script on db, and swaps that folder with another just before one of its file operations.
-fn run_with_swap(script: Str, operation: Int) -> (CommandResult, Bool) {
-  (outcome, swap) = sim.pause_at_file_operation(
-    operation,
-    1m,
-    () => sql(script),
-    _ => {
-      rename("db", "moved")
-      rename("other", "db")
-      rename("moved", "other")
-    },
-  )
-
-  (outcome, swap is not none)
-}
-
-const other_case = """
-  create table cars (name text, mass number); insert into cars values ('coach', 8000);
-  create table runs (id number, car text, dist number, dt number, radar text);
-  insert into runs values (9, 'coach', 50, 2, '25')
-  """
-
-const max_file_operations = 60
-
-test "whenever two databases swap names, a command acts on one and leaves the other alone"
-    with scenarios {
-  set_time_limit(120s)
-  (script, operation) = (each(Script.all), each(1..=max_file_operations))
-  with_runs(() => {
-    for (folder, filling) in [
-      ("other", other_case),
-      ("other2", other_case),
-      ("db2", runs_and_cars),
-    ] {
-      expect run_command("init {folder}") == CommandResult {}
-      expect run_command("sql {folder}", input: filling).exit_code == 0
-    }
-
-    (outcome, was_swapped) = run_with_swap(script.text, operation)
-    if operation == max_file_operations { expect not was_swapped }
-    (first, second) = if was_swapped { ("other", "db") } else { ("db", "other") }
-
-    // The same script is run in peace, on a copy of whichever database it should have met.
-    met_second = contents_of(second) != contents_of("other2") or outcome.stdout.contains("coach")
-    expect outcome
-      == run_command(if met_second { "sql other2" } else { "sql db2" }, input: script.text)
-    expect contents_of(first) == contents_of("db2") and contents_of(second) == contents_of("other2")
   })
 }
 
@@ -845,18 +534,6 @@ test "a plan's last line says whether it stops at the LIMIT" with scenarios {
   })
 }
 
-test "a CSV file in the database's folder is still there after it's loaded" with scenarios {
-  // The first is the name that the next file of rows would have.
-  path = each("db/3.rows", "db/2024.rows")
-  with_runs(() => {
-    text = "name,mass\nbus,12000\n"
-    write_file(path, text)
-    expect run_command("load db cars {path}") == printed("inserted 1 row")
-    expect read_file(path) == text
-    expect csv_of("select name from cars") == "name\ntruck\nsedan\nbus\n"
-  })
-}
-
 test "a failure in a summary names the whole of its group's first failing row" with scenarios {
   pairs = "from d join samples on n < 2 * run"
   (query, row) = each(
@@ -876,176 +553,19 @@ test "a failure in a summary names the whole of its group's first failing row" w
   })
 }
 
-const rates = """
-  create table s (n number, hz number); insert into s values (0, 0), (1, 1000), (2, 1000);
-  create table m (id number, n number, hz text);
-  insert into m values
-    (1, 10, '100'), (2, 10, 'n/a'), (3, 10, '0'), (4, 20, '200'), (5, 10, '100'), (6, null, '100'),
-    (7, 10, null)
-  """
-
-test "a guard on one side of an = is given to the other, and the plan names it" with scenarios {
-  guard = each("a.hz > 0", "b.hz <> 0", "b.hz between 1 and 2000")
-  with_runs(() => {
-    expect sql(rates).exit_code == 0
-    query = "select a.n from s a join s b on {guard} and a.hz = b.hz and a.n / a.hz = b.n / b.hz"
-    shown = sql(query).stdout
-    other = if guard.starts_with("a") { "b" } else { "a" }
-    expect shown.starts_with("a.n\n  1\n  2\n(2 rows)\n") and not shown.contains("MAY")
-    expect shown.contains(". join by looking up a.hz = b.hz AND #1 = #2\n")
-    expect shown.contains(". keep {other}.hz > 0\n") and shown.contains(". Guard: {other}.hz > 0\n")
-  })
-}
-
-test "a formula on a text still waits for the = that guards it" with scenarios {
-  with_runs(() => {
-    expect sql(rates).exit_code == 0
-    expect csv_of("""
-      SELECT a.id AS a, b.id AS b FROM m a JOIN m b
-      ON a.hz IS NUMBER AND CAST(a.hz AS NUMBER) <> 0 AND a.hz = b.hz
-        AND a.n / CAST(a.hz AS NUMBER) = b.n / CAST(b.hz AS NUMBER)
-      """)
-      == "a,b\n1,1\n1,5\n4,4\n5,1\n5,5\n"
-  })
-}
-
 test "each channel's summaries can be rounded" with scenarios {
   values = ["MIN", "MAX", "AVG", "STDDEV"].map(function => {
     "ROUND({function}(CASE WHEN hz IS NUMBER THEN CAST(hz AS NUMBER) END), 2)"
   })
 
-  with_runs(() => {
-    expect sql(rates).exit_code == 0
+  channel = """
+    create table m (n number, hz text);
+    insert into m values
+      (10, '100'), (10, 'n/a'), (10, '0'), (20, '200'), (10, '100'), (null, '100'), (10, null)
+    """
+
+  with_tables(channel, () => {
     expect csv_of("SELECT n, {values.join(", ")} FROM m GROUP BY n").lines()[1..]
       == ["10,0,100,66.67,57.74", "20,200,200,200,", ",100,100,100,"]
-  })
-}
-
-test "a case is entered, corrected, joined and summarized" with scenarios {
-  scenarios.run(main, autostart: false, () => {
-    expect run_command("init db") == CommandResult {}
-    expect sql("""
-      CREATE TABLE runs (id NUMBER, car TEXT, dist NUMBER, dt NUMBER, radar TEXT, note TEXT);
-      INSERT INTO runs VALUES
-        (1, 'sedan', 30, 1.5, '20.1', 'dry'), (2, 'sedan', 12, 0, 'n/a', 'stalled'),
-        (3, 'truck', 45.5, 3.25, '14', 'wet'), (4, NULL, 8, 0, '16', 'towed'),
-        (5, 'van', 9, -0.5, '18', 'reversed'), (6, 'truck', 2, 22, '10', 'dry');
-      CREATE TABLE cars (name TEXT, mass NUMBER);
-      INSERT INTO cars VALUES ('truck', 9000), ('sedan', 1400);
-      UPDATE runs SET dist = dt, dt = dist WHERE id = 6;
-      DELETE FROM runs WHERE dt < 0;
-      DESCRIBE
-      """)
-      == printed("""
-        created runs
-        inserted 6 rows
-        created cars
-        inserted 2 rows
-        updated 1 row
-        deleted 1 row
-        runs:  5 rows
-          id     NUMBER  1 to 6 in steps of 1
-          car    TEXT    text that isn't a number, or NULL
-          dist   NUMBER  8 to 45.5 in steps of 0.1
-          dt     NUMBER  0 to 3.25 in steps of 0.01
-          radar  TEXT    text that reads as 10 to 20.1 in steps of 0.1, or text that isn't a number
-          note   TEXT    text that isn't a number
-
-        cars:  2 rows
-          name  TEXT    text that isn't a number
-          mass  NUMBER  1400 to 9000 in steps of 1
-        """)
-
-    expect sql("""
-      SELECT id, mass * (dist / dt) AS momentum, CAST(radar AS NUMBER) - dist / dt AS gap FROM cars
-      JOIN runs ON car = name WHERE dist / dt > 10 AND dt > 0
-      """)
-      == printed("""
-        id  momentum  gap
-         3    126000    0
-         6     99000   -1
-         1     28000  0.1
-        (3 rows)
-        plan:
-          1. read cars
-          2. read runs
-          3. keep dt > 0
-          4. compute #1 = dist / dt
-               dist / dt can't divide by zero, as dt is 0.01 to 3.25 in steps of 0.01. Guard: dt > 0
-               dist / dt can't overflow, as it's within 2.461538461538 to 4550
-          5. keep #1 > 10
-          6. join by looking up name = car
-          7. output id, mass * #1, CAST(radar AS NUMBER) - #1
-               mass * #1 can't overflow, as it's within 3446.1538461532 to 40950000
-               CAST(radar AS NUMBER) MAY fail to convert. It stays behind dt > 0 AND dist / dt > 10 AND car = name
-               CAST(radar AS NUMBER) - #1 can't overflow, as it's within -4540 to 17.638461538462
-        """)
-
-    expect sql("""
-      SELECT car, ROUND(dist / dt / 10) AS band, SUM(dist) / SUM(dt) AS speed, MAX(CAST(radar AS
-      NUMBER)) AS peak FROM runs WHERE dt > 0 AND dist / dt > 10 GROUP BY car, band HAVING COUNT(*)
-      < 3 ORDER BY speed LIMIT 5
-      """)
-      == printed("""
-        car    band            speed  peak
-        truck     1  12.857142857143    14
-        sedan     2               20  20.1
-        (2 rows)
-        plan:
-          1. read runs
-          2. keep dt > 0
-          3. compute #1 = dist / dt
-               dist / dt can't divide by zero, as dt is 0.01 to 3.25 in steps of 0.01. Guard: dt > 0
-               dist / dt can't overflow, as it's within 2.461538461538 to 4550
-          4. keep #1 > 10
-          5. group by car, ROUND(#1 / 10, 0)
-               #1 / 10 can't divide by zero, as it's given 10
-               #1 / 10 can't overflow, as it's within 0.246153846154 to 455
-               ROUND(#1 / 10, 0) can't overflow, as it's within 0 to 455
-          6. keep groups with COUNT(*) < 3
-          7. output car, ROUND(dist / dt / 10, 0), SUM(dist) / SUM(dt), MAX(CAST(radar AS NUMBER))
-               SUM(dist) can't overflow, as it's within 8 to 227.5
-               SUM(dt) can't overflow, as it's within 0 to 16.25
-               SUM(dist) / SUM(dt) can't divide by zero, as SUM(dt) is 0.01 to 16.25 in steps of 0.01, or NULL. Guard: dt > 0
-               SUM(dist) / SUM(dt) can't overflow, as it's within 0.492307692308 to 22750
-               CAST(radar AS NUMBER) MAY fail to convert. It stays behind dt > 0 AND dist / dt > 10 AND COUNT(*) < 3
-          8. sort by SUM(dist) / SUM(dt)
-          9. limit to 5 rows
-        """)
-
-    expect sql("""
-      SELECT a.id, b.id FROM runs a JOIN runs b ON a.dt > 0 AND a.dt = b.dt AND a.dist / a.dt =
-      b.dist / b.dt
-      """)
-      == printed("""
-        a.id  b.id
-           1     1
-           3     3
-           6     6
-        (3 rows)
-        plan:
-          1. read runs AS a
-          2. keep a.dt > 0
-          3. compute #1 = a.dist / a.dt
-               a.dist / a.dt can't divide by zero, as a.dt is 0.01 to 3.25 in steps of 0.01. Guard: a.dt > 0
-               a.dist / a.dt can't overflow, as it's within 2.461538461538 to 4550
-          4. read runs AS b
-          5. keep b.dt > 0
-          6. compute #2 = b.dist / b.dt
-               b.dist / b.dt can't divide by zero, as b.dt is 0.01 to 3.25 in steps of 0.01. Guard: b.dt > 0
-               b.dist / b.dt can't overflow, as it's within 2.461538461538 to 4550
-          7. join by looking up a.dt = b.dt AND #1 = #2
-          8. output a.id, b.id
-        """)
-
-    failing_join = "SELECT 1 / (id - 1) FROM cars JOIN runs ON CAST(radar AS NUMBER) > 0"
-    for (query, reason) in [
-      ("SELECT car, AVG(dist / dt) FROM runs GROUP BY car HAVING car IS NULL", "towed"),
-      (failing_join, "conversion"),
-      ("{failing_join} LIMIT 9", "zero"),
-    ] {
-      refused = sql(query)
-      expect refused.exit_code == 1 and refused.stdout == "" and refused.stderr.contains(reason)
-    }
   })
 }
