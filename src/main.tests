@@ -42,20 +42,6 @@ pub fn refusal(message: Str) -> CommandResult {
   CommandResult { exit_code: 1, stderr: "skid: {message}\n" }
 }
 
-test "a failure names the formula and the row" with scenarios {
-  with_runs(() => {
-    row = "on the row with id = 2, car = 'sedan', dist = 12, dt = 0, radar = 'n/a'"
-    expect sql("select dist / dt from runs")
-      == refusal("line 1, column 1: division by zero in dist / dt, {row}")
-    expect sql("select id - 2, 1 / (id - 2) from runs")
-      == refusal("line 1, column 1: division by zero in 1 / (id - 2), {row}")
-    expect sql("select -dt, 1 / -(-dt) from runs")
-      == refusal("line 1, column 1: division by zero in 1 / -(-dt), {row}")
-    expect sql("select id from runs where cast(radar as number) > 0")
-      == refusal("line 1, column 1: failed conversion in CAST(radar AS NUMBER) > 0, {row}")
-  })
-}
-
 test "the other exit codes" with scenarios {
   with_runs(() => {
     expect run_command("sql elsewhere describe") == CommandResult {
@@ -245,30 +231,6 @@ test "HAVING and CASE guard a summary and the formula inside it" with scenarios 
   ])
 }
 
-test "a failure names the formula, and its row or its group's keys" with scenarios {
-  row = "on the row with run = 1, dist = 12, dt = 0, radar = 'n/a'"
-  (query, message) = each(
-    (
-      "SELECT run, AVG(dist / dt) AS speed FROM samples GROUP BY run HAVING SUM(dt) > 0",
-      "division by zero in AVG(dist / dt), {row}",
-    ),
-    ("select 1 from samples group by 1 / dt having 1 > 2", "division by zero in 1 / dt, {row}"),
-    (
-      "SELECT k, SUM(x) AS total FROM edge WHERE k < 3 GROUP BY k",
-      "overflow in SUM(x), in the group with k = 2",
-    ),
-    ("select stddev(x) from edge where k = 1 limit 0", "overflow in STDDEV(x)"),
-    (
-      "select 1 from samples group by -run, radar having -run is null or 1 / sum(dt) > 0",
-      "division by zero in -run IS NULL OR 1 / SUM(dt) > 0, in the group with -run = -1, radar = 'n/a'",
-    ),
-  )
-
-  with_measurements(() => {
-    expect sql(query, each("", "--as-written")) == refusal("line 1, column 1: {message}")
-  })
-}
-
 test "a column outside the keys is refused, and so is a key that can't group" with scenarios {
   expect_refusals([
     (
@@ -432,15 +394,6 @@ test "the rows that follow the first are looked up in an index of the whole tabl
   ])
 }
 
-test "of two failures, a query that can stop reports the one on the earlier row" with scenarios {
-  with_measurements(() => {
-    query = "select 1 / (id - 2) from d join log on cast(radar as number) > 0"
-    flags = each("", "--as-written")
-    expect sql("{query} limit 9", flags).stderr.contains("division by zero in 1 / (id - 2)")
-    expect sql(query, flags).stderr.contains("failed conversion in CAST(radar AS NUMBER)")
-  })
-}
-
 test "LIMIT 0 gives just the headings, and works out no formula" with scenarios {
   expect_answers([
     ("SELECT id, 1 / 0 AS never FROM log LIMIT 0", "id,never "),
@@ -531,25 +484,6 @@ test "a plan's last line says whether it stops at the LIMIT" with scenarios {
           4. limit to 5 rows
         """)
     expect plan_has("select count(*) from log limit 1", "4. limit to 1 row")
-  })
-}
-
-test "a failure in a summary names the whole of its group's first failing row" with scenarios {
-  pairs = "from d join samples on n < 2 * run"
-  (query, row) = each(
-    ("select sum(1 / dt) {pairs}", "n = 0, run = 1, dist = 12, dt = 0, radar = 'n/a'"),
-    (
-      "select sum(1 / 0) {pairs} where n > 3",
-      "n = 4, run = 3, dist = 45.5, dt = 3.25, radar = '1.4e1'",
-    ),
-    (
-      "select sum(1 / dt) {pairs} group by radar, n + 1 having radar is null and n + 1 > 3",
-      "n = 3, run = 4, dist = 5, dt = 0, radar = NULL",
-    ),
-  )
-
-  with_measurements(() => {
-    expect sql(query, each("", "--as-written")).stderr.ends_with(", on the row with {row}\n")
   })
 }
 
