@@ -42,6 +42,16 @@ pub fn refusal(message: Str) -> CommandResult {
   CommandResult { exit_code: 1, stderr: "skid: {message}\n" }
 }
 
+// Each query has its answer with and without the optimizer. A space follows each line of an answer.
+pub fn expect_answers(tables: Str, cases: [(Str, Str)]) {
+  with_tables(tables, () => {
+    for (query, answer) in cases {
+      expect csv_of(query).replace("\n", " ") == answer
+      expect sql(query, "--csv --as-written").stdout == csv_of(query)
+    }
+  })
+}
+
 test "the other exit codes" with scenarios {
   with_runs(() => {
     expect run_command("sql elsewhere describe") == CommandResult {
@@ -71,13 +81,7 @@ const measured = """
     (1, 9e13), (1, 9e13), (1, -9e13), (2, 9e13), (2, 8e13), (3, -1e-12), (3, 0),
     (4, 50000000000000.000000000001), (4, 50000000000000.000000000003),
     (4, 50000000000000.000000000005);
-  CREATE TABLE blank (n NUMBER, sum NUMBER, word TEXT);
-  CREATE TABLE log (id NUMBER, dist NUMBER, dt NUMBER, radar TEXT);
-  INSERT INTO log VALUES
-    (1, 30, 1.5, '20.1'), (2, 10, 3, '3.3'), (3, 45.5, 3.25, '1.4e1'), (4, 12, 0, 'n/a'),
-    (5, 8, 0.5, '16');
-  CREATE TABLE d (n NUMBER);
-  INSERT INTO d VALUES (0), (1), (2), (3), (4), (5), (6), (7), (8), (9)
+  CREATE TABLE blank (n NUMBER, sum NUMBER, word TEXT)
   """
 
 fn with_measurements(scene: fn()) {
@@ -87,18 +91,8 @@ fn with_measurements(scene: fn()) {
   })
 }
 
-// Each line of the answer is followed by a space.
-fn expect_answers(cases: [(Str, Str)]) {
-  with_measurements(() => {
-    for (query, answer) in cases {
-      expect csv_of(query).replace("\n", " ") == answer
-      expect sql(query, "--csv --as-written").stdout == csv_of(query)
-    }
-  })
-}
-
 test "a summary without GROUP BY has exactly one group" with scenarios {
-  expect_answers([
+  expect_answers("{runs_and_cars}; {measured}", [
     (
       "SELECT COUNT(*) AS n, SUM(f) AS total, MAX(surface) AS last FROM tests WHERE f > 1",
       "n,total,last 0,, ",
@@ -156,7 +150,7 @@ test "a summary is refused where it has no meaning, even on an empty table" with
 }
 
 test "each surface's runs are summarized" with scenarios {
-  expect_answers([
+  expect_answers("{runs_and_cars}; {measured}", [
     (
       """
         SELECT surface, COUNT(*) AS runs, COUNT(f) AS n, SUM(f) AS total, AVG(f) AS mean,
@@ -193,7 +187,7 @@ test "each surface's runs are summarized" with scenarios {
 }
 
 test "a key is a heading, a position or a formula, and may be used whole" with scenarios {
-  expect_answers([
+  expect_answers("{runs_and_cars}; {measured}", [
     (
       """
         SELECT ROUND(f, 1) AS f, COUNT(*) AS n, MIN(surface) AS first FROM tests
@@ -210,7 +204,7 @@ test "a key is a heading, a position or a formula, and may be used whole" with s
 }
 
 test "HAVING and CASE guard a summary and the formula inside it" with scenarios {
-  expect_answers([
+  expect_answers("{runs_and_cars}; {measured}", [
     (
       "SELECT run, AVG(dist / dt) AS speed FROM samples GROUP BY run HAVING MIN(dt) > 0",
       "run,speed 2,11.666666666667 3,14 ",
@@ -357,133 +351,6 @@ test "a SUM is judged by the rows that the table has now, even unsaved ones" wit
     add = "insert into blank values (5e13, 0, ''); explain select sum(n) from blank"
     expect not sql(add).stdout.contains("MAY")
     expect sql(add).stdout.contains("SUM(n) MAY overflow")
-  })
-}
-
-test "a query stops at its LIMIT, and a formula that would only fail later isn't an error"
-    with scenarios {
-  expect_answers([
-    ("SELECT id, dist / dt AS speed FROM log LIMIT 3", "id,speed 1,20 2,3.333333333333 3,14 "),
-    ("SELECT id FROM log WHERE CAST(radar AS NUMBER) > 10 LIMIT 2", "id 1 3 "),
-    (
-      "SELECT id, dist / dt AS speed FROM log WHERE dt > 0 AND dist / dt > 15 LIMIT 9",
-      "id,speed 1,20 5,16 ",
-    ),
-    (
-      "SELECT a.id AS id, b.id AS next FROM log a JOIN log b ON b.id = a.id + 1 WHERE a.dt > 2 LIMIT 1",
-      "id,next 2,3 ",
-    ),
-    ("select a.id, n from log a join d on n < 2 / a.dt limit 4", "id,n 1,0 1,1 2,0 3,0 "),
-    ("select 7 limit 1", "7 7 "),
-  ])
-}
-
-test "a joined table's own formulas don't fail past the LIMIT either" with scenarios {
-  expect_answers([
-    ("select n, id from d join log on dist / dt > 10 limit 2", "n,id 0,1 0,3 "),
-    ("select n, id from d, log where cast(radar as number) > 0 limit 3", "n,id 0,1 0,2 0,3 "),
-    ("select n, id from d join log on dist / dt > 10 and id = n + 3 limit 1", "n,id 0,3 "),
-  ])
-}
-
-test "the rows that follow the first are looked up in an index of the whole table" with scenarios {
-  expect_answers([
-    ("select n, dist from d join samples on run = n limit 3", "n,dist 1,12 1,8 2,30 "),
-    ("select n, id from d join log on id > 3 limit 5", "n,id 0,4 0,5 1,4 1,5 2,4 "),
-    ("select n, run from d join samples on run = nullif(n, 0) + 2 limit 9", "n,run 1,3 2,4 "),
-  ])
-}
-
-test "LIMIT 0 gives just the headings, and works out no formula" with scenarios {
-  expect_answers([
-    ("SELECT id, 1 / 0 AS never FROM log LIMIT 0", "id,never "),
-    ("select id from log where 1 / 0 > 0 limit 0", "id "),
-    ("select 1 / 0 as never where 1 / 0 > 0 limit 0", "never "),
-  ])
-}
-
-test "a query doesn't try the trillion rows after its LIMIT" with scenarios {
-  expect_answers([
-    (
-      """
-        SELECT k.n AS x, l.n AS y, m.n AS z
-        FROM d a, d b, d c, d e, d f, d g, d h, d i, d j, d k, d l, d m
-        WHERE a.n + b.n + c.n + e.n + f.n + g.n + h.n + i.n + j.n + k.n + l.n + m.n = 2 LIMIT 4
-        """,
-      "x,y,z 0,0,2 0,1,1 0,2,0 1,0,1 ",
-    ),
-  ])
-}
-
-// Each query's last word is its limit.
-fn expect_limit_hides_nothing(cases: [(Str, Str)]) {
-  flags = each("", "--as-written")
-  with_measurements(() => {
-    for (query, reason) in cases {
-      refused = sql(query, flags)
-      expect refused.exit_code == 1 and refused.stderr.contains(reason)
-      expect refused == sql(query.cut_last(' ').0.trim_suffix("LIMIT"), flags)
-    }
-  })
-}
-
-test "a mistake, or a failure before the last row, is reported as with no LIMIT" with scenarios {
-  expect_limit_hides_nothing([
-    ("SELECT id FROM log WHERE CAST(radar AS NUMBER) > 10 LIMIT 3", "n/a"),
-    ("SELECT dist / dt FROM log LIMIT 4", "zero"),
-    ("SELECT id FROM log WHERE dist / dt > 99 LIMIT 1", "zero"),
-    ("SELECT n FROM d JOIN log ON dist / dt > 10 LIMIT 3", "zero"),
-    ("SELECT n FROM d JOIN log ON dist / dt > 10 AND id = n LIMIT 1", "zero"),
-    ("SELECT speed FROM log LIMIT 0", "speed"),
-    ("SELECT radar + 1 FROM log LIMIT 0", "text"),
-  ])
-}
-
-test "a query with sorting or groups takes its LIMIT from all of its rows" with scenarios {
-  expect_answers([
-    ("SELECT id FROM log ORDER BY dist DESC LIMIT 2", "id 3 1 "),
-    ("SELECT COUNT(*) AS n, MAX(id) AS last FROM log LIMIT 1", "n,last 5,5 "),
-    (
-      "SELECT ROUND(dist / 100, 1) AS band, COUNT(*) AS n FROM log GROUP BY band LIMIT 2",
-      "band,n 0.3,1 0.1,3 ",
-    ),
-  ])
-}
-
-test "a query with sorting or groups fails on a row after its LIMIT" with scenarios {
-  expect_limit_hides_nothing([
-    ("SELECT id, dist / dt AS speed FROM log ORDER BY id LIMIT 1", "zero"),
-    ("SELECT dist / dt FROM log ORDER BY id LIMIT 0", "zero"),
-    ("SELECT dist / dt FROM log GROUP BY 1 LIMIT 1", "zero"),
-    ("SELECT 1 FROM log WHERE dist / dt > 0 HAVING 1 = 1 LIMIT 1", "zero"),
-    ("SELECT MAX(dist / dt) FROM log LIMIT 0", "zero"),
-  ])
-}
-
-test "a plan's last line says whether it stops at the LIMIT" with scenarios {
-  with_measurements(() => {
-    expect sql("""
-      EXPLAIN SELECT id FROM log WHERE dt > 0 LIMIT 5;
-      EXPLAIN SELECT id FROM log LIMIT 1;
-      EXPLAIN SELECT id FROM log ORDER BY id LIMIT 5
-      """)
-      == printed("""
-        plan:
-          1. read log
-          2. keep dt > 0
-          3. output id
-          4. stop after 5 rows
-        plan:
-          1. read log
-          2. output id
-          3. stop after 1 row
-        plan:
-          1. read log
-          2. output id
-          3. sort by id
-          4. limit to 5 rows
-        """)
-    expect plan_has("select count(*) from log limit 1", "4. limit to 1 row")
   })
 }
 
