@@ -1,6 +1,6 @@
-fn of(text: Str) -> Value {
-  :number(number.parse(text) else panic("{text} isn't a number"))
-}
+import ./helpers { number_in }
+
+fn of(text: Str) -> Value { :number(number_in(text)) }
 
 fn describe_column(values: List<Value>) -> Text {
   var columns: List<Bounds> = [nothing]

@@ -2,7 +2,7 @@
 import random
 import ./execute
 import ./expr { Condition }
-import ./helpers { Joined, cell, query_on, random_joins, random_value, read }
+import ./helpers { Joined, cell, number_in, query_on, random_joins, random_value, read }
 import ./number { Number }
 import ./optimize
 import ./scope { Scope }
@@ -11,8 +11,6 @@ import ./value { Row, Value }
 fn pieces(text: Str, separator: Str) -> List<Text> {
   text.split_text(separator).map(piece => Text(piece))
 }
-
-fn number_in(text: Str) -> Number { number.parse(text) else panic("{text} isn't a number") }
 
 // A range is like "-1 to 4.5 in steps of 0.1 but not 0", of which only the first word is needed.
 fn is_in_range(a: Number, range: Str) -> Bool {

@@ -1,14 +1,9 @@
 // The claims say that the facts are never wrong. These tests show that they find the guards that
 // people write.
-import ./formula { Formula }
+import ./helpers { read }
 import ./scope { Scope }
 import ./tables { Column }
 import ./tokens { Name }
-
-fn read(text: Str) -> Formula {
-  var input = tokens.split(text)
-  formula.parse(edit input)
-}
 
 // The columns d, t and u run from -50 to 50 in hundredths, or are NULL. raw is 0 to 99, or a word.
 fn outlook_of(text: Str, guard: Str) -> Outlook {

@@ -1,7 +1,4 @@
-fn read(text: Str) -> Formula {
-  var input = tokens.split(text)
-  parse(edit input)
-}
+import ./helpers { read }
 
 fn outline_of(formula: Formula) -> Text {
   match formula.shape {

@@ -1,8 +1,8 @@
-// Builds queries on small tables, for the tests of the optimizer and of the printed plan.
+// What the modules' tests share: reading formulas and numbers, and making queries on small tables.
 import random { Rng }
 import ./bounds
 import ./formula { Formula }
-import ./number
+import ./number { Number }
 import ./query { Query }
 import ./scope { Scope }
 import ./tables { Column }
@@ -12,6 +12,12 @@ import ./value { Row, Value }
 pub fn read(text: Str) -> Formula {
   var input = tokens.split(text)
   formula.parse(edit input)
+}
+
+pub fn number_in(text: Str) -> Number { number.parse(text) else panic("{text} isn't a number") }
+
+pub fn shown(answer: Number?) -> Text {
+  if answer is some(a) { number.format(a) } else { "none" }
 }
 
 // A table has the numbers x and y and the text raw, and is joined on a condition.

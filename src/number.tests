@@ -1,8 +1,4 @@
-fn of(text: Str) -> Number { parse(text) else panic("{text} isn't a number") }
-
-fn shown(answer: Number?) -> Text {
-  if answer is some(a) { format(a) } else { "none" }
-}
+import ./helpers { number_in, shown }
 
 fn reread(text: Str) -> Text { shown(parse(text)) }
 
@@ -84,25 +80,26 @@ test "a text is rounded as a product is" (a: Number, places: Places) {
 test "what's written reads back" (a: Number) { expect parse(format(a)) == a }
 
 test "sums are exact, up to the largest number" {
-  expect shown(add(of("0.1"), of("0.2"))) == "0.3"
-  expect shown(subtract(of("0.1"), of("0.3"))) == "-0.2"
+  expect shown(add(number_in("0.1"), number_in("0.2"))) == "0.3"
+  expect shown(subtract(number_in("0.1"), number_in("0.3"))) == "-0.2"
   expect add(largest, 1) is none and subtract(-largest, 1) is none
 }
 
 test "products and quotients round once, with halves going away from zero" {
-  expect shown(multiply(of("0.123456"), of("0.123456"))) == "0.015241383936"
-  expect multiply(1, of("0.5")) == 1 and multiply(-1, of("0.5")) == -1
-  expect multiply(1, of("0.49")) == 0
-  expect shown(divide(of("2"), of("-3"))) == "-0.666666666667"
+  expect shown(multiply(number_in("0.123456"), number_in("0.123456"))) == "0.015241383936"
+  expect multiply(1, number_in("0.5")) == 1 and multiply(-1, number_in("0.5")) == -1
+  expect multiply(1, number_in("0.49")) == 0
+  expect shown(divide(number_in("2"), number_in("-3"))) == "-0.666666666667"
   expect multiply(largest, one) == largest and divide(largest, one) == largest
-  expect multiply(largest, largest) is none and divide(of("100"), 1) is none
+  expect multiply(largest, largest) is none and divide(number_in("100"), 1) is none
 }
 
 test "rounding and square roots" {
-  expect shown(round(of("-2.345"), 2)) == "-2.35" and shown(round(of("2.5"), 0)) == "3"
+  expect shown(round(number_in("-2.345"), 2)) == "-2.35"
+    and shown(round(number_in("2.5"), 0)) == "3"
   expect round(largest, 0) is none
-  expect format(square_root(of("2"))) == "1.414213562373"
-  expect format(square_root(of("3"))) == "1.732050807569"
-  expect format(square_root(of("6.25"))) == "2.5" and square_root(0) == 0
+  expect format(square_root(number_in("2"))) == "1.414213562373"
+  expect format(square_root(number_in("3"))) == "1.732050807569"
+  expect format(square_root(number_in("6.25"))) == "2.5" and square_root(0) == 0
   expect format(square_root(largest)) == "10000000"
 }

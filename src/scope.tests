@@ -1,9 +1,5 @@
+import ./helpers { read }
 import ./spelling
-
-fn read(text: Str) -> Formula {
-  var input = tokens.split(text)
-  formula.parse(edit input)
-}
 
 fn runs_and_cars() -> Scope {
   var scope = empty()

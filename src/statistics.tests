@@ -1,18 +1,15 @@
-fn numbers_in(text: Str) -> List<Number> {
-  text.words().map(word => number.parse(word) else panic("{word} isn't a number"))
-}
+import ./helpers { number_in, shown }
 
-fn shown(answer: Number?) -> Text {
-  if answer is some(a) { number.format(a) } else { "overflow" }
-}
+fn numbers_in(text: Str) -> List<Number> { text.words().map(word => number_in(word)) }
 
+// An overflow is shown as "none".
 fn total_of(text: Str) -> Text { shown(total(numbers_in(text))) }
 
 test total_of {
   "0.52 0.47"                           => "0.99"
   "9e13 9e13 -9e13"                     => "90000000000000"
-  "9e13 8e13"                           => "overflow"
-  "-99999999999999.999999999999 -1e-12" => "overflow"
+  "9e13 8e13"                           => "none"
+  "-99999999999999.999999999999 -1e-12" => "none"
 }
 
 fn mean_of(text: Str) -> Text { shown(mean(numbers_in(text))) }
@@ -32,7 +29,7 @@ test deviation_of {
   "0.71 0.74 0.78" => "0.035118845843"
   "9e13 8e13"      => "7071067811865.475244008444"
   "7e13 -7e13"     => "98994949366116.653416118211"
-  "7.1e13 -7.1e13" => "overflow"
+  "7.1e13 -7.1e13" => "none"
   "0 0 0 1e-12"    => "0.000000000001"  // Exactly a half.
   "0 0 0 0 1e-12"  => "0"
   "50000000000000.000000000001 50000000000000.000000000003 50000000000000.000000000005" =>
