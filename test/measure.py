@@ -1,4 +1,4 @@
-"""Runs the built program, for the scripts that check what a query costs.
+"""Runs the built program, for the scripts that try large inputs or check what a query costs.
 
 Times are the processor's, so that other work on the machine hardly counts.
 """
@@ -32,12 +32,23 @@ def make_table(name, columns, rows):
     assert skid("sql", "db", script=f"CREATE TABLE {name} ({declared})").exit_code == 0
     with open("rows.csv", "w") as out:
         print(*columns, sep=",", file=out)
+        count = 0
         for row in rows:
             print(*row, sep=",", file=out)
-    assert skid("load", "db", name, "rows.csv").exit_code == 0
+            count += 1
+    loaded = skid("load", "db", name, "rows.csv")
+    assert loaded.exit_code == 0 and loaded.stdout == f"inserted {count:,} rows\n", loaded
 
 
 def query(script, *flags):
     run = skid("sql", "db", "--csv", *flags, script=script)
     assert run.exit_code == 0, f"exit code {run.exit_code} from {script[:200]}: {run.stderr[:200]}"
     return run
+
+
+def expect_rows(script, rows, *flags):
+    """Checks the lines of CSV that follow a query's headings, and returns its plan."""
+    run = query(script, *flags)
+    found = run.stdout.splitlines()[1:]
+    assert found == rows, f"{found[:10]} in place of {rows}, from {script[:200]}"
+    return run.stderr
