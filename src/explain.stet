@@ -43,7 +43,7 @@ pub fn text_of(plan: Plan, selection: Selection) -> Text {
   details = legend.spell_verdicts(verdicts[plan.steps.size])
   outputs = spell_outputs(plan, selection, legend)
   if selection.grouping is some(grouping) {
-    lines.push(Line { text: legend.spell_keys(grouping.keys), details })
+    lines.push(Line { text: legend.spell_keys(grouping.keys_among(plan.outputs)), details })
     lines.append(lines_on_groups(grouping, selection, outputs))
   } else {
     lines.push(Line { text: "output {outputs.join(", ")}", details })
@@ -159,7 +159,7 @@ fn Legend.spell_pairing(self, keys: [Key]) -> Text {
 
 fn Legend.spell_keys(self, keys: [Expr]) -> Text {
   if keys.is_empty() { return "group all rows as one" }
-  "group by {keys.map(key => @spell(key)).join(", ")}"
+  "group by {keys.map(key => spelling.of_expr(key, @slot_labels)).join(", ")}"
 }
 
 fn Legend.spell_verdicts(self, verdicts: [Verdict]) -> List<Text> {

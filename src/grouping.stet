@@ -27,6 +27,9 @@ pub fn Grouping.inputs(self) -> List<Expr> {
   @summarized() + @keys
 }
 
+// Takes the inputs as a plan has rewritten them, and gives the keys among them.
+pub fn Grouping.keys_among(self, inputs: [Expr]) -> [Expr] { inputs.last_items(@keys.size) }
+
 // The columns that the summaries use. A group has no need of the others.
 fn Grouping.summarized(self) -> List<Expr> {
   claim every column in result { is_in_scope(column, @width) }
