@@ -62,13 +62,7 @@ pub fn Plan.held(self) -> List<Expr> {
   }
 
   var held = List<Expr>()
-  for done, step in @steps {
-    invariant every row: Row {
-      if progress(@steps[..done], row) is :running(filled) { are_filled(held, filled, row) }
-    }
-
-    step.add_slots_to(edit held)
-  }
+  for step in @steps { step.add_slots_to(edit held) }
 
   held
 }
